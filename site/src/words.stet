@@ -1,0 +1,65 @@
+// Finding the words in a paragraph. Whatever lies between two words is a gap, and only the
+// punctuation in a gap can end a sentence.
+import unicode
+
+import ./spans { Span }
+
+pub fn is_letter_or_digit(c: Char) -> Bool {
+  if c <= '~' { return c is 'a'..='z' | 'A'..='Z' | '0'..='9' }
+  unicode.is_word_char(c)
+}
+
+// Word processors and web pages put all of these in pasted text.
+pub fn is_space(c: Char) -> Bool {
+  c is ' ' | '\t'..='\r' | '\u{a0}' | '\u{2000}'..='\u{200b}' | '\u{2028}' | '\u{2029}' | '\u{202f}'
+    | '\u{3000}' | '\u{feff}'
+}
+
+// Whether the character at `at` is part of a word. Punctuation is when it holds a word together, as
+// in "don't", "half-lit", "e.g", "3.14", ".5", "1,000" and "9:30".
+pub fn is_in_word(chars: [Char], at: Size) -> Bool {
+  require at < chars.size
+
+  before = if at > 0 { chars[at - 1] } else { ' ' }
+  after = if at + 1 < chars.size { chars[at + 1] } else { ' ' }
+  is_between_letters = is_letter_or_digit(before) and is_letter_or_digit(after)
+  match chars[at] {
+    '.' => is_between_letters or (after.is_digit() and before != '.')
+    ',' | ':' => before.is_digit() and after.is_digit()
+    '\'' | '’' | '-' | '\u{2010}' | '\u{2011}' | '\u{ad}' | '/' | '&' | '@' | '_' =>
+      is_between_letters
+    else => is_letter_or_digit(chars[at])
+  }
+}
+
+pub fn find(chars: [Char]) -> List<Span> {
+  claim every word in result { word.from < word.to <= chars.size }
+  claim every i in 1..result.size { result[i - 1].to < result[i].from }
+  claim every at in 0..chars.size {
+    result.count(word => word.has(at)) == (if is_in_word(chars, at) { 1 } else { 0 })
+  }
+
+  var found = List<Span>(), from: Size = 0
+  for at in 0..chars.size {
+    invariant from <= at and (every word in found { word.from < word.to < from })
+    invariant every index in from..at { is_in_word(chars, index) }
+    invariant every index in 0..chars.size {
+      found.count(word => word.has(index))
+        == (if index < from and is_in_word(chars, index) { 1 } else { 0 })
+    }
+
+    if is_in_word(chars, at) { continue }
+    if from < at { found.push(Span { from, to: at }) }
+    from = at + 1
+  }
+
+  if from < chars.size { found.push(Span { from, to: chars.size }) }
+  found
+}
+
+// No letter or digit is left out of the words, and no word reaches across a space.
+pub proof fn words_are_whole(chars: [Char], at: Size) {
+  require at < chars.size
+  claim if is_letter_or_digit(chars[at]) { find(chars).count(word => word.has(at)) == 1 }
+  claim if chars[at] is ' ' | '\n' { not find(chars).any(word => word.has(at)) }
+}
