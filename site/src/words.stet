@@ -63,3 +63,10 @@ pub proof fn words_are_whole(chars: [Char], at: Size) {
   claim if is_letter_or_digit(chars[at]) { find(chars).count(word => word.has(at)) == 1 }
   claim if chars[at] is ' ' | '\n' { not find(chars).any(word => word.has(at)) }
 }
+
+// A decimal is all one word. Sentences are only cut between words, so its point can't end one.
+pub proof fn decimals_are_whole(chars: [Char], at: Size) {
+  require 0 < at < chars.size - 1
+  require chars[at - 1].is_digit() and chars[at] == '.' and chars[at + 1].is_digit()
+  claim find(chars).any(word => word.has(at - 1) and word.has(at + 1))
+}

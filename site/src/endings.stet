@@ -1,0 +1,91 @@
+// Reading the punctuation after each word, and deciding whether a sentence ends there.
+import unicode
+
+import ./abbreviations { Abbreviations }
+import ./marks { Mark }
+import ./spans { Span }
+import ./words
+
+const speech_verbs: List<Text> = [
+  "said", "says", "asked", "asks", "cried", "called", "shouted", "whispered", "replied", "answered",
+  "muttered", "yelled", "demanded", "exclaimed",
+]
+
+// With a capital, these begin a new sentence even before a verb of speech.
+const pronouns: List<Text> = ["He", "She", "They", "We", "You", "It"]
+
+// `gap` is all that lies between this word and the next.
+pub data Word { span: Span, text: Text, gap: List<Char>, mark: Mark? }
+
+// Whether the word and the period right after it are on the list.
+pub fn Word.is_listed(self, listed: Abbreviations) -> Bool {
+  @gap.first() == '.' and listed.has("{@text}.")
+}
+
+pub fn read_words(chars: [Char], listed: Abbreviations) -> List<Word> {
+  claim result.map(word => word.span) == words.find(chars)
+  claim every i, word in result {
+    next_start = if i + 1 < result.size { result[i + 1].span.from } else { chars.size }
+    word.text == Text.from_chars(chars[word.span.from..word.span.to])
+      and word.gap == chars[word.span.to..next_start]
+  }
+
+  claim every word in result {
+    if word.mark is some(:question | :exclamation) { word.gap.has('?') or word.gap.has('!') }
+  }
+
+  found = words.find(chars)
+  List.filled_by(found.size, i => {
+    next_start = if i + 1 < found.size { found[i + 1].from } else { chars.size }
+    read_word(chars, found[i], next_start, listed)
+  })
+}
+
+fn read_word(chars: [Char], span: Span, next_start: Size, listed: Abbreviations) -> Word {
+  text = Text.from_chars(chars[span.from..span.to])
+  gap = chars[span.to..next_start]
+  var word = Word { span, text, gap, mark: none }
+
+  // The period of an abbreviation is part of its spelling, unless it closes the paragraph.
+  owns_period = next_start < chars.size and (word.is_listed(listed) or is_initial(word))
+  word.mark = marks.strongest_in(if owns_period { gap[1..] } else { gap })
+  word
+}
+
+// As in "J. M. Barrie". But "So did I." is a whole sentence.
+fn is_initial(word: Word) -> Bool {
+  word.gap.starts_with(['.', ' '])
+    and word.span.size() == 1
+    and word.text != "I"
+    and starts_with_capital(word)
+}
+
+// Whether a sentence ends after `word`, given the words that follow it in its paragraph.
+pub fn ends_sentence(word: Word, rest: [Word], listed: Abbreviations) -> Bool {
+  next = rest.first() else return true
+  match word.mark {
+    some(:stop) => not word.is_listed(listed)
+    some(:ellipsis) => not word.is_listed(listed) and starts_with_capital(next) and next.text != "I"
+    some(:question | :exclamation) =>
+      not starts_in_lowercase(next) and not is_speech_tag(word, rest)
+    else => false
+  }
+}
+
+// Whether a quotation is followed by who spoke it, as in `“Who’s there?” Mara asked.`
+fn is_speech_tag(word: Word, rest: [Word]) -> Bool {
+  [speaker, verb, ..] = rest else return false
+  word.gap.get(1) is some('"' | '”' | '\'' | '’')
+    and word.gap.size == 3
+    and speaker.mark is none
+    and not pronouns.has(speaker.text)
+    and speech_verbs.has(verb.text)
+}
+
+fn starts_with_capital(word: Word) -> Bool {
+  word.text.char_list().first() is some(c) and unicode.is_upper(c)
+}
+
+fn starts_in_lowercase(word: Word) -> Bool {
+  word.text.char_list().first() is some(c) and unicode.is_lower(c)
+}

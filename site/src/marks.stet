@@ -1,0 +1,45 @@
+// The punctuation that shapes a sentence. Quotation marks don't, since they add no pause.
+
+pub table Mark | label: Str           | sign: Str {
+  comma        | "Comma"              | ","
+  semicolon    | "Semicolon or colon" | ";"
+  dash         | "Dash"               | "—"
+  bracket      | "Bracket"            | "("
+  ellipsis     | "Ellipsis"           | "…"
+  stop         | "Full stop"          | "."
+  question     | "Question"           | "?"
+  exclamation  | "Exclamation"        | "!"
+}
+
+// The strongest mark in the gap after a word.
+pub fn strongest_in(gap: [Char]) -> Mark? {
+  dots = gap.count(c => c == '.')
+  if gap.has('?') { return :question }
+  if gap.has('!') { return :exclamation }
+  if dots >= 2 or gap.has('…') { return :ellipsis }
+  if gap.has(';') or gap.has(':') { return :semicolon }
+
+  // In "Bros., who", the comma shows that the dot isn't a full stop.
+  if dots == 1 and not gap.has(',') { return :stop }
+  if gap.any(c => c is '—' | '–' | '―') or is_typed_dash(gap) { return :dash }
+  if gap.any(c => c is '(' | ')' | '[' | ']') { return :bracket }
+  if gap.has(',') { return :comma }
+  none
+}
+
+// A single hyphen that touches its word, as in "two- or three-day", isn't a dash.
+fn is_typed_dash(gap: [Char]) -> Bool {
+  gap.count(c => c == '-') >= 2 or gap.starts_with([' ', '-', ' '])
+}
+
+test "each kind of punctuation is recognized" {
+  for (gap, mark) in [
+    (",” ", Mark.comma), ("; ", :semicolon), (": ", :semicolon), ("—", :dash), ("--", :dash),
+    (" - ", :dash), (" (", :bracket), ("), ", :bracket), ("… ", :ellipsis), (" . . . ", :ellipsis),
+    (".) ", :stop), ("., ", :comma), ("?! ", :question), ("!” “", :exclamation),
+  ] {
+    expect strongest_in(gap.char_list()) == mark
+  }
+}
+
+expect strongest_in(each("", " ", "” “", "- ").char_list()) is none

@@ -1,0 +1,89 @@
+fn sentences_in(text: Str, listed: [Text] = abbreviations.usual) -> List<Sentence> {
+  read(text.char_list(), Abbreviations(listed))
+}
+
+// Shows each cut as a bar.
+fn cut(text: Str, listed: [Text] = abbreviations.usual) -> Text {
+  sentences_in(text, listed: listed).map(sentence => sentence.text).join("|")
+}
+
+test "a stop, a question or an exclamation ends a sentence, and so does the paragraph" {
+  expect cut("  It fell. Did it?  It did! No stop \n") == "It fell.|Did it?|It did!|No stop"
+  expect cut("it fell. so did i.") == "it fell.|so did i."
+  expect cut("One; two: three, four—Five.") == "One; two: three, four—Five."
+  expect sentences_in(" * * * ") == []
+}
+
+test "a decimal point doesn't end a sentence, but a stop after a number does" {
+  expect cut("It was 3.5 m, or .75 of it. Pi is 3.14. 2 came.")
+    == "It was 3.5 m, or .75 of it.|Pi is 3.14.|2 came."
+}
+
+test "no listed abbreviation ends a sentence, whatever follows it" {
+  entry = abbreviations.usual[each(0..abbreviations.usual.size)]
+  text = "See {each(entry, entry.upper_ascii())}{each(" ", "” ", ") ", "\n", ".. ", ". ")}Then go."
+  expect cut(text) == text
+}
+
+test "only the abbreviations on the list count" {
+  expect cut("See Fig. Two. Ask Dr. Lee.") == "See Fig.|Two.|Ask Dr. Lee."
+  expect cut("See Fig. Two. Ask Dr. Lee.", listed: ["fig."]) == "See Fig. Two.|Ask Dr.|Lee."
+}
+
+test "a question mark after an abbreviation still ends the sentence" {
+  expect cut("At 5 p.m.? Yes.") == "At 5 p.m.?|Yes."
+}
+
+test "initials don't end a sentence" {
+  expect cut("J. M. Barrie went. So did I. We left.") == "J. M. Barrie went.|So did I.|We left."
+}
+
+test "quotation marks stay with their sentence, and so does who spoke" {
+  expect cut("“Go.” “Why?” she asked. (No reason.) Fine.")
+    == "“Go.”|“Why?” she asked.|(No reason.)|Fine."
+  expect cut("“Who?” Mara asked. “Me!” I said.") == "“Who?” Mara asked.|“Me!” I said."
+  expect cut("“Who?” He said nothing. “Who?” Mara ran.")
+    == "“Who?”|He said nothing.|“Who?”|Mara ran."
+}
+
+test "an ellipsis ends a sentence only before a capital" {
+  expect cut("Well… maybe. Well... I see. And then . . . Nothing.")
+    == "Well… maybe.|Well... I see.|And then . . .|Nothing."
+}
+
+test "a sentence's pattern leaves out the periods of abbreviations and decimals" {
+  expect sentences_in("Dr. Lee, at 3.5 m; fell (hard)! Rope, etc.").map(it => it.pattern())
+    == [[:comma, :semicolon, :bracket, :exclamation], [:comma, :stop]]
+}
+
+table Scrap  | text: Str {
+  word       | "cave"
+  name       | "Mara"
+  title      | "Dr"
+  number     | "3"
+  dot        | "."
+  space      | " "
+  stop       | ". "
+  question   | "? "
+  quote      | "\""
+  comma      | ","
+  dash       | "—"
+  line_break | "\n"
+}
+
+test "the sentences' texts are the paragraph's, apart from the spaces between" (
+  scraps: List<Scrap>,
+) {
+  chars = scraps.map(scrap => "{scrap.text}").join("").char_list()
+  var done = 0
+  found = read(chars, Abbreviations(abbreviations.usual))
+  for sentence in found {
+    expect chars[done..sentence.span.from].all(c => words.is_space(c))
+    expect sentence.words.all(
+      word => sentence.span.has(word.span.from) and sentence.span.has(word.span.to - 1)
+    )
+    done = sentence.span.to
+  }
+
+  expect found.is_empty() or chars[done..].all(c => words.is_space(c))
+}
