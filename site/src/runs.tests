@@ -1,0 +1,48 @@
+fn runs_of(lengths: [Size], slack: Slack) -> List<(Int, Int)> {
+  rhythms = lengths.map(length => Rhythm { length, pattern: [:stop] })
+  find(rhythms, Similarity { slack, pattern: :same }).map(run => (Int(run.from), Int(run.to)))
+}
+
+test "it takes four alike sentences to make a run" {
+  expect runs_of([], 2) == []
+  expect runs_of([7, 7, 7, 20, 7], 2) == []
+  expect runs_of([20, 7, 9, 8, 7, 20], 2) == [(1, 5)]
+  expect runs_of([20, 7, 9, 8, 7, 20], 1) == []
+}
+
+test "lengths that creep upward aren't a run" { expect runs_of([5, 7, 9, 11, 13, 15], 2) == [] }
+
+test "a run can start inside a stretch that was too short" {
+  expect runs_of([5, 7, 7, 9, 9, 8], 2) == [(1, 6)]
+}
+
+test "two runs can touch" {
+  expect runs_of([3, 3, 3, 3, 9, 9, 9, 9], 0) == [(0, 4), (4, 8)]
+}
+
+test "punctuation counts as much as it's asked to" {
+  plain = Rhythm { length: 8, pattern: [:stop] }
+  paused = Rhythm { length: 8, pattern: [:comma, :stop] }
+  asked = Rhythm { length: 8, pattern: [:comma, :question] }
+  expect PatternMatch.all.map(pattern => are_alike(plain, paused, Similarity { pattern }))
+    == [false, true, true]
+  expect PatternMatch.all.map(pattern => are_alike(plain, asked, Similarity { pattern }))
+    == [false, false, true]
+}
+
+// The textbook edit distance.
+fn distance(a: [Mark], b: [Mark]) -> Int {
+  if a.is_empty() or b.is_empty() { return a.size + b.size }
+  swapped = distance(a[1..], b[1..]) + (if a[0] == b[0] { 0 } else { 1 })
+  min(swapped, 1 + min(distance(a[1..], b), distance(a, b[1..])))
+}
+
+// With only two kinds of mark, patterns are often close.
+fn short_pattern(flags: [Bool]) -> List<Mark> {
+  flags.first_items(5).map(flag => if flag { Mark.comma } else { Mark.dash })
+}
+
+test "close patterns are those at most one edit apart" (left: List<Bool>, right: List<Bool>) {
+  (a, b) = (short_pattern(left), short_pattern(right))
+  expect are_one_mark_apart(a, b) == (distance(a, b) <= 1)
+}
