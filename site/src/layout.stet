@@ -1,0 +1,71 @@
+// Where everything hangs. The unit here is one word, and y counts down from the ceiling.
+import ./cave { Cave, Segment }
+
+// Each strand has a lane of its own, so that editing one never pushes another aside.
+pub const lane_width = 13.0
+
+const joint_pinch = 0.5
+
+pub data Point { x: F64 = 0.0, y: F64 = 0.0 }
+pub Point is vector
+
+pub fn Point.distance_to(self, other: Point) -> F64 { (@x - other.x).hypot(@y - other.y) }
+
+// A level cut through a segment: its middle, and how far it reaches to either side.
+pub data Ring { center: Point, radius: F64 }
+
+pub fn Ring.toward(self, other: Ring, share: F64) -> Ring {
+  Ring {
+    center: @center + (other.center - @center) * share,
+    radius: @radius + (other.radius - @radius) * share,
+  }
+}
+
+// `rings` has a list for each segment, with a ring at its root and one after each of its words.
+pub data Layout { rings: List<List<Ring>>, width: F64, depth: F64 }
+
+pub fn hang(cave: Cave) -> Layout {
+  var rings = List<List<Ring>>(), depth = 0.0
+  for number, strand in cave.strands {
+    var tip = Point { x: lane_middle(number) }, words_above = 0
+    segments = cave.segments_of(strand)
+    total = segments.sum(segment => Int(segment.length()))
+    for segment in segments {
+      hung = hang_segment(segment, tip, words_above, total)
+      tip = hung[segment.length()].center
+      words_above += segment.length()
+      rings.push(hung)
+    }
+
+    depth = max(depth, tip.y)
+  }
+
+  Layout { rings, width: F64(cave.strands.size) * lane_width, depth }
+}
+
+pub fn lane_middle(strand: Int) -> F64 { (F64(strand) + 0.5) * lane_width }
+
+fn hang_segment(segment: Segment, root: Point, words_above: Int, total: Int) -> List<Ring> {
+  var center = root
+  var rings = [
+    Ring {
+      center,
+      radius: girth(words_above, total) * (if words_above == 0 { 1.0 } else { joint_pinch }),
+    },
+  ].list()
+  for i, step in segment.steps {
+    angle = F64(step.heading).to_radians()
+    center += Point { x: angle.sin(), y: angle.cos() }
+    pinch = if i + 1 == segment.length() { joint_pinch } else { 1.0 }
+    rings.push(Ring { center, radius: girth(words_above + i + 1, total) * pinch })
+  }
+
+  rings
+}
+
+// A strand flares where it meets the ceiling, and tapers to a point.
+fn girth(words_above: Int, total: Int) -> F64 {
+  taper = 0.2 + 2.1 * (1.0 - (-F64(total - words_above) / 90.0).exp()).sqrt()
+  roughness = 1.0 + 0.09 * (F64(words_above) * 2.4).sin()
+  taper * roughness * (1.0 + 0.5 * (-F64(words_above) / 2.0).exp())
+}

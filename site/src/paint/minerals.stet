@@ -1,0 +1,42 @@
+// The body of a segment.
+import browser
+
+import ../layout { Ring }
+
+// Short sentences are sea green, and longer ones pass through blue and violet to rose.
+pub fn hue_of(length: Int) -> F64 { 165.0 + 150.0 * min(F64(length) / 42.0, 1.0).pow(0.9) }
+
+pub fn paint_body(pen: CanvasRenderingContext2D, rings: [Ring], hue: F64) {
+  outline(pen, rings)
+  pen.fill_style = "hsl({hue} 42% 56%)"
+  pen.fill()
+  paint_facets(pen, rings, -1.0, 0, "hsl({hue - 14.0} 85% 90% / 0.62)")
+  paint_facets(pen, rings, -1.0, 1, "hsl({hue - 8.0} 80% 82% / 0.4)")
+  paint_facets(pen, rings, 1.0, 0, "hsl({hue + 10.0} 55% 20% / 0.34)")
+  paint_facets(pen, rings, 1.0, 1, "hsl({hue + 16.0} 55% 16% / 0.52)")
+}
+
+fn outline(pen: CanvasRenderingContext2D, rings: [Ring]) {
+  pen.begin_path()
+  for ring in rings { pen.line_to(ring.center.x - ring.radius, ring.center.y) }
+  for ring in reverse rings { pen.line_to(ring.center.x + ring.radius, ring.center.y) }
+  pen.close_path()
+}
+
+// Shades every other word, from one edge to a ridge that winds down the segment. The light comes
+// from the left, where `edge` is -1.
+fn paint_facets(pen: CanvasRenderingContext2D, rings: [Ring], edge: F64, first: Size, color: Str) {
+  pen.begin_path()
+  for i in first..rings.size - 1 by 2 {
+    (top, bottom) = (rings[i], rings[i + 1])
+    pen.move_to(top.center.x + edge * top.radius, top.center.y)
+    pen.line_to(top.center.x + ridge(i, edge) * top.radius, top.center.y)
+    pen.line_to(bottom.center.x + ridge(i + 1, edge) * bottom.radius, bottom.center.y)
+    pen.line_to(bottom.center.x + edge * bottom.radius, bottom.center.y)
+  }
+
+  pen.fill_style = color
+  pen.fill()
+}
+
+fn ridge(word: Int, edge: F64) -> F64 { edge * 0.3 + 0.5 * (F64(word) * 0.8 + edge * 0.5).sin() }
