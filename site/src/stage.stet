@@ -2,28 +2,21 @@
 import browser
 
 import ./camera { Frame }
-import ./layout as layouts
-import ./manuscript
+import ./exhibit
 import ./paint/picture
-import ./scene { Viewpoint }
-
-var frame = Frame { width: 900.0, height: 600.0 }
-
-live layout = layouts.hang(manuscript.cave)
-live viewpoint = Viewpoint { frame: @frame, cave: camera.home(@layout, @frame) }
-live pieces = scene.pieces(@layout, @viewpoint)
 
 fn watch_size(canvas: HTMLCanvasElement) {
-  ResizeObserver(_ => @frame = Frame {
-    width: F64(canvas.client_width),
-    height: F64(canvas.client_height),
-  }).observe(canvas)
+  ResizeObserver(_ => exhibit.resize(frame_of(canvas))).observe(canvas)
+}
+
+fn frame_of(canvas: HTMLCanvasElement) -> Frame {
+  Frame { width: F64(canvas.client_width), height: F64(canvas.client_height) }
 }
 
 // Gives the canvas one pixel for each of the screen's, and returns a pen that counts in CSS pixels.
 fn sharp_pen(canvas: HTMLCanvasElement) -> CanvasRenderingContext2D? {
   ratio = window.device_pixel_ratio
-  (width, height) = ((@frame.width * ratio).round(), (@frame.height * ratio).round())
+  (width, height) = ((exhibit.frame.width * ratio).round(), (exhibit.frame.height * ratio).round())
   if F64(canvas.width) != width { canvas.width = width }
   if F64(canvas.height) != height { canvas.height = height }
   pen = try canvas.get_context("2d")
@@ -33,18 +26,19 @@ fn sharp_pen(canvas: HTMLCanvasElement) -> CanvasRenderingContext2D? {
 
 pub view Stage() {
   task repaint {
-    restart on @pieces, @viewpoint
+    restart on exhibit.pieces, exhibit.viewpoint
 
     await next_draw()
     canvas = document.element("canvas#cave")
-    picture.paint(sharp_pen(canvas) else return, manuscript.cave, @pieces, @viewpoint)
+    picture.paint(sharp_pen(canvas) else return, exhibit.cave, exhibit.pieces, exhibit.viewpoint)
   }
 
   <section class="stage" aria-label="The cave">
     <canvas
       id="cave"
       role="img"
-      aria-label="A cave of {manuscript.cave.strands.size.with_noun("strand", "strands")}"
+      aria-busy={exhibit.is_growing}
+      aria-label="A cave of {exhibit.cave.strands.size.with_noun("strand", "strands")}"
       on.mount={watch_size(element)}
     ></canvas>
   </section>

@@ -1,7 +1,7 @@
 // The body of a segment.
 import browser
 
-import ../layout { Ring }
+import ../layout { Point, Ring }
 
 // Short sentences are sea green, and longer ones pass through blue and violet to rose.
 pub fn hue_of(length: Int) -> F64 { 165.0 + 150.0 * min(F64(length) / 42.0, 1.0).pow(0.9) }
@@ -40,3 +40,22 @@ fn paint_facets(pen: CanvasRenderingContext2D, rings: [Ring], edge: F64, first: 
 }
 
 fn ridge(word: Int, edge: F64) -> F64 { edge * 0.3 + 0.5 * (F64(word) * 0.8 + edge * 0.5).sin() }
+
+// A thread of water runs ahead of a growing segment, and holds up whatever hangs below it.
+pub fn paint_trickle(pen: CanvasRenderingContext2D, rings: [Ring]) {
+  pen.begin_path()
+  for ring in rings { pen.line_to(ring.center.x, ring.center.y) }
+  pen.stroke_style = "rgb(170 220 255 / 0.16)"
+  pen.line_width = 1
+  pen.stroke()
+}
+
+pub fn paint_spark(pen: CanvasRenderingContext2D, tip: Point) {
+  size = 22.0
+  light = pen.create_radial_gradient(tip.x, tip.y, 0, tip.x, tip.y, size)
+  light.add_color_stop(0, "rgb(255 255 255)")
+  light.add_color_stop(0.18, "rgb(200 245 255 / 0.6)")
+  light.add_color_stop(1, "rgb(120 220 255 / 0)")
+  pen.fill_style = light
+  pen.fill_rect(tip.x - size, tip.y - size, 2.0 * size, 2.0 * size)
+}
