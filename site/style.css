@@ -16,3 +16,10 @@ body { margin: 0 }
 .app > header { display: flex; align-items: center; gap: 0.5rem; padding: 0.6rem 1.1rem; border-bottom: 1px solid var(--seam) }
 .app > header h1 { margin: 0; font-size: 1.45rem; font-weight: 400; letter-spacing: 0.01em; white-space: nowrap }
 .app > main { min-height: 0; padding: 0 }
+
+.tagline { margin: 0.2rem 0 0 0.6rem; overflow: hidden; font: italic 1rem var(--font-prose); color: var(--muted-foreground); white-space: nowrap; text-overflow: ellipsis }
+.app > header button { flex: none }
+.app > header .end { margin-inline-start: auto }
+
+.workspace { display: block; height: 100%; padding: 0; border: 0; border-radius: 0 }
+.workspace.dropping { opacity: 0.6 }

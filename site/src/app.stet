@@ -1,11 +1,90 @@
 // The Sentence Cave grows a chapter into mineral strands that show its rhythm.
+import icons { Icon }
+import uploads
+import widgets/shortcuts
+import widgets/toasts
+import widgets/tooltips
+
+import ./intake
+import ./manuscript
 import ./stage { Stage }
 
+type Command = undo | redo
+
+const commands = [
+  shortcuts.Command { id: Command.undo, label: "Undo", keys: "mod+z" },
+  shortcuts.Command { id: Command.redo, label: "Redo", keys: "mod+shift+z" },
+]
+
+fn run(command: Command) {
+  match command {
+    :undo => manuscript.step_back()
+    :redo => manuscript.step_forward()
+  }
+}
+
+action copy_text() {
+  skip if running
+
+  if await Clipboard.write(manuscript.text) {
+    toasts.show("Copied the whole chapter.", kind: :success)
+  } else {
+    toasts.show("This browser wouldn’t copy it.", kind: :error)
+  }
+}
+
 view Page() {
-  <div class="app dark">
-    <header>
-      <h1>"The Sentence Cave"</h1>
-    </header>
-    <main><Stage/></main>
+  var listener = shortcuts.Listener()
+
+  <div
+    class="app dark"
+    on.keydown={if @listener.press(event, commands) is some(command) { run(command) }}
+    on.paste={intake.paste(event)}
+  >
+    <Header/>
+    <main>
+      <uploads.DropZone class="workspace" on.files={intake.open_files(value)}>
+        <Stage/>
+      </uploads.DropZone>
+    </main>
+    <intake.ChapterDialog/>
+    <toasts.ToastList/>
+    <tooltips.Tooltips/>
   </div>
+}
+
+view Header() {
+  <header>
+    <h1>"The Sentence Cave"</h1>
+    <p class="tagline">"See the rhythm of your prose, and where it starts to drip."</p>
+    <button
+      class="ghost icon end"
+      aria-label="Undo"
+      data-tip="Undo"
+      disabled={not manuscript.can_undo}
+      on.click={run(:undo)}
+    >
+      <Icon name={icons.undo_2}/>
+    </button>
+    <button
+      class="ghost icon"
+      aria-label="Redo"
+      data-tip="Redo"
+      disabled={not manuscript.can_redo}
+      on.click={run(:redo)}
+    >
+      <Icon name={icons.redo_2}/>
+    </button>
+    <button
+      class="ghost icon"
+      aria-label="Copy the text"
+      data-tip="Copy the text"
+      on.click={copy_text()}
+    >
+      <Icon name={icons.clipboard_copy}/>
+    </button>
+    <button class="primary" aria-label="Paste a chapter" on.click={intake.open()}>
+      <Icon name={icons.clipboard_paste}/><span class="wide-only">"Paste a chapter"</span>
+    </button>
+  </header>
 }

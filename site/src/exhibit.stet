@@ -12,6 +12,7 @@ pub var frame = Frame { width: 900.0, height: 600.0 }
 // This follows the manuscript's cave, and always changes together with `grown`.
 pub var cave = Cave {}
 var grown = List<F64>()
+var arrivals_seen = 0
 
 live layout = layouts.hang(@cave)
 pub live is_growing = not growth.is_complete(@grown, @cave)
@@ -21,8 +22,9 @@ pub live pieces = scene.pieces(@layout, @grown, @viewpoint)
 pub fn resize(frame: Frame) { @frame = frame }
 
 task follow_manuscript {
-  restart on manuscript.cave
+  restart on manuscript.cave, manuscript.arrivals
 
+  if @arrivals_seen != manuscript.arrivals { clear() }
   @grown = if motion.is_reduced() {
     growth.complete(manuscript.cave)
   } else {
@@ -30,6 +32,12 @@ task follow_manuscript {
   }
 
   @cave = manuscript.cave
+}
+
+fn clear() {
+  @arrivals_seen = manuscript.arrivals
+  @cave = Cave {}
+  @grown = []
 }
 
 task grow {

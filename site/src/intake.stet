@@ -1,0 +1,81 @@
+// The ways for a chapter to come in: through the dialog, as a file, or pasted straight onto the
+// page.
+import icons { Icon }
+import uploads
+import widgets/dialog
+import widgets/toasts
+
+import ./manuscript
+
+var is_open = false
+
+// This outlasts the dialog, so that a stray click or Escape doesn't lose what was typed.
+var draft = ""
+
+pub fn open() { @is_open = true }
+
+pub fn paste(event: TextEvent) {
+  if event.in_text_field or not event.files.is_empty() { return }
+  if bring_in(event.text) {
+    toasts.show("Growing what you pasted. Undo brings back the last chapter.")
+  }
+}
+
+pub action open_files(files: List<File>) {
+  queue if running
+
+  file = files.first() else return
+  text = await Files.read_text(file)
+  if text is some(plain) and not plain.has(0) {
+    _ = bring_in(plain)
+  } else {
+    toasts.show(
+      "{Files.name(file)} isn’t plain text. Copy its words and paste them instead.",
+      kind: :error,
+    )
+  }
+}
+
+fn bring_in(text: Str) -> Bool {
+  is_in = manuscript.bring_in(text)
+  if is_in { @is_open = false } else { toasts.show("There are no words in that.", kind: :warning) }
+  is_in
+}
+
+pub view ChapterDialog() {
+  if @is_open {
+    <dialog.Dialog class="intake" aria-labelledby="intake-title" on.close={@is_open = false}>
+      <form on.submit={if bring_in(@draft) { @draft = "" }}>
+        <h2 id="intake-title">"Grow a cave from your writing"</h2>
+        <textarea
+          autofocus
+          aria-label="Your chapter"
+          placeholder="Paste a chapter here. It stays in this browser, and isn’t sent anywhere."
+          value={edit @draft}
+        ></textarea>
+        <div class="row">
+          <uploads.FileButton
+            class="ghost small"
+            accept=".txt,.md,text/plain"
+            multiple={false}
+            on.files={open_files(value)}
+          >
+            <Icon name={icons.file_text}/>"Open a text file"
+          </uploads.FileButton>
+          if @draft.is_empty() {
+            <button type="button" class="ghost small" on.click={@draft = manuscript.text}>
+              <Icon name={icons.pencil}/>"Edit the current text"
+            </button>
+            <button type="button" class="ghost small" on.click={_ = bring_in(manuscript.sample)}>
+              <Icon name={icons.book_open}/>"Use the sample"
+            </button>
+          }
+        </div>
+        <footer>
+          <button type="button" on.click={@is_open = false}>"Close"</button>
+          <button class="primary" disabled={@draft.is_blank()}>"Grow it"</button>
+        </footer>
+      </form>
+    </dialog.Dialog>
+  }
+}

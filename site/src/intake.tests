@@ -1,0 +1,79 @@
+import test_tabs { css, open_tab, role, wait }
+
+import ./helpers { chapter, description, open_still, open_with, paste_chapter }
+
+with test_tabs
+
+test "a pasted chapter grows a strand for each paragraph, and is there after a reload" {
+  tab = open_with("It was dark and\nit was cold.\n\nWe left.")
+  expect description(tab) == "A cave of 2 strands" and tab.count(role(:dialog)) == 0
+  tab.reload()
+  expect chapter(tab) == "It was dark and it was cold.\n\nWe left."
+}
+
+test "the same chapter grows afresh when it's brought in again" {
+  tab = open_tab("/")
+  tab.set_frame_rate(5)
+  wait(4s)
+  expect tab.attribute(css("#cave"), "aria-busy") == "false"
+  tab.click("Paste a chapter")
+  tab.click("Use the sample")
+  expect tab.attribute(css("#cave"), "aria-busy") == "true" and tab.is_disabled("Undo")
+}
+
+test "pasting onto the page replaces the chapter, and Undo and Redo go back and forth" {
+  tab = open_with("First.")
+  tab.paste(css("#cave"), "Second.")
+  expect chapter(tab) == "Second."
+  tab.click("Undo")
+  expect chapter(tab) == "First."
+  tab.press("ctrl+shift+z")
+  expect chapter(tab) == "Second." and tab.is_disabled("Redo")
+  tab.press("ctrl+z")
+  tab.press("ctrl+z")
+  expect chapter(tab) == manuscript.sample and tab.is_disabled("Undo")
+}
+
+test "text with no words is refused, and the dialog keeps it" {
+  tab = open_with("Mine.")
+  paste_chapter(tab, "* * *")
+  expect tab.is_visible("There are no words in that.")
+  tab.press("escape")
+  expect chapter(tab) == "Mine."
+  tab.click("Paste a chapter")
+  expect tab.value("Your chapter") == "* * *"
+}
+
+test "the whole text can be edited, and pasting into its field replaces nothing" {
+  tab = open_with("Mine.")
+  tab.click("Paste a chapter")
+  expect tab.is_disabled("Grow it")
+  tab.click("Edit the current text")
+  expect tab.value("Your chapter") == "Mine."
+  tab.paste("Your chapter", " More.")
+  tab.click("Close")
+  expect chapter(tab) == "Mine."
+}
+
+test "a dropped text file comes in, and any other file is refused" {
+  tab = open_still()
+  tab.add_file("one.txt", "text/plain", "From a file.".bytes)
+  tab.add_file("two.docx", "application/zip", [0x50, 0x4b, 0, 0xff])
+  tab.drop_files(css("#cave"), ["one.txt"])
+  tab.drop_files(css("#cave"), ["two.docx"])
+  expect tab.is_visible("two.docx isn’t plain text. Copy its words and paste them instead.")
+  expect chapter(tab) == "From a file."
+}
+
+test "a second tab follows the first, and can't undo its work" {
+  (first, second) = (open_with("Mine."), open_still())
+  paste_chapter(second, "Yours.")
+  expect chapter(first) == "Yours." and first.is_disabled("Undo")
+}
+
+test "a chapter still grows when there's no room to save it" {
+  tab = open_still()
+  tab.set_storage_full(true)
+  paste_chapter(tab, "Unsaved.")
+  expect description(tab) == "A cave of 1 strand"
+}
