@@ -7,6 +7,7 @@
   --font-heading: var(--font-prose);
   --rock: #070a14;
   --panel: #0d1322;
+  --glow: #ffbe5c;
   --seam: #222c47;
 }
 

@@ -1,12 +1,14 @@
 // The Sentence Cave grows a chapter into mineral strands that show its rhythm.
 import icons { Icon }
 import uploads
+import extra/panes { Pane, Panes }
 import widgets/shortcuts
 import widgets/toasts
 import widgets/tooltips
 
 import ./intake
 import ./manuscript
+import ./notebook { Notebook }
 import ./stage { Stage }
 
 type Command = undo | redo
@@ -44,7 +46,7 @@ view Page() {
     <Header/>
     <main>
       <uploads.DropZone class="workspace" on.files={intake.open_files(value)}>
-        <Stage/>
+        <Workspace/>
       </uploads.DropZone>
     </main>
     <intake.ChapterDialog/>
@@ -53,10 +55,36 @@ view Page() {
   </div>
 }
 
+const narrowest_for_two = 760
+
+const side_by_side = [
+  Pane { label: "Cave", least: 320 },
+  Pane { label: "Notebook", size: 400, least: 340 },
+]
+
+const stacked = [Pane { label: "Cave", least: 120 }, Pane { label: "Notebook", least: 120 }]
+
+view Workspace() {
+  var is_narrow = Window.size().0 < narrowest_for_two
+
+  task follow_window {
+    loop {
+      await Window.wait_for(["resize"])
+      @is_narrow = Window.size().0 < narrowest_for_two
+    }
+  }
+
+  <Panes panes={if @is_narrow { stacked } else { side_by_side }} is_stacked={@is_narrow}>
+    view pane(index) {
+      if index == 0 { <Stage/> } else { <Notebook/> }
+    }
+  </Panes>
+}
+
 view Header() {
   <header>
     <h1>"The Sentence Cave"</h1>
-    <p class="tagline">"See the rhythm of your prose, and where it starts to drip."</p>
+    <p class="tagline">"See the rhythm of your prose, and where it starts to drone."</p>
     <button
       class="ghost icon end"
       aria-label="Undo"
@@ -81,7 +109,7 @@ view Header() {
       data-tip="Copy the text"
       on.click={copy_text()}
     >
-      <Icon name={icons.clipboard_copy}/>
+      <Icon name={icons.files}/>
     </button>
     <button class="primary" aria-label="Paste a chapter" on.click={intake.open()}>
       <Icon name={icons.clipboard_paste}/><span class="wide-only">"Paste a chapter"</span>

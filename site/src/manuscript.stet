@@ -5,6 +5,8 @@ import extra/undo
 
 import ./abbreviations { Abbreviations }
 import ./cave as caves
+import ./runs as run_finder
+import ./settings
 import ./words
 import ./wrapping
 
@@ -23,6 +25,7 @@ pub var arrivals = 0
 pub live text = @saved.value.text
 live listed = Abbreviations(abbreviations.usual)
 pub live cave = caves.grow(@text.char_list(), @listed)
+pub live runs = run_finder.find(@cave.rhythms(), settings.similarity)
 pub live can_undo = @history.can_undo()
 pub live can_redo = @history.can_redo()
 

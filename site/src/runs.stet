@@ -1,4 +1,6 @@
 // Finding the places where prose turns monotonous.
+import json { Json }
+
 import ./marks { Mark }
 import ./spans { Span }
 
@@ -18,6 +20,8 @@ pub table PatternMatch | label: Str | meaning: Str {
 pub type Slack = Int where 0 <= it <= max_slack
 
 pub data Similarity { slack: Slack = 2, pattern: PatternMatch = :close }
+Similarity is Json
+PatternMatch is Json
 
 pub fn are_alike(a: Rhythm, b: Rhythm, similarity: Similarity) -> Bool {
   claim if result { a.length - b.length <= similarity.slack }
@@ -47,7 +51,7 @@ spec fn is_monotonous(rhythms: [Rhythm], from: Int, to: Int, similarity: Similar
   }
 }
 
-// Reads from the start, and makes each run as long as it can be.
+// Returns the runs in reading order. Where two would share a sentence, the longer one gets it.
 pub fn find(rhythms: [Rhythm], similarity: Similarity) -> List<Span> {
   // A run has at least four consecutive sentences, and each is like all the others.
   claim every run in result {
@@ -55,45 +59,117 @@ pub fn find(rhythms: [Rhythm], similarity: Similarity) -> List<Span> {
   }
 
   // No sentence is in two runs.
-  claim every i in 1..result.size { result[i - 1].to <= result[i].from }
-
-  // No monotony goes unseen: of any four alike sentences in a row, the first is in a run.
-  claim every first in 0..rhythms.size - 3 {
-    if is_monotonous(rhythms, first, first + 4, similarity) { result.any(run => run.has(first)) }
+  claim every a in result {
+    every b in result { a == b or not a.overlaps(b) }
   }
 
-  // A run doesn't stop while the next sentence would fit in it.
-  claim every run in result {
-    run.to == rhythms.size or not is_monotonous(rhythms, run.from, run.to + 1, similarity)
-  }
-
-  var found = List<Span>(), from: Size = 0
-  while from < rhythms.size {
-    to = end_of_likeness(rhythms, from, similarity)
-    if to - from >= shortest_run {
-      found.push(Span { from, to })
-      from = to
-    } else {
-      from += 1
+  // No monotony goes unseen: four or more alike sentences always meet a run that's at least as
+  // long.
+  claim every from in 0..rhythms.size {
+    every to in from + 4..=rhythms.size {
+      if is_monotonous(rhythms, from, to, similarity) { is_met(result, from, to - from) }
     }
   }
 
+  reaches = reaches_of(rhythms, similarity)
+  var longest: Size = 0
+  for from, reach in reaches { longest = max(longest, reach - from) }
+
+  var found = List<Span>()
+  for size in reverse shortest_run..longest + 1 {
+    invariant are_apart(found)
+    invariant every run in found { fits(run, reaches, size) }
+    invariant every from, reach in reaches {
+      every to in from + size..=reach { is_met(found, from, to - from) }
+    }
+
+    add_runs(edit found, reaches, size)
+  }
+
+  found.sort_by(run => run.from)
   found
 }
 
-// The first sentence after `from` that's unlike one of those before it, or else the end.
-fn end_of_likeness(rhythms: [Rhythm], from: Size, similarity: Similarity) -> Size {
-  require from < rhythms.size
-  claim from < result <= rhythms.size and is_monotonous(rhythms, from, result, similarity)
-  claim result == rhythms.size or not is_monotonous(rhythms, from, result + 1, similarity)
+// The run has at least `size` sentences, and ends while they're still alike.
+spec fn fits(run: Span, reaches: [Size], size: Int) -> Bool {
+  run.from < reaches.size and run.from + size <= run.to <= reaches[run.from]
+}
 
-  for next in from + 1..rhythms.size {
-    invariant is_monotonous(rhythms, from, next, similarity)
+spec fn are_apart(found: [Span]) -> Bool {
+  every a in found {
+    every b in found { a == b or not a.overlaps(b) }
+  }
+}
 
-    for earlier in from..next {
-      if not are_alike(rhythms[earlier], rhythms[next], similarity) { return next }
+// Some run of at least `size` sentences shares one with the `size` that start at `from`.
+spec fn is_met(found: [Span], from: Int, size: Int) -> Bool {
+  any run in found {
+    run.to - run.from >= size and run.from < from + size and from < run.to
+  }
+}
+
+// Adds every run of this size that there's still room for.
+fn add_runs(edit found: List<Span>, reaches: [Size], size: Size) {
+  proved require size > 0 and are_apart(found)
+  proved require every run in found { fits(run, reaches, size) }
+  claim are_apart(found) and (every run in old found { found.has(run) })
+  claim every run in found { fits(run, reaches, size) }
+  claim every from, reach in reaches { from + size > reach or is_met(found, from, size) }
+
+  for from, reach in reaches {
+    if from + size > reach { continue }
+    candidate = Span { from, to: from + size }
+    if not found.any(run => run.overlaps(candidate)) { found.push(candidate) }
+  }
+}
+
+// For each sentence, where the longest stretch of alike sentences that starts with it ends.
+fn reaches_of(rhythms: [Rhythm], similarity: Similarity) -> List<Size> {
+  claim result.size == rhythms.size
+  claim every from, reach in result { is_reach(rhythms, from, reach, similarity) }
+
+  var reaches = List<Size>.filled(rhythms.size, 0), reach: Size = rhythms.size
+  for from in reverse 0..rhythms.size {
+    invariant reaches.size == rhythms.size
+    invariant reach == (if from < rhythms.size { reaches[from] } else { rhythms.size })
+    invariant every later in from..rhythms.size {
+      is_reach(rhythms, later, reaches[later], similarity)
     }
+
+    reach = first_unlike(rhythms, from, reach, similarity)
+    reaches[from] = reach
   }
 
-  rhythms.size
+  reaches
+}
+
+spec fn is_reach(rhythms: [Rhythm], from: Int, reach: Int, similarity: Similarity) -> Bool {
+  from < reach <= rhythms.size
+    and is_monotonous(rhythms, from, reach, similarity)
+    and (reach == rhythms.size or not is_monotonous(rhythms, from, reach + 1, similarity))
+}
+
+// The first sentence between `from` and `limit` that's unlike the one at `from`, or else `limit`.
+fn first_unlike(rhythms: [Rhythm], from: Size, limit: Size, similarity: Similarity) -> Size {
+  require from < limit <= rhythms.size
+  claim from < result <= limit
+  claim every later in from + 1..result { are_alike(rhythms[from], rhythms[later], similarity) }
+  claim result == limit or not are_alike(rhythms[from], rhythms[result], similarity)
+
+  for later in from + 1..limit {
+    if not are_alike(rhythms[from], rhythms[later], similarity) { return later }
+  }
+
+  limit
+}
+
+// Which of the runs a sentence is in.
+pub fn holding(found: [Span], sentence: Int) -> Size? {
+  claim if result is some(number) {
+    found[number].has(sentence)
+  } else {
+    not found.any(run => run.has(sentence))
+  }
+
+  found.find_where(run => run.has(sentence)).map(number => Size(number))
 }

@@ -16,6 +16,11 @@ test "a run can start inside a stretch that was too short" {
   expect runs_of([5, 7, 7, 9, 9, 8], 2) == [(1, 6)]
 }
 
+test "a short run doesn't break up a longer one, but keeps what's left of its own" {
+  expect runs_of([4, 6, 6, 6, 7, 6, 6], 2) == [(1, 7)]
+  expect runs_of([4, 4, 4, 4, 6, 7, 7, 7, 7, 7], 2) == [(0, 4), (4, 10)]
+}
+
 test "two runs can touch" {
   expect runs_of([3, 3, 3, 3, 9, 9, 9, 9], 0) == [(0, 4), (4, 8)]
 }

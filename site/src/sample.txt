@@ -10,13 +10,13 @@ Then the roof fell away—simply left, like a guest who has had enough—and her
 
 “How long?” she whispered.
 
-“A finger’s width in a century, if the rain is kind,” he said. He had taken off his helmet, as people do in church. “That one was started before there was a word for water. Don’t touch it! The oil on your hand would stop it for good.”
+“A finger’s width in a century, if the rain is kind,” he said. He had taken off his helmet, as people do in church. “That one was started before there was a word for water. Don’t touch it! The oil from one hand would be enough to stop it for good.”
 
 The path turned left, and they followed it. The walls drew in, and they ducked their heads. The stream grew loud, and they stopped talking. The lamps burned low, and they changed the cells. The floor sloped down, and they went with it. By the time the passage opened again, Mara had counted nine hundred steps and lost faith in every one of them.
 
 The pool lay exactly where the cross had promised. It was so still that she took it at first for a hole, a second cavern hung upside down beneath the first, with its own pale spires and its own two small, astonished lights. On the far side stood a kitchen chair. Nothing else: no table, no bones, no chest of coins. Just a chair… green once, and furred now with crystal to the knees.
 
-She waded across. The water took her ankles, her shins, the last of her good sense; behind her the doctor was saying something about insurance. Under the seat, wrapped in oilcloth and tied with a bootlace, was a notebook. She knew the handwriting from forty birthday cards.
+She waded across. The water took her ankles, her shins, the last of her good sense; behind her the doctor was saying something about insurance. Under the seat, wrapped in oilcloth and tied with a bootlace, was a notebook. She knew the handwriting at once, from a drawer full of birthday cards.
 
 Monday was dry and very cold. Tuesday brought a little more water. Wednesday the big one dripped twice. Thursday there was no change. It went on like that for years, page upon page, a life’s worth of afternoons spent sitting in the dark and listening to a mountain make up its mind. And on the last page, at 4 p.m. on the day before the door was shut, there was a single line. It grew!
 

@@ -3,6 +3,7 @@ import browser
 
 import ./camera { Frame }
 import ./exhibit
+import ./manuscript
 import ./paint/picture
 
 fn watch_size(canvas: HTMLCanvasElement) {
@@ -25,12 +26,20 @@ fn sharp_pen(canvas: HTMLCanvasElement) -> CanvasRenderingContext2D? {
 }
 
 pub view Stage() {
+  live accents = picture.Accents { runs: manuscript.runs }
+
   task repaint {
-    restart on exhibit.pieces, exhibit.viewpoint
+    restart on exhibit.pieces, exhibit.viewpoint, @accents
 
     await next_draw()
     canvas = document.element("canvas#cave")
-    picture.paint(sharp_pen(canvas) else return, exhibit.cave, exhibit.pieces, exhibit.viewpoint)
+    picture.paint(
+      sharp_pen(canvas) else return,
+      exhibit.cave,
+      exhibit.pieces,
+      exhibit.viewpoint,
+      @accents,
+    )
   }
 
   <section class="stage" aria-label="The cave">

@@ -3,17 +3,30 @@ import browser
 
 import ../layout { Point, Ring }
 
-// Short sentences are sea green, and longer ones pass through blue and violet to rose.
-pub fn hue_of(length: Int) -> F64 { 165.0 + 150.0 * min(F64(length) / 42.0, 1.0).pow(0.9) }
+// `shade` is the lightness of the side that's turned away from the light.
+pub data Tint { hue: F64, saturation: Int, lightness: Int, shade: Int }
 
-pub fn paint_body(pen: CanvasRenderingContext2D, rings: [Ring], hue: F64) {
+// Short sentences are sea green, and longer ones pass through blue and violet to rose. Amber is
+// kept for the runs.
+pub fn tint_of(length: Int, glows: Bool) -> Tint {
+  if glows {
+    return Tint { hue: 38.0, saturation: 100, lightness: 64, shade: 44 }
+  }
+
+  hue = 165.0 + 150.0 * min(F64(length) / 42.0, 1.0).pow(0.9)
+  Tint { hue, saturation: 42, lightness: 56, shade: 18 }
+}
+
+pub fn Tint.color(self) -> Text { "hsl({@hue} {@saturation}% {@lightness}%)" }
+
+pub fn paint_body(pen: CanvasRenderingContext2D, rings: [Ring], tint: Tint) {
   outline(pen, rings)
-  pen.fill_style = "hsl({hue} 42% 56%)"
+  pen.fill_style = tint.color()
   pen.fill()
-  paint_facets(pen, rings, -1.0, 0, "hsl({hue - 14.0} 85% 90% / 0.62)")
-  paint_facets(pen, rings, -1.0, 1, "hsl({hue - 8.0} 80% 82% / 0.4)")
-  paint_facets(pen, rings, 1.0, 0, "hsl({hue + 10.0} 55% 20% / 0.34)")
-  paint_facets(pen, rings, 1.0, 1, "hsl({hue + 16.0} 55% 16% / 0.52)")
+  paint_facets(pen, rings, -1.0, 0, "hsl({tint.hue} 90% 90% / 0.62)")
+  paint_facets(pen, rings, -1.0, 1, "hsl({tint.hue} 90% 82% / 0.4)")
+  paint_facets(pen, rings, 1.0, 0, "hsl({tint.hue - 8.0} 80% {tint.shade}% / 0.32)")
+  paint_facets(pen, rings, 1.0, 1, "hsl({tint.hue - 14.0} 80% {tint.shade}% / 0.52)")
 }
 
 fn outline(pen: CanvasRenderingContext2D, rings: [Ring]) {

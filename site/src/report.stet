@@ -1,0 +1,61 @@
+// What the page says about a chapter and its runs, in figures and words.
+import unicode
+
+import ./cave { Cave, Segment }
+import ./runs { Similarity }
+import ./spans { Span }
+
+pub data Figure { key label: Text, value: Text }
+
+pub fn figures(cave: Cave, found: [Span]) -> List<Figure> {
+  (words, sentences) = (cave.word_count(), cave.segments.size)
+  glowing = found.sum(run => Int(run.size()))
+  [
+    Figure { label: "Words", value: words.with_commas() },
+    Figure { label: "Sentences", value: sentences.with_commas() },
+    Figure { label: "Average", value: (F64(words) / F64(max(sentences, 1))).to_fixed(1) },
+    Figure {
+      label: "Glowing",
+      value: "{(100.0 * F64(glowing) / F64(max(sentences, 1))).to_fixed(0)}%",
+    },
+  ]
+}
+
+pub fn word_count(count: Int) -> Text { count.with_noun("word", "words") }
+
+pub fn rule(similarity: Similarity) -> Text {
+  lengths = if similarity.slack == 0 {
+    "all of one length"
+  } else {
+    "all within {word_count(similarity.slack)} of each other"
+  }
+
+  "Four or more sentences in a row glow if they’re {lengths}, with {similarity.pattern.meaning}."
+}
+
+// As in "5 sentences of 7–9 words".
+pub fn title(run: [Segment]) -> Text {
+  require run.size > 0
+
+  lengths = run.map(segment => Int(segment.length())).sorted()
+  (least, most) = (lengths[0], lengths[lengths.size - 1])
+  range = if least == most { word_count(most) } else { "{least}–{most} words" }
+  "{run.size.with_commas()} sentences of {range}"
+}
+
+pub fn whereabouts(run: [Segment]) -> Text {
+  require run.size > 0
+
+  (first, last) = (run[0].strand + 1, run[run.size - 1].strand + 1)
+  if first == last { "Paragraph {first}" } else { "Paragraphs {first}–{last}" }
+}
+
+// Points out a word that most of a run's sentences open with, which makes it drone all the more.
+pub fn habit(run: [Segment]) -> Text? {
+  openings = run.map(segment => segment.sentence.words[0].text)
+  groups = openings.group_by(word => unicode.lower(word)).values()
+  commonest = try groups.max_by(group => group.size)
+  if 2 * commonest.size <= run.size { return none }
+  how_many = if commonest.size == run.size { "All" } else { "{commonest.size}" }
+  "{how_many} of them open with “{commonest[0]}”."
+}
