@@ -7,3 +7,5 @@
 .figures div:last-child dd { color: var(--glow) }
 
 .leaf { flex: 1; min-height: 0; margin: 0; padding: 1rem 1.1rem; overflow-y: auto }
+.leaves { flex: none; padding: 0 1.1rem }
+.leaf-content { margin: 0; padding: 0 }

@@ -1,15 +1,44 @@
 // The panel beside the cave.
+import widgets/tabs
+
+import ./editor { Editor }
 import ./manuscript
+import ./reader { Reader }
 import ./report
 import ./run_list { RunList }
 
+table Leaf | title: Str {
+  runs     | "Runs"
+  text     | "Text"
+}
+
 pub view Notebook() {
-  <aside class="notebook" aria-label="Notebook">
+  var leaf = Leaf.runs
+
+  <aside class="notebook" class.editing={manuscript.rewrite is not none} aria-label="Notebook">
     <dl class="figures">
       for figure in report.figures(manuscript.cave, manuscript.runs) {
         <div><dt>{figure.label}</dt><dd>{figure.value}</dd></div>
       }
     </dl>
-    <div class="leaf"><RunList/></div>
+    <tabs.Tabs
+      id="leaves"
+      class="leaves"
+      aria-label="Notebook"
+      items={Leaf.all}
+      selected={@leaf}
+      on.select={@leaf = value}
+    >
+      view label(leaf) { {leaf.title} }
+    </tabs.Tabs>
+    <div id="leaf" class="leaf" key={@leaf}>
+      <tabs.Panel id="leaves" class="leaf-content">
+        match @leaf {
+          :runs => <RunList/>
+          :text => <Reader/>
+        }
+      </tabs.Panel>
+    </div>
+    if manuscript.rewrite is some(rewrite) { <Editor rewrite={rewrite}/> }
   </aside>
 }

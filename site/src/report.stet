@@ -59,3 +59,27 @@ pub fn habit(run: [Segment]) -> Text? {
   how_many = if commonest.size == run.size { "All" } else { "{commonest.size}" }
   "{how_many} of them open with “{commonest[0]}”."
 }
+
+// Names the sentences that are being rewritten.
+pub fn heading(cave: Cave, chosen: Span) -> Text {
+  total = cave.segments.size.with_commas()
+  match chosen.size() {
+    0 => "Sentence removed"
+    1 => "Sentence {chosen.to.with_commas()} of {total}"
+    else => "Sentences {(chosen.from + 1).with_commas()}–{chosen.to.with_commas()} of {total}"
+  }
+}
+
+// As in "4 + 12 words, glowing in run 2".
+pub fn verdict(cave: Cave, found: [Span], chosen: Span) -> Text {
+  lengths = cave.segments[chosen.from..chosen.to].map(segment => Int(segment.length()))
+  size = match lengths {
+    [] => return "No words"
+    [only] => word_count(only)
+    _ if lengths.size > 5 => word_count(lengths.sum())
+    else => "{lengths.map(length => "{length}").join(" + ")} words"
+  }
+
+  number = found.find_where(run => run.overlaps(chosen)) else return size
+  "{size}, glowing in run {number + 1}"
+}

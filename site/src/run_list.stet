@@ -1,4 +1,5 @@
 // The glowing runs, and the controls for how alike their sentences have to be.
+import ./editor
 import ./manuscript
 import ./report
 import ./runs { PatternMatch, Slack }
@@ -63,8 +64,14 @@ view RunCard(number: Int, run: Span) {
     <ol>
       for i, segment in @segments.first_items(most_sentences_listed) key i {
         <li>
-          <span class="length">{segment.length()}</span>
-          <span class="words">{segment.sentence.text}</span>
+          <button
+            class="plain"
+            aria-current={manuscript.chosen.has(run.from + i)}
+            on.click={editor.open(run.from + i)}
+          >
+            <span class="length">{segment.length()}</span>
+            <span class="words">{segment.sentence.text}</span>
+          </button>
         </li>
       }
     </ol>

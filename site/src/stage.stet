@@ -26,7 +26,7 @@ fn sharp_pen(canvas: HTMLCanvasElement) -> CanvasRenderingContext2D? {
 }
 
 pub view Stage() {
-  live accents = picture.Accents { runs: manuscript.runs }
+  live accents = picture.Accents { runs: manuscript.runs, chosen: manuscript.chosen }
 
   task repaint {
     restart on exhibit.pieces, exhibit.viewpoint, @accents
@@ -46,6 +46,7 @@ pub view Stage() {
     <canvas
       id="cave"
       role="img"
+      tabindex="0"
       aria-busy={exhibit.is_growing}
       aria-label="A cave of {exhibit.cave.strands.size.with_noun("strand", "strands")}"
       on.mount={watch_size(element)}

@@ -29,6 +29,17 @@ pub fn paint_body(pen: CanvasRenderingContext2D, rings: [Ring], tint: Tint) {
   paint_facets(pen, rings, 1.0, 1, "hsl({tint.hue - 14.0} 80% {tint.shade}% / 0.52)")
 }
 
+// This goes under the body, which hides the inner half of each line.
+pub fn paint_rim(pen: CanvasRenderingContext2D, rings: [Ring], color: Str) {
+  outline(pen, rings)
+  pen.line_join = :round
+  for (width, ink) in [(18, "rgb(190 240 255 / 0.16)"), (9, color), (4, "#0b1122")] {
+    pen.line_width = width
+    pen.stroke_style = ink
+    pen.stroke()
+  }
+}
+
 fn outline(pen: CanvasRenderingContext2D, rings: [Ring]) {
   pen.begin_path()
   for ring in rings { pen.line_to(ring.center.x - ring.radius, ring.center.y) }

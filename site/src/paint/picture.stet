@@ -12,7 +12,7 @@ import ./glow
 import ./minerals
 
 // The segments that stand out.
-pub data Accents { runs: List<Span> }
+pub data Accents { runs: List<Span>, chosen: Span }
 
 pub fn paint(
   pen: CanvasRenderingContext2D,
@@ -30,6 +30,7 @@ pub fn paint(
   for piece in pieces {
     length = cave.segments[piece.segment].length()
     minerals.paint_trickle(pen, piece.to_come)
+    if accents.chosen.has(piece.segment) { minerals.paint_rim(pen, piece.rings, "#ffffff") }
     minerals.paint_body(pen, piece.rings, minerals.tint_of(length, glows(piece, accents)))
   }
 

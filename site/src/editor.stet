@@ -1,0 +1,72 @@
+// Where a sentence is rewritten. The cave follows every keystroke.
+import icons { Icon }
+
+import ./manuscript
+import ./report
+import ./rewriting { Rewrite }
+
+pub fn open(segment: Int) {
+  manuscript.begin_rewrite(segment)
+  Window.focus("draft")
+}
+
+// The focus would be lost with the editor, so it goes to the cave.
+fn close() {
+  manuscript.finish_rewrite()
+  Window.focus("cave")
+}
+
+pub view Editor(rewrite: Rewrite) {
+  live chosen = manuscript.chosen
+  live count = manuscript.cave.segments.size
+
+  <section class="editor" aria-label="Editor" on.keydown.escape={close()}>
+    <header>
+      <h2>{report.heading(manuscript.cave, @chosen)}</h2>
+      <button
+        class="ghost icon small"
+        aria-label="Previous sentence"
+        disabled={@chosen.from == 0}
+        on.click={open(@chosen.from - 1)}
+      >
+        <Icon name={icons.chevron_left}/>
+      </button>
+      <button
+        class="ghost icon small"
+        aria-label="Next sentence"
+        disabled={@chosen.to >= @count}
+        on.click={open(@chosen.to)}
+      >
+        <Icon name={icons.chevron_right}/>
+      </button>
+    </header>
+    <textarea
+      id="draft"
+      aria-label="Sentence"
+      value={rewrite.draft}
+      on.input={manuscript.set_draft(value)}
+      on.keydown.enter.prevent={close()}
+    ></textarea>
+    <footer>
+      <p role="status">
+        if rewrite.runs_on(manuscript.cave) {
+          "With no ending, this runs on into the next sentence."
+        } else {
+          {report.verdict(manuscript.cave, manuscript.runs, @chosen)}
+        }
+      </p>
+      if rewrite.is_changed() {
+        <button
+          class="ghost small"
+          on.click={
+            manuscript.revert_draft()
+            Window.focus("draft")
+          }
+        >
+          "Revert"
+        </button>
+      }
+      <button class="small" on.click={close()}>"Done"</button>
+    </footer>
+  </section>
+}
