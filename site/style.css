@@ -24,3 +24,6 @@ body { margin: 0 }
 
 .workspace { display: block; height: 100%; padding: 0; border: 0; border-radius: 0 }
 .workspace.dropping { opacity: 0.6 }
+
+/* In the usual corner, a toast would cover the editor. */
+.toasts { --toasts-inset: auto auto 4rem 0.75rem }

@@ -1,25 +1,107 @@
-// Which part of the cave is in view.
-import extra/gestures { Placement }
+// Which part of the cave is in view. A Placement says where its top left corner is on the screen.
+import extra/gestures { Motion, Placement }
 
-import ./layout { Layout }
+import ./layout { Layout, Point }
 
 // These are in screen pixels.
 pub const ceiling_height = 72.0
-const floor_height = 70.0
-const side_margin = 24.0
+pub const floor_height = 84.0
+pub const side_margin = 24.0
 
 pub data Frame { width: F64, height: F64 }
 
-// The view to start from. It shows everything, unless that would be too small to make out.
-pub fn home(layout: Layout, frame: Frame) -> Placement {
-  // Rounding the depth up keeps the view still while a sentence is edited.
-  depth = (layout.depth / 10.0).floor() * 10.0 + 10.0
-  fits_depth = (frame.height - ceiling_height - floor_height) / depth
-  fits_width = (frame.width - 2.0 * side_margin) / max(layout.width, 1.0)
-  scale = min(fits_depth, max(fits_width, 4.0)).clamp(2.5, 18.0)
+// Something to look round: its size in its own units, and the scales that it can be seen at.
+pub data Room { frame: Frame, width: F64, depth: F64, least: F64, first: F64, most: F64 }
+
+// The first view of a cave shows all of it, unless that would be too small to make out.
+pub fn room_of(layout: Layout, frame: Frame) -> Room {
+  fits_depth = max(frame.height - ceiling_height - floor_height, 40.0) / max(layout.depth, 1.0)
+  fits_width = max(frame.width - 2.0 * side_margin, 40.0) / max(layout.width, 1.0)
+  first = min(fits_depth, max(fits_width, 4.0)).clamp(2.0, 18.0)
+  least = min(fits_depth, fits_width).clamp(0.4, first)
+  Room { frame, width: layout.width, depth: layout.depth, least, first, most: 24.0 }
+}
+
+pub fn Room.home(self) -> Placement {
+  @confine(Placement { x: side_margin, y: ceiling_height, scale: @first })
+}
+
+// The nearest placement that keeps the room in view.
+pub fn Room.confine(self, wanted: Placement) -> Placement {
+  scale = wanted.scale.clamp(@least, @most)
+  travel = @travel(scale)
+  highest = min(@frame.height - floor_height - @depth * scale, ceiling_height)
+  x = if travel > 0.0 {
+    wanted.x.clamp(side_margin - travel, side_margin)
+  } else {
+    side_margin - travel / 2.0
+  }
+
+  Placement { x, y: wanted.y.clamp(highest, ceiling_height), scale }
+}
+
+// How many pixels of the room's width don't fit in the frame.
+fn Room.travel(self, scale: F64) -> F64 { @width * scale + 2.0 * side_margin - @frame.width }
+
+pub fn Room.after(self, start: Placement, motion: Motion) -> Placement {
+  var moved = start
+  moved.follow(motion, min_scale: @least, max_scale: @most)
+
+  // Most mice have one wheel, so it goes sideways when there's nothing above or below.
+  is_wheel = motion.pointer_count == 0 and motion.scale == 1.0
+  if is_wheel and @depth * start.scale <= @frame.height - ceiling_height - floor_height + 1.0 {
+    moved.x += motion.dy
+  }
+
+  @confine(moved)
+}
+
+// Moves a point of the room to the middle, if it's out of view or close to the edge.
+pub fn Room.showing(self, start: Placement, point: Point) -> Placement {
+  var moved = start
+  (x, y) = (start.x + point.x * start.scale, start.y + point.y * start.scale)
+  if not (2.0 * side_margin <= x <= @frame.width - side_margin) {
+    moved.x += @frame.width / 2.0 - x
+  }
+
+  if not (side_margin <= y <= @frame.height - floor_height) { moved.y += @frame.height / 2.0 - y }
+  @confine(moved)
+}
+
+// How far along the room the view is, from 0 to 1, or none if the whole width is in view.
+pub fn Room.progress(self, placement: Placement) -> F64? {
+  travel = @travel(placement.scale)
+  if travel < 1.0 { none } else { (side_margin - placement.x) / travel }
+}
+
+pub fn Room.at_progress(self, start: Placement, progress: F64) -> Placement {
+  @confine(Placement { ..start, x: side_margin - progress * @travel(start.scale) })
+}
+
+// A view of a room, which stays at home until it's moved. It can jump, or glide.
+pub type Lens { sought: Placement? = none, start: Placement = Placement {}, glided: F64 = 1.0 }
+
+pub fn Lens.new() -> Lens { Lens {} }
+
+pub fn Lens.goal(self, room: Room) -> Placement { room.confine(@sought else room.home()) }
+
+pub fn Lens.is_gliding(self) -> Bool { @glided < 1.0 }
+
+pub fn Lens.placement(self, room: Room) -> Placement {
+  goal = @goal(room)
+  if not @is_gliding() { return goal }
+  left = (1.0 - @glided).powi(3)
   Placement {
-    x: max(side_margin, (frame.width - layout.width * scale) / 2.0),
-    y: ceiling_height,
-    scale,
+    x: goal.x + (@start.x - goal.x) * left,
+    y: goal.y + (@start.y - goal.y) * left,
+    scale: goal.scale + (@start.scale - goal.scale) * left,
   }
 }
+
+pub fn Lens.jump(edit self, goal: Placement) { self = Lens { sought: goal } }
+
+pub fn Lens.glide(edit self, room: Room, goal: Placement) {
+  self = Lens { sought: goal, start: @placement(room), glided: 0.0 }
+}
+
+pub fn Lens.advance(edit self, seconds: F64) { @glided = min(@glided + seconds / 0.45, 1.0) }

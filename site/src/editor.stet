@@ -50,7 +50,7 @@ pub view Editor(rewrite: Rewrite) {
     <footer>
       <p role="status">
         if rewrite.runs_on(manuscript.cave) {
-          "With no ending, this runs on into the next sentence."
+          "With no ending, this will run on into the next sentence."
         } else {
           {report.verdict(manuscript.cave, manuscript.runs, @chosen)}
         }

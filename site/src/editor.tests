@@ -43,12 +43,23 @@ test "a sentence can be split, left unfinished, removed and put back" {
   expect said(tab) == ["Sentences 2–3 of 6", "1 + 7 words"]
   expect tab.texts(css(".chosen")) == ["Rain.", "It came through the roof all night."]
   tab.type("Sentence", "Rain")
-  expect said(tab) == ["Sentence 2 of 4", "With no ending, this runs on into the next sentence."]
+  expect said(tab)
+    == ["Sentence 2 of 5", "With no ending, this will run on into the next sentence."]
   tab.type("Sentence", "")
   expect said(tab) == ["Sentence removed", "No words"]
   expect chapter(tab) == drone.replace("We got wet. ", "")
   tab.click("Revert")
   expect chapter(tab) == drone and tab.value("Sentence") == "We got wet."
+}
+
+test "a sentence that's left without an ending joins the next" {
+  tab = open_with("One. Two. Three.")
+  open_sentence(tab, "One.")
+  tab.type("Sentence", "Half,")
+  expect tab.texts(css(".sentence")) == ["Half,", "Two.", "Three."]
+  tab.click("Done")
+  expect tab.texts(css(".sentence")) == ["Half, Two.", "Three."]
+  expect chapter(tab) == "Half, Two. Three."
 }
 
 test "moving to another sentence keeps the edit, and each sentence is one step to undo" {

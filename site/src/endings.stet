@@ -6,6 +6,9 @@ import ./marks { Mark }
 import ./spans { Span }
 import ./words
 
+// Unicode's line separator, which is a space that ends a sentence without any punctuation.
+pub const sentence_break: Char = '\u{2028}'
+
 const speech_verbs: List<Text> = [
   "said", "says", "asked", "asks", "cried", "called", "shouted", "whispered", "replied", "answered",
   "muttered", "yelled", "demanded", "exclaimed",
@@ -63,6 +66,7 @@ fn is_initial(word: Word) -> Bool {
 // Whether a sentence ends after `word`, given the words that follow it in its paragraph.
 pub fn ends_sentence(word: Word, rest: [Word], listed: Abbreviations) -> Bool {
   next = rest.first() else return true
+  if word.gap.has(sentence_break) and not word.is_listed(listed) { return true }
   match word.mark {
     some(:stop) => not word.is_listed(listed)
     some(:ellipsis) => not word.is_listed(listed) and starts_with_capital(next) and next.text != "I"

@@ -1,25 +1,17 @@
-// The cave as it's on show: how far it has grown, and where it's seen from.
-import ./camera { Frame }
+// The cave as it's on show: where its segments hang, and how far they've grown.
 import ./cave { Cave }
 import ./growth
 import ./layout as layouts
 import ./manuscript
 import ./motion
-import ./scene { Viewpoint }
-
-pub var frame = Frame { width: 900.0, height: 600.0 }
 
 // This follows the manuscript's cave, and always changes together with `grown`.
 pub var cave = Cave {}
-var grown = List<F64>()
+pub var grown = List<F64>()
 var arrivals_seen = 0
 
-live layout = layouts.hang(@cave)
+pub live layout = layouts.hang(@cave)
 pub live is_growing = not growth.is_complete(@grown, @cave)
-pub live viewpoint = Viewpoint { frame: @frame, cave: camera.home(@layout, @frame) }
-pub live pieces = scene.pieces(@layout, @grown, @viewpoint)
-
-pub fn resize(frame: Frame) { @frame = frame }
 
 task follow_manuscript {
   restart on manuscript.cave, manuscript.arrivals

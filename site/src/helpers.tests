@@ -1,5 +1,5 @@
 // Steps that the page tests share.
-import test_tabs { BrowserTab, css, open_blank_tab }
+import test_tabs { BrowserTab, TestColor, css, open_blank_tab }
 
 // Opens the page with nothing animated, so that there's nothing to wait for.
 pub fn open_still() -> BrowserTab {
@@ -18,7 +18,7 @@ pub fn open_with(text: Str) -> BrowserTab {
 
 pub fn paste_chapter(tab: BrowserTab, text: Str) {
   tab.click("Paste a chapter")
-  tab.type("Your chapter", text)
+  tab.paste("Your chapter", text)
   tab.click("Grow it")
 }
 
@@ -28,3 +28,13 @@ pub fn chapter(tab: BrowserTab) -> Text {
 }
 
 pub fn description(tab: BrowserTab) -> Text { tab.name_of(css("#cave")) }
+
+// What the cave says is at this point of the canvas: a length and a sentence, or nothing.
+pub fn label_at(tab: BrowserTab, x: F64, y: F64) -> List<Text> {
+  tab.point_at(css("#cave"), x, y)
+  tab.texts(css(".label b")) + tab.texts(css(".label p"))
+}
+
+pub fn is_amber(color: TestColor) -> Bool {
+  color.r > 220 and color.r > color.g + 15 and color.g > color.b
+}

@@ -27,7 +27,7 @@ pub var arrivals = 0
 
 pub live text = @saved.value.text
 live listed = Abbreviations(abbreviations.usual)
-pub live cave = caves.grow(@text.char_list(), @listed)
+pub live cave = caves.grow(@rewrite?.preview() else @text.char_list(), @listed)
 pub live runs = run_finder.find(@cave.rhythms(), settings.similarity)
 
 // The segments that are being rewritten, if any.

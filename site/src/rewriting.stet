@@ -1,5 +1,6 @@
 // One sentence being rewritten, with the rest of the chapter held still round it.
 import ./cave { Cave }
+import ./endings
 import ./spans { Span }
 
 pub type Rewrite {
@@ -40,6 +41,20 @@ pub fn Rewrite.chapter(self) -> List<Char> {
   @before + @draft.char_list() + @after
 }
 
+// The chapter to grow meanwhile. A half-typed sentence has no full stop, and would swallow the next
+// one, so this holds them apart. Every character stays where it is in `chapter`.
+pub fn Rewrite.preview(self) -> List<Char> {
+  claim result.size == @chapter().size
+
+  var chars = @chapter()
+  end = @place().to
+  if @is_changed() and not @draft.is_blank() and chars.get(end) == ' ' {
+    chars[end] = endings.sentence_break
+  }
+
+  chars
+}
+
 fn Rewrite.place(self) -> Span {
   Span { from: @before.size, to: @before.size + @draft.char_count() }
 }
@@ -51,8 +66,12 @@ pub fn Rewrite.segments(self, cave: Cave) -> Span {
   Span { from, to: from + cave.segments[from..].count(segment => segment.place.from < place.to) }
 }
 
-// Whether the draft's last sentence has swallowed the one after it, for want of an ending.
+// Whether the draft has no ending, so that it's going to be one sentence with the next.
 pub fn Rewrite.runs_on(self, cave: Cave) -> Bool {
   grown = @segments(cave)
-  grown.size() > 0 and cave.segments[grown.to - 1].place.to > @place().to
+  if grown.size() == 0 { return false }
+  last = cave.segments[grown.to - 1]
+  if last.place.to > @place().to { return true }
+  cave.segments.get(grown.to)?.strand == last.strand
+    and last.sentence.words.last()?.mark is not some(:stop | :question | :exclamation | :ellipsis)
 }

@@ -14,7 +14,7 @@
 .run-number { min-width: 1.35rem; padding: 0 0.3rem; border-radius: 1rem; font-size: 0.8rem; font-weight: 700; line-height: 1.35rem; color: #2a1700; text-align: center; background: var(--glow); box-shadow: 0 0 0.7rem rgb(255 170 60 / 0.6) }
 .run ol { margin: 0; padding: 0; list-style: none }
 .run li { margin: 0 }
-.run button { display: flex; align-items: baseline; gap: 0.55rem; width: 100%; padding: 0.12rem 0.35rem; border-radius: 0.3rem; text-align: start }
+.run button { display: flex; justify-content: start; align-items: baseline; gap: 0.55rem; width: 100%; padding: 0.12rem 0.35rem; border-radius: 0.3rem; text-align: start }
 .run button:hover { background: rgb(255 255 255 / 0.08) }
 .run button[aria-current="true"] { background: rgb(95 208 214 / 0.22) }
 .length { flex: none; width: 1.35rem; font-size: 0.8rem; font-variant-numeric: tabular-nums; color: var(--glow); text-align: center }

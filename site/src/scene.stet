@@ -7,6 +7,9 @@ import ./layout { Layout, Point, Ring }
 // How far a crystal or a glow may reach from its segment's root, in words.
 const reach = 24.0
 
+// In pixels.
+const aiming_slack = 12.0
+
 // `rings` is the part of the segment that has grown, and `to_come` is the rest.
 pub data Piece { segment: Size, rings: List<Ring>, to_come: List<Ring>, whole_words: Size }
 
@@ -47,4 +50,23 @@ fn project(ring: Ring, placement: Placement) -> Ring {
     center: Point { x: placement.x, y: placement.y } + ring.center * placement.scale,
     radius: ring.radius * placement.scale,
   }
+}
+
+// The segment that's under a point or nearly so, since a thin one is hard to hit.
+pub fn segment_at(pieces: [Piece], point: Point) -> Size? {
+  nearest = try pieces
+    .filter(piece => piece.whole_words > 0)
+    .min_by(piece => gap_to(piece, point).ordered_bits())
+  if gap_to(nearest, point) <= aiming_slack { nearest.segment } else { none }
+}
+
+// How far a point is outside a piece, which is negative if it's inside.
+fn gap_to(piece: Piece, point: Point) -> F64 {
+  (top, bottom) = (piece.rings[0], piece.rings[piece.rings.size - 1])
+  level = point.y.clamp(top.center.y, bottom.center.y)
+  below = piece.rings.partition_point(ring => ring.center.y < level).clamp(1, piece.rings.size - 1)
+  (upper, lower) = (piece.rings[below - 1], piece.rings[below])
+  ring = upper.toward(lower, (level - upper.center.y) / max(lower.center.y - upper.center.y, 0.001))
+  across = (point.x - ring.center.x).abs() - ring.radius
+  if level == point.y { across } else { max(across, 0.0) + (point.y - level).abs() }
 }

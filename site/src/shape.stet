@@ -5,7 +5,7 @@ import unicode
 import ./marks { Mark }
 import ./sentences { Sentence }
 
-const steepest = 75
+const steepest = 62
 const first_lean = 34
 
 // Degrees from straight down, so that no step can grow back toward the ceiling.

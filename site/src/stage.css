@@ -1,2 +1,16 @@
 .stage { position: relative; height: 100%; min-height: 0; overflow: hidden; background: #0b1122 }
-canvas { position: absolute; inset: 0; width: 100%; height: 100% }
+canvas { position: absolute; inset: 0; width: 100%; height: 100%; outline-offset: -2px; cursor: grab; touch-action: none }
+canvas:active { cursor: grabbing }
+canvas.pointing { cursor: pointer }
+
+.bare { position: absolute; inset: 40% 1.5rem auto; font: italic 1.3rem var(--font-prose); text-align: center; pointer-events: none }
+
+.label { position: absolute; z-index: 1; width: max-content; max-width: min(22rem, 45%); padding: 0.5rem 0.75rem 0.6rem; border: 1px solid #3a4a75; border-radius: 0.5rem; background: rgb(10 15 30 / 0.94); pointer-events: none; translate: var(--across, 1.1rem) var(--down, 0.6rem) }
+.label.leftward { --across: calc(-100% - 1.1rem) }
+.label.upward { --down: calc(-100% - 0.6rem) }
+.label b { font-size: 0.78rem; color: var(--primary-text) }
+.label p { display: -webkit-box; margin: 0; overflow: hidden; font: 1rem/1.4 var(--font-prose); overflow-wrap: anywhere; -webkit-box-orient: vertical; -webkit-line-clamp: 8 }
+
+footer { position: absolute; inset: auto 0 0; display: flex; align-items: center; gap: 1rem; height: 4.5rem; padding: 1.5rem 8.5rem 0 0.75rem; background: linear-gradient(transparent, rgb(6 10 20 / 0.9) 55%); pointer-events: none }
+footer input { flex: 1; min-width: 0; pointer-events: auto }
+.hint { margin: 0; font-size: 0.85rem; color: #aebbd6; text-shadow: 0 0 0.4rem #000 }

@@ -1,13 +1,32 @@
-// The canvas that shows the cave.
+// The canvas that shows the cave, and the ways to move round it.
 import browser
+import extra/gestures
+import extra/zoomable/buttons { Buttons }
 
 import ./camera { Frame }
+import ./cave { Segment }
+import ./editor
 import ./exhibit
+import ./layout { Point }
 import ./manuscript
 import ./paint/picture
+import ./report
+import ./scene
+import ./viewing
 
-fn watch_size(canvas: HTMLCanvasElement) {
-  ResizeObserver(_ => exhibit.resize(frame_of(canvas))).observe(canvas)
+const walk_steps = 1000
+
+var pointers = gestures.Pointers.new()
+
+// Where a mouse is resting. It's none during a drag.
+var pointer: Point? = none
+
+live pointed = if @pointer is some(point) { scene.segment_at(viewing.pieces, point) } else { none }
+
+live accents = picture.Accents {
+  runs: manuscript.runs,
+  chosen: manuscript.chosen,
+  pointed: @pointed,
 }
 
 fn frame_of(canvas: HTMLCanvasElement) -> Frame {
@@ -17,7 +36,7 @@ fn frame_of(canvas: HTMLCanvasElement) -> Frame {
 // Gives the canvas one pixel for each of the screen's, and returns a pen that counts in CSS pixels.
 fn sharp_pen(canvas: HTMLCanvasElement) -> CanvasRenderingContext2D? {
   ratio = window.device_pixel_ratio
-  (width, height) = ((exhibit.frame.width * ratio).round(), (exhibit.frame.height * ratio).round())
+  (width, height) = ((viewing.frame.width * ratio).round(), (viewing.frame.height * ratio).round())
   if F64(canvas.width) != width { canvas.width = width }
   if F64(canvas.height) != height { canvas.height = height }
   pen = try canvas.get_context("2d")
@@ -25,21 +44,39 @@ fn sharp_pen(canvas: HTMLCanvasElement) -> CanvasRenderingContext2D? {
   pen
 }
 
-pub view Stage() {
-  live accents = picture.Accents { runs: manuscript.runs, chosen: manuscript.chosen }
+fn move(event: PointerEvent) {
+  if @pointers.move(event) is some(motion) { viewing.drag(motion) }
+  is_resting = @pointers.count() == 0 and not event.touch
+  @pointer = if is_resting { Point { x: event.x, y: event.y } } else { none }
+}
 
+fn lift(event: PointerEvent) {
+  if not @pointers.lift(event) { return }
+  match scene.segment_at(viewing.pieces, Point { x: event.x, y: event.y }) {
+    // On a phone, taking the focus would put the keyboard over the cave.
+    some(segment) if event.touch => manuscript.begin_rewrite(segment)
+    some(segment) => editor.open(segment)
+    none => manuscript.finish_rewrite()
+  }
+}
+
+fn press(event: KeyEvent) {
+  if event.key == "Enter" {
+    editor.open(viewing.pieces.first()?.segment else return)
+  } else {
+    viewing.step(gestures.key(event, viewing.frame.width, viewing.frame.height) else return)
+  }
+
+  event.prevent_default()
+}
+
+pub view Stage() {
   task repaint {
-    restart on exhibit.pieces, exhibit.viewpoint, @accents
+    restart on viewing.pieces, viewing.viewpoint, @accents, exhibit.cave
 
     await next_draw()
-    canvas = document.element("canvas#cave")
-    picture.paint(
-      sharp_pen(canvas) else return,
-      exhibit.cave,
-      exhibit.pieces,
-      exhibit.viewpoint,
-      @accents,
-    )
+    pen = sharp_pen(document.element("canvas#cave")) else return
+    picture.paint(pen, exhibit.cave, viewing.pieces, viewing.viewpoint, @accents)
   }
 
   <section class="stage" aria-label="The cave">
@@ -47,9 +84,62 @@ pub view Stage() {
       id="cave"
       role="img"
       tabindex="0"
+      class.pointing={@pointed is not none}
       aria-busy={exhibit.is_growing}
       aria-label="A cave of {exhibit.cave.strands.size.with_noun("strand", "strands")}"
-      on.mount={watch_size(element)}
+      on.mount={ResizeObserver(_ => viewing.resize(frame_of(element))).observe(element)}
+      on.pointerdown={if event.button == 0 { @pointers.press(event) }}
+      on.pointermove={move(event)}
+      on.pointerup={lift(event)}
+      on.pointercancel={@pointers.cancel(event)}
+      on.pointerleave={@pointer = none}
+      on.wheel.prevent={viewing.drag(gestures.wheel(event))}
+      on.keydown={press(event)}
     ></canvas>
+    if exhibit.cave.segments.is_empty() {
+      <p class="bare">"The ceiling is bare. Paste a chapter, and watch it grow."</p>
+    }
+    if @pointer is some(point) and @pointed is some(index) {
+      <Label segment={exhibit.cave.segments[index]} point={point}/>
+    }
+    <Footer/>
+    <Buttons
+      can_zoom_in={viewing.can_zoom_in}
+      can_zoom_out={viewing.can_zoom_out}
+      on.zoom={viewing.zoom(value)}
+    />
   </section>
+}
+
+// The label opens toward the middle of the frame, so that it's never cut off.
+view Label(segment: Segment, point: Point) {
+  <div
+    class="label"
+    class.leftward={point.x > viewing.frame.width / 2.0}
+    class.upward={point.y > viewing.frame.height / 2.0}
+    style.left="{point.x}px"
+    style.top="{point.y}px"
+  >
+    <b>{report.word_count(segment.length())}</b>
+    <p>{segment.sentence.text}</p>
+  </div>
+}
+
+view Footer() {
+  <footer>
+    if viewing.progress is some(progress) {
+      <input
+        type="range"
+        aria-label="Walk through the chapter"
+        min="0"
+        max={walk_steps}
+        value={(progress * F64(walk_steps)).round().to_int_clamped()}
+        on.input={viewing.walk(F64(value) / F64(walk_steps))}
+      />
+    } else {
+      <p class="hint">
+        "Each strand is a paragraph, and each piece a sentence. Click one to rewrite it."
+      </p>
+    }
+  </footer>
 }

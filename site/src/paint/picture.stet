@@ -9,10 +9,15 @@ import ../spans { Span }
 import ./backdrop
 import ./crystals
 import ./glow
+import ./lettering
 import ./minerals
 
+// The scales, in pixels to a word, at which there's room for paragraphs' numbers and for words.
+const least_for_numbers = 1.8
+const least_for_words = 16.0
+
 // The segments that stand out.
-pub data Accents { runs: List<Span>, chosen: Span }
+pub data Accents { runs: List<Span>, chosen: Span, pointed: Size? }
 
 pub fn paint(
   pen: CanvasRenderingContext2D,
@@ -25,21 +30,40 @@ pub fn paint(
   roots = pieces.filter(piece => is_root(cave, piece)).map(piece => piece.rings[0])
   backdrop.paint_ceiling(pen, viewpoint.frame, viewpoint.cave, roots)
   glowing = pieces.filter(piece => piece.whole_words > 0 and glows(piece, accents))
-  glow.paint_halo(pen, glowing, 11.0 * viewpoint.cave.scale, 1.0)
-
+  glow.paint_halo(pen, glowing, min(11.0 * viewpoint.cave.scale, 130.0), 1.0)
   for piece in pieces {
-    length = cave.segments[piece.segment].length()
-    minerals.paint_trickle(pen, piece.to_come)
-    if accents.chosen.has(piece.segment) { minerals.paint_rim(pen, piece.rings, "#ffffff") }
-    minerals.paint_body(pen, piece.rings, minerals.tint_of(length, glows(piece, accents)))
+    paint_piece(pen, cave.segments[piece.segment], piece, accents)
   }
 
   for piece in pieces {
     paint_crystals(pen, cave.segments[piece.segment], piece, viewpoint)
-    if piece.growing_tip() is some(tip) { minerals.paint_spark(pen, tip) }
   }
 
+  for piece in pieces { paint_lettering(pen, cave, piece, viewpoint.cave.scale) }
   paint_run_numbers(pen, cave, glowing, accents)
+}
+
+fn paint_piece(pen: CanvasRenderingContext2D, segment: Segment, piece: Piece, accents: Accents) {
+  minerals.paint_trickle(pen, piece.to_come)
+  if accents.chosen.has(piece.segment) {
+    minerals.paint_rim(pen, piece.rings, "#ffffff")
+  } else if accents.pointed == piece.segment {
+    minerals.paint_rim(pen, piece.rings, "#7fa3c4")
+  }
+
+  minerals.paint_body(pen, piece.rings, minerals.tint_of(segment.length(), glows(piece, accents)))
+  if piece.growing_tip() is some(tip) { minerals.paint_spark(pen, tip) }
+}
+
+fn paint_lettering(pen: CanvasRenderingContext2D, cave: Cave, piece: Piece, scale: F64) {
+  segment = cave.segments[piece.segment]
+  if scale >= least_for_numbers and is_root(cave, piece) {
+    lettering.paint_paragraph_number(pen, segment.strand + 1, piece.rings[0].center)
+  }
+
+  if scale >= least_for_words {
+    lettering.paint_words(pen, segment.sentence.words[..piece.whole_words], piece.rings, scale)
+  }
 }
 
 fn glows(piece: Piece, accents: Accents) -> Bool {

@@ -1,0 +1,30 @@
+// The numbers and words that are written in the cave.
+import browser
+
+import ../endings { Word }
+import ../layout { Point, Ring }
+
+pub fn paint_paragraph_number(pen: CanvasRenderingContext2D, number: Int, root: Point) {
+  pen.font = "11px system-ui, sans-serif"
+  pen.text_align = :center
+  pen.text_baseline = :middle
+  pen.fill_style = "#b4c0e0"
+  pen.fill_text("{number}", root.x, root.y - 26.0)
+}
+
+// Close up, each word is written beside the band that it grew. `unit` is the pixels to a word.
+pub fn paint_words(pen: CanvasRenderingContext2D, words: [Word], rings: [Ring], unit: F64) {
+  pen.font = "{min(unit * 0.66, 15.0)}px Georgia, 'Liberation Serif', serif"
+  pen.text_align = :left
+  pen.text_baseline = :middle
+  pen.line_width = 3
+  pen.line_join = :round
+  pen.stroke_style = "rgb(10 16 34 / 0.75)"
+  pen.fill_style = "#e4ebfa"
+  for i, word in words {
+    band = rings[i].toward(rings[i + 1], 0.5)
+    x = band.center.x + max(rings[i].radius, rings[i + 1].radius) + unit * 0.6
+    pen.stroke_text(word.text, x, band.center.y, max_width: 7.0 * unit)
+    pen.fill_text(word.text, x, band.center.y, max_width: 7.0 * unit)
+  }
+}

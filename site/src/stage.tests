@@ -1,0 +1,85 @@
+import test_tabs { BrowserTab, css, open_tab, role, wait }
+
+import ./helpers { is_amber, label_at, open_with, paste_chapter }
+
+with test_tabs
+
+// One short paragraph hangs in the middle, from 72 pixels down, at 18 pixels to a word.
+const drone = "We went down. We got wet. We saw it. We came up. It was over at last and we slept."
+
+fn middle(tab: BrowserTab) -> F64 { tab.bounding_box(css("#cave")).width / 2.0 }
+
+fn depth_of(words: F64) -> F64 { 72.0 + 18.0 * words }
+
+fn glows_at(tab: BrowserTab, words: F64) -> Bool {
+  is_amber(tab.color_at(css("#cave"), middle(tab), depth_of(words)))
+}
+
+test "each sentence hangs at the depth that its words put it" {
+  tab = open_with(drone)
+  expect label_at(tab, middle(tab), depth_of(2.7)) == ["3 words", "We went down."]
+  expect label_at(tab, middle(tab), depth_of(3.2)) == ["3 words", "We got wet."]
+  expect label_at(tab, middle(tab), depth_of(19.5))
+    == ["8 words", "It was over at last and we slept."]
+  expect label_at(tab, middle(tab), depth_of(21.5)) == []
+  expect label_at(tab, middle(tab) + 100.0, depth_of(5.0)) == []
+}
+
+test "just the run is painted amber, until a click and a rewrite put it out" {
+  tab = open_with(drone)
+  expect [1.5, 4.5, 7.5, 10.5, 14.0].map(words => glows_at(tab, words))
+    == [true, true, true, true, false]
+  tab.point_at(css("#cave"), middle(tab), depth_of(7.5))
+  tab.pointer_down()
+  tab.pointer_up()
+  expect tab.value("Sentence") == "We saw it." and tab.is_focused("Sentence")
+  tab.type("Sentence", "We saw what we had come for.")
+  expect not glows_at(tab, 1.5)
+  expect label_at(tab, middle(tab), depth_of(12.0)) == ["7 words", "We saw what we had come for."]
+}
+
+test "a rewritten piece regrows, while those round it stand" {
+  tab = open_tab("/")
+  tab.set_frame_rate(10)
+  paste_chapter(tab, drone)
+  wait(2s)
+  tab.click(css(".run .words", text: "We got wet."))
+  tab.type("Sentence", "All was wet.")
+  expect [1.5, 4.5, 7.5].map(words => glows_at(tab, words)) == [true, false, true]
+  wait(1s)
+  expect glows_at(tab, 4.5)
+}
+
+test "a drag moves the cave and chooses nothing, and a click on bare rock closes the editor" {
+  tab = open_with("One two three four five six.\n".repeat(60))
+  expect label_at(tab, 50.0, 80.0).size == 2
+  tab.pointer_down()
+  tab.point_at(css("#cave"), 10.0, 80.0)
+  tab.pointer_up()
+  expect tab.count(css(".editor")) == 0 and tab.value("Walk through the chapter") != "0"
+  tab.press_in(css("#cave"), "enter")
+  expect tab.count(css(".editor")) == 1
+  tab.click(css("#cave"))
+  expect tab.count(css(".editor")) == 0
+}
+
+test "a finger that's interrupted chooses nothing, and the next tap works" {
+  tab = open_with(drone)
+  tab.finger_down(css("#cave"), middle(tab), depth_of(4.5))
+  tab.cancel_touch()
+  expect tab.count(css(".editor")) == 0
+  tab.finger_down(css("#cave"), middle(tab), depth_of(4.5))
+  tab.finger_up()
+  expect tab.value("Sentence") == "We got wet." and not tab.is_focused("Sentence")
+}
+
+test "a wide cave can be walked to its end, seen whole, and led to a chosen sentence" {
+  tab = open_with("First of all.\n{"Drip.\n".repeat(60)}Last of all.")
+  last_lane = 2.0 * middle(tab) - 50.0
+  tab.type("Walk through the chapter", "1000")
+  expect label_at(tab, last_lane, 78.0) == ["3 words", "Last of all."]
+  tab.click(css(".run .words", text: "First of all."))
+  expect tab.value("Walk through the chapter") == "0"
+  tab.press_in(css("#cave"), "0")
+  expect tab.count(role(:field, "Walk through the chapter")) == 0 and tab.is_disabled("Zoom out")
+}
