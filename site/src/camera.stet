@@ -11,7 +11,16 @@ pub const side_margin = 24.0
 pub data Frame { width: F64, height: F64 }
 
 // Something to look round: its size in its own units, and the scales that it can be seen at.
-pub data Room { frame: Frame, width: F64, depth: F64, least: F64, first: F64, most: F64 }
+// `left` is the margin on that side, in pixels.
+pub data Room {
+  frame: Frame,
+  left: F64 = side_margin,
+  width: F64,
+  depth: F64,
+  least: F64,
+  first: F64,
+  most: F64,
+}
 
 // The first view of a cave shows all of it, unless that would be too small to make out.
 pub fn room_of(layout: Layout, frame: Frame) -> Room {
@@ -23,7 +32,7 @@ pub fn room_of(layout: Layout, frame: Frame) -> Room {
 }
 
 pub fn Room.home(self) -> Placement {
-  @confine(Placement { x: side_margin, y: ceiling_height, scale: @first })
+  @confine(Placement { x: @left, y: ceiling_height, scale: @first })
 }
 
 // The nearest placement that keeps the room in view.
@@ -31,17 +40,13 @@ pub fn Room.confine(self, wanted: Placement) -> Placement {
   scale = wanted.scale.clamp(@least, @most)
   travel = @travel(scale)
   highest = min(@frame.height - floor_height - @depth * scale, ceiling_height)
-  x = if travel > 0.0 {
-    wanted.x.clamp(side_margin - travel, side_margin)
-  } else {
-    side_margin - travel / 2.0
-  }
+  x = if travel > 0.0 { wanted.x.clamp(@left - travel, @left) } else { @left - travel / 2.0 }
 
   Placement { x, y: wanted.y.clamp(highest, ceiling_height), scale }
 }
 
 // How many pixels of the room's width don't fit in the frame.
-fn Room.travel(self, scale: F64) -> F64 { @width * scale + 2.0 * side_margin - @frame.width }
+fn Room.travel(self, scale: F64) -> F64 { @width * scale + @left + side_margin - @frame.width }
 
 pub fn Room.after(self, start: Placement, motion: Motion) -> Placement {
   var moved = start
@@ -60,9 +65,7 @@ pub fn Room.after(self, start: Placement, motion: Motion) -> Placement {
 pub fn Room.showing(self, start: Placement, point: Point) -> Placement {
   var moved = start
   (x, y) = (start.x + point.x * start.scale, start.y + point.y * start.scale)
-  if not (2.0 * side_margin <= x <= @frame.width - side_margin) {
-    moved.x += @frame.width / 2.0 - x
-  }
+  if not (@left <= x <= @frame.width - side_margin) { moved.x += @frame.width / 2.0 - x }
 
   if not (side_margin <= y <= @frame.height - floor_height) { moved.y += @frame.height / 2.0 - y }
   @confine(moved)
@@ -71,17 +74,23 @@ pub fn Room.showing(self, start: Placement, point: Point) -> Placement {
 // How far along the room the view is, from 0 to 1, or none if the whole width is in view.
 pub fn Room.progress(self, placement: Placement) -> F64? {
   travel = @travel(placement.scale)
-  if travel < 1.0 { none } else { (side_margin - placement.x) / travel }
+  if travel < 1.0 { none } else { (@left - placement.x) / travel }
 }
 
 pub fn Room.at_progress(self, start: Placement, progress: F64) -> Placement {
-  @confine(Placement { ..start, x: side_margin - progress * @travel(start.scale) })
+  @confine(Placement { ..start, x: @left - progress * @travel(start.scale) })
 }
 
 // A view of a room, which stays at home until it's moved. It can jump, or glide.
 pub type Lens { sought: Placement? = none, start: Placement = Placement {}, glided: F64 = 1.0 }
 
 pub fn Lens.new() -> Lens { Lens {} }
+
+pub fn Lens.at(goal: Placement) -> Lens { Lens { sought: goal } }
+
+pub fn Lens.gliding(start: Placement, goal: Placement) -> Lens {
+  Lens { sought: goal, start, glided: 0.0 }
+}
 
 pub fn Lens.goal(self, room: Room) -> Placement { room.confine(@sought else room.home()) }
 
@@ -96,12 +105,6 @@ pub fn Lens.placement(self, room: Room) -> Placement {
     y: goal.y + (@start.y - goal.y) * left,
     scale: goal.scale + (@start.scale - goal.scale) * left,
   }
-}
-
-pub fn Lens.jump(edit self, goal: Placement) { self = Lens { sought: goal } }
-
-pub fn Lens.glide(edit self, room: Room, goal: Placement) {
-  self = Lens { sought: goal, start: @placement(room), glided: 0.0 }
 }
 
 pub fn Lens.advance(edit self, seconds: F64) { @glided = min(@glided + seconds / 0.45, 1.0) }

@@ -1,5 +1,6 @@
 // The cave as it's on show: where its segments hang, and how far they've grown.
 import ./cave { Cave }
+import ./chart as charts
 import ./growth
 import ./layout as layouts
 import ./manuscript
@@ -11,6 +12,7 @@ pub var grown = List<F64>()
 var arrivals_seen = 0
 
 pub live layout = layouts.hang(@cave)
+pub live chart = charts.of(@cave)
 pub live is_growing = not growth.is_complete(@grown, @cave)
 
 task follow_manuscript {

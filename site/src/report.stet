@@ -40,7 +40,7 @@ pub fn title(run: [Segment]) -> Text {
   lengths = run.map(segment => Int(segment.length())).sorted()
   (least, most) = (lengths[0], lengths[lengths.size - 1])
   range = if least == most { word_count(most) } else { "{least}–{most} words" }
-  "{run.size.with_commas()} sentences of {range}"
+  "{run.size.with_noun("sentence", "sentences")} of {range}"
 }
 
 pub fn whereabouts(run: [Segment]) -> Text {
@@ -82,4 +82,17 @@ pub fn verdict(cave: Cave, found: [Span], chosen: Span) -> Text {
 
   number = found.find_where(run => run.overlaps(chosen)) else return size
   "{size}, glowing in run {number + 1}"
+}
+
+// What the canvas shows, for someone who can't see it.
+pub fn picture(cave: Cave, is_chart: Bool) -> Text {
+  if not is_chart {
+    return "A cave of {cave.strands.size.with_noun("strand", "strands")}"
+  }
+
+  if cave.segments.is_empty() {
+    "An empty bar chart"
+  } else {
+    "A bar chart of {title(cave.segments)}"
+  }
 }

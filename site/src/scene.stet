@@ -2,6 +2,7 @@
 import extra/gestures { Placement }
 
 import ./camera { Frame }
+import ./chart { Chart, Plot }
 import ./layout { Layout, Point, Ring }
 
 // How far a crystal or a glow may reach from its segment's root, in words.
@@ -18,18 +19,26 @@ pub fn Piece.growing_tip(self) -> Point? {
   if tip.center == @rings[0].center { none } else { tip.center }
 }
 
-pub data Viewpoint { frame: Frame, cave: Placement }
+// `straightness` goes from 0 for the cave to 1 for the chart.
+pub data Viewpoint { frame: Frame, cave: Placement, plot: Plot, straightness: F64 }
 
-pub fn pieces(layout: Layout, grown: [F64], viewpoint: Viewpoint) -> List<Piece> {
+pub fn pieces(layout: Layout, chart: Chart, grown: [F64], viewpoint: Viewpoint) -> List<Piece> {
   var found = List<Piece>()
-  margin = reach * viewpoint.cave.scale
+  margin = max(reach * viewpoint.cave.scale, viewpoint.plot.placement.scale)
   for segment, rings in layout.rings {
-    root = project(rings[0], viewpoint.cave).center
+    middle = chart.middles[segment]
+    root = viewpoint.place(rings[0], middle, 0).center
     if not (-margin < root.x < viewpoint.frame.width + margin) { continue }
-    found.push(piece_of(segment, rings.map(ring => project(ring, viewpoint.cave)), grown[segment]))
+    placed = List.filled_by(rings.size, words => viewpoint.place(rings[words], middle, words))
+    found.push(piece_of(segment, placed, grown[segment]))
   }
 
   found
+}
+
+// A ring travels in a straight line from its place in the cave to its place in a bar.
+fn Viewpoint.place(self, ring: Ring, bar_middle: F64, words: Int) -> Ring {
+  project(ring, @cave).toward(@plot.ring(bar_middle, words), @straightness)
 }
 
 fn piece_of(segment: Size, rings: [Ring], grown: F64) -> Piece {

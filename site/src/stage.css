@@ -14,3 +14,4 @@ canvas.pointing { cursor: pointer }
 footer { position: absolute; inset: auto 0 0; display: flex; align-items: center; gap: 1rem; height: 4.5rem; padding: 1.5rem 8.5rem 0 0.75rem; background: linear-gradient(transparent, rgb(6 10 20 / 0.9) 55%); pointer-events: none }
 footer input { flex: 1; min-width: 0; pointer-events: auto }
 .hint { margin: 0; font-size: 0.85rem; color: #aebbd6; text-shadow: 0 0 0.4rem #000 }
+footer button { flex: none; pointer-events: auto }

@@ -1,5 +1,6 @@
 // The canvas that shows the cave, and the ways to move round it.
 import browser
+import icons { Icon }
 import extra/gestures
 import extra/zoomable/buttons { Buttons }
 
@@ -86,7 +87,7 @@ pub view Stage() {
       tabindex="0"
       class.pointing={@pointed is not none}
       aria-busy={exhibit.is_growing}
-      aria-label="A cave of {exhibit.cave.strands.size.with_noun("strand", "strands")}"
+      aria-label={report.picture(exhibit.cave, viewing.is_chart)}
       on.mount={ResizeObserver(_ => viewing.resize(frame_of(element))).observe(element)}
       on.pointerdown={if event.button == 0 { @pointers.press(event) }}
       on.pointermove={move(event)}
@@ -127,6 +128,13 @@ view Label(segment: Segment, point: Point) {
 
 view Footer() {
   <footer>
+    <button on.click={viewing.toggle_chart()}>
+      if viewing.is_chart {
+        <Icon name={icons.gem}/>"Back to the cave"
+      } else {
+        <Icon name={icons.chart_column}/>"Straighten"
+      }
+    </button>
     if viewing.progress is some(progress) {
       <input
         type="range"
@@ -136,10 +144,10 @@ view Footer() {
         value={(progress * F64(walk_steps)).round().to_int_clamped()}
         on.input={viewing.walk(F64(value) / F64(walk_steps))}
       />
+    } else if viewing.is_chart {
+      <p class="hint">"Each bar is a sentence, notched where it pauses."</p>
     } else {
-      <p class="hint">
-        "Each strand is a paragraph, and each piece a sentence. Click one to rewrite it."
-      </p>
+      <p class="hint">"Each strand is a paragraph. Click a piece to rewrite its sentence."</p>
     }
   </footer>
 }

@@ -6,7 +6,7 @@ import ../layout { Point }
 import ../scene { Piece }
 
 // Lamps along each piece add up to one soft halo. `size` is how far each one shines.
-pub fn paint_halo(pen: CanvasRenderingContext2D, pieces: [Piece], size: F64, strength: F64) {
+pub fn paint_halo(pen: CanvasRenderingContext2D, pieces: [Piece], size: F64) {
   light = pen.create_radial_gradient(0, 0, 0, 0, 0, size)
   light.add_color_stop(0, "rgb(255 160 40 / 0.26)")
   light.add_color_stop(0.3, "rgb(255 130 20 / 0.11)")
@@ -14,7 +14,6 @@ pub fn paint_halo(pen: CanvasRenderingContext2D, pieces: [Piece], size: F64, str
   light.add_color_stop(1, "rgb(255 100 0 / 0)")
   pen.save()
   pen.global_composite_operation = :lighter
-  pen.global_alpha = strength
   pen.fill_style = light
   for piece in pieces {
     for i in 1..piece.rings.size by 2 { paint_lamp(pen, piece.rings[i].center, size) }

@@ -23,10 +23,14 @@ pub fn paint_body(pen: CanvasRenderingContext2D, rings: [Ring], tint: Tint) {
   outline(pen, rings)
   pen.fill_style = tint.color()
   pen.fill()
-  paint_facets(pen, rings, -1.0, 0, "hsl({tint.hue} 90% 90% / 0.62)")
-  paint_facets(pen, rings, -1.0, 1, "hsl({tint.hue} 90% 82% / 0.4)")
-  paint_facets(pen, rings, 1.0, 0, "hsl({tint.hue - 8.0} 80% {tint.shade}% / 0.32)")
-  paint_facets(pen, rings, 1.0, 1, "hsl({tint.hue - 14.0} 80% {tint.shade}% / 0.52)")
+}
+
+// Each word is a band of facets.
+pub fn paint_facets(pen: CanvasRenderingContext2D, rings: [Ring], tint: Tint) {
+  shade_words(pen, rings, -1.0, 0, "hsl({tint.hue} 90% 90% / 0.62)")
+  shade_words(pen, rings, -1.0, 1, "hsl({tint.hue} 90% 82% / 0.4)")
+  shade_words(pen, rings, 1.0, 0, "hsl({tint.hue - 8.0} 80% {tint.shade}% / 0.32)")
+  shade_words(pen, rings, 1.0, 1, "hsl({tint.hue - 14.0} 80% {tint.shade}% / 0.52)")
 }
 
 // This goes under the body, which hides the inner half of each line.
@@ -49,7 +53,7 @@ fn outline(pen: CanvasRenderingContext2D, rings: [Ring]) {
 
 // Shades every other word, from one edge to a ridge that winds down the segment. The light comes
 // from the left, where `edge` is -1.
-fn paint_facets(pen: CanvasRenderingContext2D, rings: [Ring], edge: F64, first: Size, color: Str) {
+fn shade_words(pen: CanvasRenderingContext2D, rings: [Ring], edge: F64, first: Size, color: Str) {
   pen.begin_path()
   for i in first..rings.size - 1 by 2 {
     (top, bottom) = (rings[i], rings[i + 1])

@@ -1,4 +1,5 @@
-// Paints the whole canvas, from the back to the front.
+// Paints the whole canvas, from the back to the front. The cave's trimmings fade out as it's
+// straightened, and the chart's fade in.
 import browser
 
 import ../cave { Cave, Segment }
@@ -9,12 +10,14 @@ import ../spans { Span }
 import ./backdrop
 import ./crystals
 import ./glow
+import ./graph
 import ./lettering
 import ./minerals
 
-// The scales, in pixels to a word, at which there's room for paragraphs' numbers and for words.
+// The scales at which there's room for some lettering, in pixels to a word or to a bar.
 const least_for_numbers = 1.8
 const least_for_words = 16.0
+const least_for_chart_numbers = 9.0
 
 // The segments that stand out.
 pub data Accents { runs: List<Span>, chosen: Span, pointed: Size? }
@@ -26,44 +29,40 @@ pub fn paint(
   viewpoint: Viewpoint,
   accents: Accents,
 ) {
-  backdrop.paint_walls(pen, viewpoint.frame, viewpoint.cave)
-  roots = pieces.filter(piece => is_root(cave, piece)).map(piece => piece.rings[0])
-  backdrop.paint_ceiling(pen, viewpoint.frame, viewpoint.cave, roots)
+  (frame, plot, straight) = (viewpoint.frame, viewpoint.plot, viewpoint.straightness)
   glowing = pieces.filter(piece => piece.whole_words > 0 and glows(piece, accents))
-  glow.paint_halo(pen, glowing, min(11.0 * viewpoint.cave.scale, 130.0), 1.0)
-  for piece in pieces {
-    paint_piece(pen, cave.segments[piece.segment], piece, accents)
-  }
+  if straight < 1.0 { paint_setting(pen, cave, pieces, glowing, viewpoint) }
+  faded(pen, straight, () => {
+    graph.paint_grid(pen, frame, plot)
+    for piece in glowing { graph.paint_band(pen, piece, plot) }
+  })
 
   for piece in pieces {
-    paint_crystals(pen, cave.segments[piece.segment], piece, viewpoint)
+    paint_piece(pen, cave.segments[piece.segment], piece, viewpoint, accents)
   }
 
-  for piece in pieces { paint_lettering(pen, cave, piece, viewpoint.cave.scale) }
-  paint_run_numbers(pen, cave, glowing, accents)
+  faded(pen, 1.0 - straight, () => {
+    for piece in pieces {
+      paint_trimmings(pen, cave.segments[piece.segment], piece, viewpoint.cave.scale)
+    }
+  })
+
+  paint_paragraph_numbers(pen, cave, pieces, viewpoint)
+  paint_run_numbers(pen, cave, glowing, viewpoint, accents)
+  faded(pen, straight.powi(4), () => {
+    for piece in pieces {
+      graph.paint_figure(pen, cave.segments[piece.segment], piece, plot)
+    }
+
+    graph.paint_axis(pen, frame, plot)
+  })
 }
 
-fn paint_piece(pen: CanvasRenderingContext2D, segment: Segment, piece: Piece, accents: Accents) {
-  minerals.paint_trickle(pen, piece.to_come)
-  if accents.chosen.has(piece.segment) {
-    minerals.paint_rim(pen, piece.rings, "#ffffff")
-  } else if accents.pointed == piece.segment {
-    minerals.paint_rim(pen, piece.rings, "#7fa3c4")
-  }
-
-  minerals.paint_body(pen, piece.rings, minerals.tint_of(segment.length(), glows(piece, accents)))
-  if piece.growing_tip() is some(tip) { minerals.paint_spark(pen, tip) }
-}
-
-fn paint_lettering(pen: CanvasRenderingContext2D, cave: Cave, piece: Piece, scale: F64) {
-  segment = cave.segments[piece.segment]
-  if scale >= least_for_numbers and is_root(cave, piece) {
-    lettering.paint_paragraph_number(pen, segment.strand + 1, piece.rings[0].center)
-  }
-
-  if scale >= least_for_words {
-    lettering.paint_words(pen, segment.sentence.words[..piece.whole_words], piece.rings, scale)
-  }
+fn faded(pen: CanvasRenderingContext2D, opacity: F64, paint_layer: fn()) {
+  if opacity <= 0.0 { return }
+  pen.global_alpha = opacity
+  paint_layer()
+  pen.global_alpha = 1
 }
 
 fn glows(piece: Piece, accents: Accents) -> Bool {
@@ -74,31 +73,96 @@ fn is_root(cave: Cave, piece: Piece) -> Bool {
   cave.strands[cave.segments[piece.segment].strand].segments.from == piece.segment
 }
 
-// A crystal grows on the outside of its bend.
-fn paint_crystals(
+fn paint_setting(
+  pen: CanvasRenderingContext2D,
+  cave: Cave,
+  pieces: [Piece],
+  glowing: [Piece],
+  viewpoint: Viewpoint,
+) {
+  backdrop.paint_walls(pen, viewpoint.frame, viewpoint.cave)
+  roots = pieces.filter(piece => is_root(cave, piece)).map(piece => piece.rings[0])
+  backdrop.paint_ceiling(pen, viewpoint.frame, viewpoint.cave, roots)
+  glow.paint_halo(pen, glowing, min(11.0 * viewpoint.cave.scale, 130.0))
+}
+
+fn paint_piece(
   pen: CanvasRenderingContext2D,
   segment: Segment,
   piece: Piece,
   viewpoint: Viewpoint,
+  accents: Accents,
 ) {
+  minerals.paint_trickle(pen, piece.to_come)
+  if accents.chosen.has(piece.segment) {
+    minerals.paint_rim(pen, piece.rings, "#ffffff")
+  } else if accents.pointed == piece.segment {
+    minerals.paint_rim(pen, piece.rings, "#7fa3c4")
+  }
+
+  tint = minerals.tint_of(segment.length(), glows(piece, accents))
+  minerals.paint_body(pen, piece.rings, tint)
+  faded(pen, 1.0 - viewpoint.straightness, () => minerals.paint_facets(pen, piece.rings, tint))
+  if piece.growing_tip() is some(tip) { minerals.paint_spark(pen, tip) }
+}
+
+fn paint_trimmings(pen: CanvasRenderingContext2D, segment: Segment, piece: Piece, scale: F64) {
   for i, step in segment.steps[..piece.whole_words] {
     mark = step.crystal else continue
-    side = if step.heading < 0 { -1.0 } else { 1.0 }
-    crystals.paint(pen, mark, piece.rings[i + 1], side, viewpoint.cave.scale)
+
+    // A crystal grows on the outside of its bend.
+    crystals.paint(pen, mark, piece.rings[i + 1], if step.heading < 0 { -1.0 } else { 1.0 }, scale)
+  }
+
+  if scale >= least_for_words {
+    lettering.paint_words(pen, segment.sentence.words[..piece.whole_words], piece.rings, scale)
   }
 }
 
-// A run that goes on into the next paragraph has its number there too.
+fn paint_paragraph_numbers(
+  pen: CanvasRenderingContext2D,
+  cave: Cave,
+  pieces: [Piece],
+  viewpoint: Viewpoint,
+) {
+  has_room = if viewpoint.straightness < 0.5 {
+    viewpoint.cave.scale >= least_for_numbers
+  } else {
+    viewpoint.plot.placement.scale >= least_for_chart_numbers
+  }
+
+  for piece in pieces {
+    if not (has_room and is_root(cave, piece)) { continue }
+    lettering.paint_paragraph_number(
+      pen,
+      cave.segments[piece.segment].strand + 1,
+      piece.rings[0].center,
+    )
+  }
+}
+
+// In the cave, a run that goes on into the next strand has its number there too.
 fn paint_run_numbers(
   pen: CanvasRenderingContext2D,
   cave: Cave,
   glowing: [Piece],
+  viewpoint: Viewpoint,
   accents: Accents,
 ) {
+  straight = viewpoint.straightness
   for piece in glowing {
     number = runs.holding(accents.runs, piece.segment) else continue
-    if accents.runs[number].from != piece.segment and not is_root(cave, piece) { continue }
+    if accents.runs[number].from != piece.segment and (straight > 0.0 or not is_root(cave, piece)) {
+      continue
+    }
+
     root = piece.rings[0]
-    glow.paint_number(pen, number + 1, root.center + Point { x: -root.radius - 14.0, y: 10.0 })
+    beside = root.center + Point { x: -root.radius - 14.0, y: 10.0 }
+    below = Point {
+      x: root.center.x - root.radius + 12.0,
+      y: viewpoint.plot.level(F64(viewpoint.plot.axis.end)),
+    }
+
+    glow.paint_number(pen, number + 1, beside + (below - beside) * straight)
   }
 }

@@ -1,0 +1,71 @@
+import test_tabs { BrowserTab, css, open_tab, wait }
+
+import ./helpers { description, is_amber, label_at, open_with, paste_chapter }
+
+with test_tabs
+
+// Its lengths are 3, 4, 3 and 3, and then 12 and 1 in a second paragraph.
+const uneven = "We went down. We got very wet. We saw it. We came up.\nThen at last the whole of the roof fell away from us. Oh!"
+
+// Six bars have 64 pixels each, with 0.6 of that between paragraphs, and are centered past the
+// axis.
+fn bar_x(tab: BrowserTab, slot: F64) -> F64 {
+  (tab.bounding_box(css("#cave")).width + 46.0 - 24.0 - 6.6 * 64.0) / 2.0 + slot * 64.0
+}
+
+// The axis runs to 14 words, from 72 pixels below the top to 84 above the bottom.
+fn level(tab: BrowserTab, words: F64) -> F64 {
+  72.0 + words * (tab.bounding_box(css("#cave")).height - 156.0) / 14.0
+}
+
+fn is_painted(tab: BrowserTab, slot: F64, words: F64) -> Bool {
+  color = tab.color_at(css("#cave"), bar_x(tab, slot) + 18.0, level(tab, words))
+  color.r + color.g + color.b > 330
+}
+
+test "straightened, each sentence is a bar as long as its word count, and a run is amber" {
+  tab = open_with(uneven)
+  tab.click("Straighten")
+  expect description(tab) == "A bar chart of 6 sentences of 1–12 words"
+  for (slot, words) in [(0.5, 3.0), (1.5, 4.0), (2.5, 3.0), (3.5, 3.0), (5.1, 12.0), (6.1, 1.0)] {
+    expect is_painted(tab, slot, 0.1) and is_painted(tab, slot, words - 0.1)
+    expect not is_painted(tab, slot, words + 0.1)
+    expect is_amber(tab.color_at(css("#cave"), bar_x(tab, slot), level(tab, 0.5))) == (slot < 4.0)
+  }
+
+  expect label_at(tab, bar_x(tab, 1.5), level(tab, 2.0)) == ["4 words", "We got very wet."]
+}
+
+test "a bar can be rewritten, and the cave has the change" {
+  tab = open_with(uneven)
+  tab.click("Straighten")
+  tab.point_at(css("#cave"), bar_x(tab, 6.1), level(tab, 0.5))
+  tab.pointer_down()
+  tab.pointer_up()
+  tab.type("Sentence", "Oh, but the stone was fine!")
+  tab.click("Done")
+  expect is_painted(tab, 6.1, 5.9) and not is_painted(tab, 6.1, 6.1)
+  tab.click("Back to the cave")
+  expect description(tab) == "A cave of 2 strands" and not is_painted(tab, 6.1, 11.0)
+}
+
+test "changing one's mind halfway ends where the last press asked" {
+  tab = open_tab("/")
+  tab.set_frame_rate(10)
+  paste_chapter(tab, uneven)
+  for label in ["Straighten", "Back to the cave", "Straighten"] {
+    tab.click(label)
+    wait(500ms)
+  }
+
+  wait(1s)
+  expect is_painted(tab, 5.1, 11.9) and not is_painted(tab, 5.1, 12.1)
+}
+
+test "the chart opens on the part of a long chapter that was in view" {
+  tab = open_with("{"Drip. Drip, drip.\n".repeat(60)}Last of all.")
+  tab.type("Walk through the chapter", "1000")
+  tab.click("Straighten")
+  right = tab.bounding_box(css("#cave")).width - 30.0
+  expect label_at(tab, right, 100.0) == ["3 words", "Last of all."]
+}
