@@ -26,7 +26,7 @@ pub var rewrite: Rewrite? = none
 pub var arrivals = 0
 
 pub live text = @saved.value.text
-live listed = Abbreviations(abbreviations.usual)
+live listed = Abbreviations(settings.listed)
 pub live cave = caves.grow(@rewrite?.preview() else @text.char_list(), @listed)
 pub live runs = run_finder.find(@cave.rhythms(), settings.similarity)
 

@@ -1,14 +1,14 @@
 // The punctuation that shapes a sentence. Quotation marks don't, since they add no pause.
 
-pub table Mark | label: Str           | sign: Str {
-  comma        | "Comma"              | ","
-  semicolon    | "Semicolon or colon" | ";"
-  dash         | "Dash"               | "—"
-  bracket      | "Bracket"            | "("
-  ellipsis     | "Ellipsis"           | "…"
-  stop         | "Full stop"          | "."
-  question     | "Question"           | "?"
-  exclamation  | "Exclamation"        | "!"
+pub table Mark | label: Str {
+  comma        | "Comma"
+  semicolon    | "Semicolon or colon"
+  dash         | "Dash"
+  bracket      | "Bracket"
+  ellipsis     | "Ellipsis"
+  stop         | "Full stop"
+  question     | "Question"
+  exclamation  | "Exclamation"
 }
 
 // The strongest mark in the gap after a word.

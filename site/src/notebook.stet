@@ -2,6 +2,7 @@
 import widgets/tabs
 
 import ./editor { Editor }
+import ./field_guide { FieldGuide }
 import ./manuscript
 import ./reader { Reader }
 import ./report
@@ -10,6 +11,7 @@ import ./run_list { RunList }
 table Leaf | title: Str {
   runs     | "Runs"
   text     | "Text"
+  guide    | "Field guide"
 }
 
 pub view Notebook() {
@@ -36,6 +38,7 @@ pub view Notebook() {
         match @leaf {
           :runs => <RunList/>
           :text => <Reader/>
+          :guide => <FieldGuide/>
         }
       </tabs.Panel>
     </div>

@@ -1,14 +1,19 @@
 // What the writer has chosen. It's kept for the next visit.
 import storage
 
+import ./abbreviations
 import ./runs { PatternMatch, Similarity, Slack }
 
 live saved_similarity = storage.slot("similarity", Similarity {})
+live saved_abbreviations = storage.slot("abbreviations", abbreviations.usual)
 
 pub live similarity = @saved_similarity.value
+pub live listed = @saved_abbreviations.value
 
 pub fn set_slack(slack: Slack) { @saved_similarity.set(Similarity { ..@similarity, slack }) }
 
 pub fn set_pattern(pattern: PatternMatch) {
   @saved_similarity.set(Similarity { ..@similarity, pattern })
 }
+
+pub fn set_listed(typed: [Text]) { @saved_abbreviations.set(abbreviations.tidy(typed)) }

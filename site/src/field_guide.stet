@@ -1,0 +1,73 @@
+// How to read the cave, and the list of abbreviations.
+import browser
+import widgets/combobox { MultiSelect, Option }
+
+import ./abbreviations
+import ./layout { Point, Ring }
+import ./marks { Mark }
+import ./paint/crystals
+import ./paint/minerals
+import ./settings
+
+const sample_lengths = [3, 10, 20, 30, 40]
+
+pub view FieldGuide() {
+  <h2>"Segments"</h2>
+  <p>
+    "Each paragraph hangs as a strand, and each sentence is a segment of it, with one band for every word. "
+    "Zoom in to read them."
+  </p>
+  <ul class="colors">
+    for length in sample_lengths {
+      tint = minerals.tint_of(length, false)
+      <li style.border-color="hsl({tint.hue} {tint.saturation}% {tint.lightness}%)">
+        "{length} words"
+      </li>
+    }
+    <li class="in-run">"In a run"</li>
+  </ul>
+  <h2>"Crystals"</h2>
+  <p>
+    "Punctuation grows a crystal and bends the strand. The longer the pause, the sharper the bend."
+  </p>
+  <ul class="crystals">
+    for mark in Mark.all {
+      <li>
+        <canvas
+          width="120"
+          height="100"
+          aria-hidden="true"
+          on.mount={paint_specimen(element, mark)}
+        ></canvas>
+        {mark.label}
+      </li>
+    }
+  </ul>
+  <AbbreviationList/>
+}
+
+fn paint_specimen(canvas: HTMLCanvasElement, mark: Mark) {
+  pen = canvas.get_context("2d") else return
+  x = if mark is :stop | :exclamation { 60.0 } else { 40.0 }
+  crystals.paint(pen, mark, Ring { center: Point { x, y: 54.0 }, radius: 10.0 }, 1.0, 13.5)
+}
+
+view AbbreviationList() {
+  live chosen = settings.listed.map(entry => Option { value: entry, label: entry })
+
+  <h2>"Abbreviations"</h2>
+  <p>"The period in one of these never ends a sentence, and nor does a decimal point."</p>
+  <MultiSelect
+    aria-label="Add an abbreviation"
+    placeholder="Add one…"
+    chosen={@chosen}
+    options={[]}
+    allows_custom={true}
+    on.change={settings.set_listed(value.map(option => option.value))}
+  />
+  if settings.listed != abbreviations.usual {
+    <button class="ghost small" on.click={settings.set_listed(abbreviations.usual)}>
+      "Restore the usual list"
+    </button>
+  }
+}
