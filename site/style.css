@@ -4,14 +4,26 @@
 
 :root {
   --font-prose: "Iowan Old Style", "Palatino Linotype", Palatino, Charter, Georgia, "Liberation Serif", serif;
-  --font-heading: var(--font-prose);
   --rock: #070a14;
   --panel: #0d1322;
   --glow: #ffbe5c;
   --seam: #222c47;
 }
 
-body { margin: 0 }
+/* The page is always dark, and its surfaces take the blue of the rock. */
+.app {
+  --background: #0d1322;
+  --card: #0a0f1d;
+  --popover: #141c33;
+  --muted: #182038;
+  --secondary: #1f2945;
+  --accent: #2a365a;
+  --border: var(--seam);
+  --muted-foreground: #a3aecb;
+}
+
+body { margin: 0; background: var(--rock) }
+h1, h2 { font-family: var(--font-prose) }
 
 .app { display: grid; grid-template: auto minmax(0, 1fr) / minmax(0, 1fr); height: 100dvh; background: var(--rock) }
 .app > header { display: flex; align-items: center; gap: 0.5rem; padding: 0.6rem 1.1rem; border-bottom: 1px solid var(--seam) }
@@ -27,3 +39,9 @@ body { margin: 0 }
 
 /* In the usual corner, a toast would cover the editor. */
 .toasts { --toasts-inset: auto auto 4rem 0.75rem }
+
+@media (width < 760px) {
+  .app > header { gap: 0.1rem; padding-inline: 0.75rem }
+  .app > header h1 { overflow: hidden; font-size: 1.2rem; text-overflow: ellipsis }
+  .tagline { display: none }
+}

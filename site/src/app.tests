@@ -1,5 +1,7 @@
 import test_tabs { css, open_blank_tab, open_tab, role, wait }
 
+import ./helpers { open_still }
+
 with test_tabs
 
 test "the page opens on a sample chapter, which grows for a few seconds" {
@@ -17,4 +19,19 @@ test "for someone who wants less motion, the cave is there at once" {
   tab.set_reduced_motion(true)
   tab.visit("/")
   expect tab.attribute(css("#cave"), "aria-busy") == "false"
+}
+
+test "on a phone, the cave is above the notebook, and the editor fits" {
+  tab = open_still()
+  tab.resize(360, 700)
+  tab.click(css(".run .words", text: "She went down the first ladder."))
+  (cave, editor) = (tab.bounding_box(css("#cave")), tab.bounding_box(css(".editor")))
+  expect cave.width == 360.0 and cave.height > 250.0
+  expect cave.y + cave.height < editor.y and editor.y + editor.height <= 700.5
+  expect not tab.overflows_horizontally(css("html"))
+}
+
+test "clicking and typing at random breaks nothing" {
+  set_time_limit(120s)
+  open_still().run_random_steps(80)
 }

@@ -9,3 +9,9 @@
 .leaf { flex: 1; min-height: 0; margin: 0; padding: 1rem 1.1rem; overflow-y: auto }
 .leaves { flex: none; padding: 0 1.1rem }
 .leaf-content { margin: 0; padding: 0 }
+
+@media (width < 760px), (height < 560px) {
+  .figures { padding-block: 0.4rem 0 }
+  .figures dd { font-size: 1.2rem }
+  .editing .figures { display: none }
+}

@@ -1,4 +1,4 @@
-.stage { position: relative; height: 100%; min-height: 0; overflow: hidden; background: #0b1122 }
+.stage { position: relative; height: 100%; min-height: 0; overflow: hidden; background: #0b1122; container-type: inline-size }
 canvas { position: absolute; inset: 0; width: 100%; height: 100%; outline-offset: -2px; cursor: grab; touch-action: none }
 canvas:active { cursor: grabbing }
 canvas.pointing { cursor: pointer }
@@ -15,3 +15,9 @@ footer { position: absolute; inset: auto 0 0; display: flex; align-items: center
 footer input { flex: 1; min-width: 0; pointer-events: auto }
 .hint { margin: 0; font-size: 0.85rem; color: #aebbd6; text-shadow: 0 0 0.4rem #000 }
 footer button { flex: none; pointer-events: auto }
+
+.snapshot { position: absolute; top: 0.2rem; right: 0.4rem; color: #aebbd6 }
+
+@container (width < 720px) {
+  .hint { display: none }
+}

@@ -71,6 +71,13 @@ fn press(event: KeyEvent) {
   event.prevent_default()
 }
 
+action save_picture() {
+  skip if running
+
+  image = await document.element("canvas#cave").blob("image/png") else return
+  Files.download(File([image], "sentence-cave.png", type: "image/png"))
+}
+
 pub view Stage() {
   task repaint {
     restart on viewing.pieces, viewing.viewpoint, @accents, exhibit.cave
@@ -103,6 +110,14 @@ pub view Stage() {
     if @pointer is some(point) and @pointed is some(index) {
       <Label segment={exhibit.cave.segments[index]} point={point}/>
     }
+    <button
+      class="snapshot ghost icon small"
+      aria-label="Save a picture"
+      data-tip="Save a picture"
+      on.click={save_picture()}
+    >
+      <Icon name={icons.camera}/>
+    </button>
     <Footer/>
     <Buttons
       can_zoom_in={viewing.can_zoom_in}

@@ -1,4 +1,4 @@
-import test_tabs { BrowserTab, css, open_tab, role, wait }
+import test_tabs { BrowserTab, becomes_true, css, open_tab, role, wait }
 
 import ./helpers { is_amber, label_at, open_with, paste_chapter }
 
@@ -82,4 +82,12 @@ test "a wide cave can be walked to its end, seen whole, and led to a chosen sent
   expect tab.value("Walk through the chapter") == "0"
   tab.press_in(css("#cave"), "0")
   expect tab.count(role(:field, "Walk through the chapter")) == 0 and tab.is_disabled("Zoom out")
+}
+
+test "a picture of the cave can be saved" {
+  tab = open_with(drone)
+  tab.click("Save a picture")
+  expect becomes_true(10s, () => tab.downloads().size == 1)
+  picture = tab.downloads()[0]
+  expect picture.name == "sentence-cave.png" and picture.body[1..4] == "PNG".bytes
 }

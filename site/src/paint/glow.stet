@@ -29,14 +29,14 @@ fn paint_lamp(pen: CanvasRenderingContext2D, center: Point, size: F64) {
   pen.translate(-center.x, -center.y)
 }
 
-pub fn paint_number(pen: CanvasRenderingContext2D, number: Int, center: Point) {
+pub fn paint_number(pen: CanvasRenderingContext2D, number: Int, center: Point, radius: F64) {
   pen.begin_path()
-  pen.arc(center.x, center.y, 10, 0, tau)
+  pen.arc(center.x, center.y, radius, 0, tau)
   pen.fill_style = "#ffbe5c"
   pen.fill()
-  pen.font = "bold 12px system-ui, sans-serif"
+  pen.font = "bold {radius * 1.2}px system-ui, sans-serif"
   pen.text_align = :center
   pen.text_baseline = :middle
   pen.fill_style = "#2a1700"
-  pen.fill_text("{number}", center.x, center.y + 0.5, max_width: 17)
+  pen.fill_text("{number}", center.x, center.y + 0.5, max_width: radius * 1.7)
 }

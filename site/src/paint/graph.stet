@@ -69,5 +69,5 @@ pub fn paint_axis(pen: CanvasRenderingContext2D, frame: Frame, plot: Plot) {
 
   pen.text_align = :left
   title = "Words in each sentence. The dashed line is the average, {plot.average.to_fixed(1)}."
-  pen.fill_text(title, 14, 20, max_width: max(frame.width - 28.0, 1.0))
+  pen.fill_text(title, 14, 20, max_width: max(frame.width - 60.0, 1.0))
 }

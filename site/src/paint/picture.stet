@@ -150,6 +150,7 @@ fn paint_run_numbers(
   accents: Accents,
 ) {
   straight = viewpoint.straightness
+  radius = max(viewpoint.cave.scale * 2.5, straight * 10.0).clamp(7.0, 10.0)
   for piece in glowing {
     number = runs.holding(accents.runs, piece.segment) else continue
     if accents.runs[number].from != piece.segment and (straight > 0.0 or not is_root(cave, piece)) {
@@ -157,12 +158,12 @@ fn paint_run_numbers(
     }
 
     root = piece.rings[0]
-    beside = root.center + Point { x: -root.radius - 14.0, y: 10.0 }
+    beside = root.center + Point { x: -root.radius - radius - 3.0, y: radius }
     below = Point {
       x: root.center.x - root.radius + 12.0,
       y: viewpoint.plot.level(F64(viewpoint.plot.axis.end)),
     }
 
-    glow.paint_number(pen, number + 1, beside + (below - beside) * straight)
+    glow.paint_number(pen, number + 1, beside + (below - beside) * straight, radius)
   }
 }
