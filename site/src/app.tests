@@ -1,6 +1,6 @@
 import test_tabs { css, open_blank_tab, open_tab, role, wait }
 
-import ./helpers { open_still }
+import ./helpers { open_still, open_with }
 
 with test_tabs
 
@@ -34,4 +34,15 @@ test "on a phone, the cave is above the notebook, and the editor fits" {
 test "clicking and typing at random breaks nothing" {
   set_time_limit(120s)
   open_still().run_random_steps(80)
+}
+
+test "a very long chapter is counted, and can be rewritten" {
+  set_time_limit(120s)
+  tab = open_with(
+    "It fell. Then, for a long while, nothing at all fell there. Drip!\n".repeat(2000)
+  )
+  expect tab.texts(css(".figures dd")) == ["26,000", "6,000", "4.3", "0%"]
+  tab.press_in(css("#cave"), "enter")
+  tab.type("Sentence", "Oh.")
+  expect tab.texts(css(".figures dd"))[0] == "25,999"
 }

@@ -7,7 +7,7 @@ import ./manuscript
 import ./motion
 
 // This follows the manuscript's cave, and always changes together with `grown`.
-pub var cave = Cave {}
+pub var cave = Frozen.of(Cave {})
 pub var grown = List<F64>()
 var arrivals_seen = 0
 
@@ -30,7 +30,7 @@ task follow_manuscript {
 
 fn clear() {
   @arrivals_seen = manuscript.arrivals
-  @cave = Cave {}
+  @cave = Frozen.of(Cave {})
   @grown = []
 }
 

@@ -27,7 +27,10 @@ pub var arrivals = 0
 
 pub live text = @saved.value.text
 live listed = Abbreviations(settings.listed)
-pub live cave = caves.grow(@rewrite?.preview() else @text.char_list(), @listed)
+
+// Freezing it lets the rest of the page share it, where otherwise it would be copied for each
+// frame.
+pub live cave = Frozen.of(caves.grow(@rewrite?.preview() else @text.char_list(), @listed))
 pub live runs = run_finder.find(@cave.rhythms(), settings.similarity)
 
 // The segments that are being rewritten, if any.

@@ -28,6 +28,8 @@ pub fn pieces(layout: Layout, chart: Chart, grown: [F64], viewpoint: Viewpoint) 
   for segment, rings in layout.rings {
     middle = chart.middles[segment]
     root = viewpoint.place(rings[0], middle, 0).center
+    tip = viewpoint.place(rings[rings.size - 1], middle, rings.size - 1).center
+    if tip.y < -margin or root.y > viewpoint.frame.height + margin { continue }
     if not (-margin < root.x < viewpoint.frame.width + margin) { continue }
     placed = List.filled_by(rings.size, words => viewpoint.place(rings[words], middle, words))
     found.push(piece_of(segment, placed, grown[segment]))
