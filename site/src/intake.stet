@@ -14,8 +14,19 @@ var draft = ""
 
 pub fn open() { @is_open = true }
 
+// An untouched copy of the chapter isn't kept, since it would be out of date by the next time.
+fn close() {
+  if @draft == manuscript.text { @draft = "" }
+  @is_open = false
+}
+
+fn start_from_current() {
+  @draft = manuscript.text
+  Window.focus("chapter")
+}
+
 pub fn paste(event: TextEvent) {
-  if event.in_text_field or not event.files.is_empty() { return }
+  if event.in_text_field or event.text.is_empty() { return }
   if bring_in(event.text) {
     toasts.show("Growing what you pasted. Undo brings back the last chapter.")
   }
@@ -44,10 +55,11 @@ fn bring_in(text: Str) -> Bool {
 
 pub view ChapterDialog() {
   if @is_open {
-    <dialog.Dialog class="intake" aria-labelledby="intake-title" on.close={@is_open = false}>
+    <dialog.Dialog class="intake" aria-labelledby="intake-title" on.close={close()}>
       <form on.submit={if bring_in(@draft) { @draft = "" }}>
         <h2 id="intake-title">"Grow a cave from your writing"</h2>
         <textarea
+          id="chapter"
           autofocus
           aria-label="Your chapter"
           placeholder="Paste a chapter here. It stays in this browser, and isn’t sent anywhere."
@@ -63,7 +75,7 @@ pub view ChapterDialog() {
             <Icon name={icons.file_text}/>"Open a text file"
           </uploads.FileButton>
           if @draft.is_empty() {
-            <button type="button" class="ghost small" on.click={@draft = manuscript.text}>
+            <button type="button" class="ghost small" on.click={start_from_current()}>
               <Icon name={icons.pencil}/>"Edit the current text"
             </button>
             <button type="button" class="ghost small" on.click={_ = bring_in(manuscript.sample)}>
@@ -72,7 +84,7 @@ pub view ChapterDialog() {
           }
         </div>
         <footer>
-          <button type="button" on.click={@is_open = false}>"Close"</button>
+          <button type="button" on.click={close()}>"Close"</button>
           <button class="primary" disabled={@draft.is_blank()}>"Grow it"</button>
         </footer>
       </form>

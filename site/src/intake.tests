@@ -55,6 +55,16 @@ test "the whole text can be edited, and pasting into its field replaces nothing"
   expect chapter(tab) == "Mine."
 }
 
+test "a copy of the text that was only looked at doesn't linger in the dialog" {
+  tab = open_with("Mine.")
+  tab.click("Paste a chapter")
+  tab.click("Edit the current text")
+  expect tab.is_focused("Your chapter")
+  tab.press("escape")
+  tab.click("Paste a chapter")
+  expect tab.value("Your chapter") == ""
+}
+
 test "a dropped text file comes in, and any other file is refused" {
   tab = open_still()
   tab.add_file("one.txt", "text/plain", "From a file.".bytes)

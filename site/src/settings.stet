@@ -20,4 +20,6 @@ pub fn set_pattern(pattern: PatternMatch) {
   @saved_similarity.set(Similarity { ..@similarity, pattern })
 }
 
-pub fn set_listed(typed: [Text]) { @saved_abbreviations.set(Listed { entries: abbreviations.tidy(typed) }) }
+pub fn set_listed(typed: [Text]) {
+  @saved_abbreviations.set(Listed { entries: abbreviations.tidy(typed) })
+}

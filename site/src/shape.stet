@@ -16,10 +16,10 @@ pub data Step { heading: Heading, crystal: Mark? }
 // How sharply the strand turns after a mark. A longer pause is a harder turn.
 table bend(mark: Mark) -> u8 {
   :comma     => 44
-  :bracket   => 52
   :semicolon => 64
   :dash      => 80
-  else       => 30
+  :ellipsis  => 64
+  else       => 52
 }
 
 // Nothing but the sentence's own words goes into this, so an edit elsewhere can't change it.

@@ -53,6 +53,9 @@ fn move(event: PointerEvent) {
 
 fn lift(event: PointerEvent) {
   if not @pointers.lift(event) { return }
+
+  // The label would hide the piece as it regrows.
+  @pointer = none
   match scene.segment_at(viewing.pieces, Point { x: event.x, y: event.y }) {
     // On a phone, taking the focus would put the keyboard over the cave.
     some(segment) if event.touch => manuscript.begin_rewrite(segment)
