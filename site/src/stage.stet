@@ -154,18 +154,28 @@ view Footer() {
       }
     </button>
     if viewing.progress is some(progress) {
-      <input
-        type="range"
-        aria-label="Walk through the chapter"
-        min="0"
-        max={walk_steps}
-        value={(progress * F64(walk_steps)).round().to_int_clamped()}
-        on.input={viewing.walk(F64(value) / F64(walk_steps))}
-      />
+      <Walkway progress={progress}/>
     } else if viewing.is_chart {
       <p class="hint">"Each bar is a sentence, notched where it pauses."</p>
     } else {
       <p class="hint">"Each strand is a paragraph. Click a piece to rewrite its sentence."</p>
     }
   </footer>
+}
+
+// The slider has an ember for each run, so that those out of view can be found.
+view Walkway(progress: F64) {
+  <div class="walkway">
+    for i, place in viewing.run_places key i {
+      <span class="ember" style.left="{(100.0 * place).round()}%"></span>
+    }
+    <input
+      type="range"
+      aria-label="Walk through the chapter"
+      min="0"
+      max={walk_steps}
+      value={(progress * F64(walk_steps)).round().to_int_clamped()}
+      on.input={viewing.walk(F64(value) / F64(walk_steps))}
+    />
+  </div>
 }

@@ -91,3 +91,12 @@ test "a picture of the cave can be saved" {
   picture = tab.downloads()[0]
   expect picture.name == "sentence-cave.png" and picture.body[1..4] == "PNG".bytes
 }
+
+test "the walkway shows where each run is" {
+  varied = "Hush. Then, for a long while, nothing at all fell.\n"
+  tab = open_with("{varied.repeat(30)}{drone}\n{varied.repeat(9)}")
+  (walkway, ember) = (tab.bounding_box(css(".walkway")), tab.bounding_box(css(".ember")))
+
+  // The run is in the middle of lane 31 of 40.
+  expect ((ember.x - walkway.x) / walkway.width).is_near(0.76, 0.01)
+}
