@@ -51,3 +51,8 @@ test "a very long run lists only its start" {
   expect tab.texts(css(".run h3")) == ["20 sentences of 1 word"]
   expect tab.count(css(".run li")) == 12 and tab.is_visible("And 8 more.")
 }
+
+test "an opening word is only remarked on if more than half of a run shares it" {
+  tab = open_with("We went down. We got wet. It was cold. All was dark.")
+  expect tab.count(css(".run")) == 1 and tab.texts(css(".remark")) == []
+}

@@ -100,3 +100,17 @@ test "the walkway shows where each run is" {
   // The run is in the middle of lane 31 of 40.
   expect ((ember.x - walkway.x) / walkway.width).is_near(0.76, 0.01)
 }
+
+fn has_red_crystal(tab: BrowserTab) -> Bool {
+  [-24.0, -16.0, -8.0, 8.0, 16.0, 24.0].any(across => {
+    color = tab.color_at(css("#cave"), middle(tab) + across, depth_of(5.0))
+    color.r > color.g + 60
+  })
+}
+
+test "an exclamation grows its red crystal at the tip, and a full stop doesn't" {
+  tab = open_with("We went down the rope!")
+  expect has_red_crystal(tab)
+  paste_chapter(tab, "We went down the rope.")
+  expect not has_red_crystal(tab)
+}

@@ -39,7 +39,8 @@ pub live pieces = scene.pieces(exhibit.layout, exhibit.chart, exhibit.grown, @vi
 pub live progress = @room.progress(@placement)
 
 // How far along the room each run begins, from 0 to 1.
-pub live run_places = manuscript.runs.filter_map(run => middle_of(run.from).map(it => it.x / @room.width))
+pub live run_places =
+  manuscript.runs.filter_map(run => middle_of(run.from).map(it => it.x / @room.width))
 
 pub live can_zoom_in = @goal.scale < @room.most
 pub live can_zoom_out = @goal.scale > @room.least

@@ -69,3 +69,27 @@ test "the chart opens on the part of a long chapter that was in view" {
   right = tab.bounding_box(css("#cave")).width - 30.0
   expect label_at(tab, right, 100.0) == ["3 words", "Last of all."]
 }
+
+// Whether there's a line across the bare part of the chart, on the pixel just above this level.
+fn has_line(tab: BrowserTab, x: F64, words: F64) -> Bool {
+  tab.color_at(css("#cave"), x, level(tab, words).round() - 0.5).b > 60
+}
+
+test "the chart has a gridline every two words, and a dashed line at the average" {
+  tab = open_with(uneven)
+  tab.click("Straighten")
+  expect [0.0, 1.0, 2.0, 3.0, 14.0].map(words => has_line(tab, 67.0, words))
+    == [true, false, true, false, true]
+
+  // There are 26 words in 6 sentences.
+  expect has_line(tab, 61.0, 26.0 / 6.0) and not has_line(tab, 67.0, 26.0 / 6.0)
+}
+
+test "a bar is notched just where its sentence pauses" {
+  tab = open_with(uneven.replace("at last", "at last,"))
+  tab.click("Straighten")
+  is_notched = [2.0, 3.0, 4.0].map(
+    words => tab.color_at(css("#cave"), bar_x(tab, 5.1) - 12.0, level(tab, words)).b < 90
+  )
+  expect is_notched == [false, true, false]
+}
