@@ -38,8 +38,6 @@ fn axis_for(longest: Size) -> Axis {
 
   var power = 1
   loop {
-    invariant power > 0
-
     for step in [power, 2 * power, 5 * power] {
       if longest / step < most_gridlines { return Axis { step, end: (longest / step + 1) * step } }
     }

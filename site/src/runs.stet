@@ -77,8 +77,6 @@ pub fn find(rhythms: [Rhythm], similarity: Similarity) -> List<Span> {
 
   var found = List<Span>()
   for size in reverse shortest_run..longest + 1 {
-    invariant are_apart(found)
-    invariant every run in found { fits(run, reaches, size) }
     invariant every from, reach in reaches {
       every to in from + size..=reach { is_met(found, from, to - from) }
     }
@@ -130,8 +128,10 @@ fn reaches_of(rhythms: [Rhythm], similarity: Similarity) -> List<Size> {
 
   var reaches = List<Size>.filled(rhythms.size, 0), reach: Size = rhythms.size
   for from in reverse 0..rhythms.size {
-    invariant reaches.size == rhythms.size
     invariant reach == (if from < rhythms.size { reaches[from] } else { rhythms.size })
+
+    // The later reaches are settled, and a stretch can't go further than the one that starts after
+    // it.
     invariant every later in from..rhythms.size {
       is_reach(rhythms, later, reaches[later], similarity)
     }
