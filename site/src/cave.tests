@@ -1,6 +1,6 @@
 pub fn cave_of(text: Str) -> Cave { grow(text.char_list(), Abbreviations(abbreviations.usual)) }
 
-fn lengths(cave: Cave) -> List<List<Int>> {
+pub fn lengths(cave: Cave) -> List<List<Int>> {
   cave.strands.map(strand => cave.segments_of(strand).map(segment => Int(segment.length())))
 }
 

@@ -1,6 +1,7 @@
 import test_tabs { css, open_tab, role, wait }
 
 import ./helpers { chapter, description, open_still, open_with, paste_chapter }
+import ./wrapping { long_line }
 
 with test_tabs
 
@@ -9,6 +10,27 @@ test "a pasted chapter grows a strand for each paragraph, and is there after a r
   expect description(tab) == "A cave of 2 strands" and tab.count(role(:dialog)) == 0
   tab.reload()
   expect chapter(tab) == "It was dark and it was cold.\n\nWe left."
+}
+
+test "paragraphs stay apart in the dialog, in a paste onto the page, and in a file" {
+  tab = open_with("It was 3 a.m.\n{long_line}")
+  expect description(tab) == "A cave of 2 strands" and chapter(tab) == "It was 3 a.m.\n{long_line}"
+  tab.paste(css("#cave"), "{long_line}\nPart Two\niPhones were no use.")
+  expect description(tab) == "A cave of 3 strands"
+  tab.add_file("rope.txt", "text/plain", "Bring rope, lamps, etc.\r\nWe left at dawn.".bytes)
+  tab.drop_files(css("#cave"), ["rope.txt"])
+  expect description(tab) == "A cave of 2 strands"
+  expect chapter(tab) == "Bring rope, lamps, etc.\nWe left at dawn."
+}
+
+test "paragraphs stay apart when the current text is grown again" {
+  tab = open_with("It was late.\nNobody came.")
+  tab.press_in(css("#cave"), "enter")
+  tab.type("Sentence", "It was 3 a.m.")
+  tab.click("Paste a chapter")
+  tab.click("Edit the current text")
+  tab.click("Grow it")
+  expect description(tab) == "A cave of 2 strands" and chapter(tab) == "It was 3 a.m.\nNobody came."
 }
 
 test "the same chapter grows afresh when it's brought in again" {

@@ -1,4 +1,37 @@
+import ./cave { cave_of, lengths }
+
+pub const long_line = "The diner on Route 9 was the only lit thing for eleven miles, and Nora had been sitting in its car park long enough for the windscreen to fog."
+
 fn unwrapped(text: Str) -> Text { unwrap(text, Abbreviations(abbreviations.usual)) }
+
+// The lengths of each strand's sentences.
+fn strands(text: Str) -> List<List<Int>> { lengths(cave_of(unwrapped(text))) }
+
+test "text with a line that's too long to have been wrapped keeps its paragraphs" {
+  expect strands("It was 3 a.m.\n{long_line}") == [[4], [29]]
+  expect strands("{long_line}\nPart Two\niPhones were no use.") == [[29], [2], [4]]
+}
+
+test "text in which no line begins with a small letter keeps its paragraphs" {
+  expect strands("Bring rope, lamps, etc.\nWe left at dawn.") == [[4], [4]]
+  title = "Chapter One: In Which the Door in the Hill Is Opened"
+  expect strands("{title}\nThe door had been shut for forty years.") == [[11], [8]]
+}
+
+test "a wrapped line has up to 120 characters, not counting its ending" {
+  (letter, ending) = (each("a", "é", "𐐨"), each("\n", "\r\n", "\r"))
+  expect strands("{letter.repeat(120)}{ending}and so on.") == [[4]]
+  expect strands("{letter.repeat(121)}{ending}and so on.") == [[1], [3]]
+}
+
+test "one line that begins with a small letter shows that the others were wrapped too" {
+  text = """
+    She had gone down to the village to ask Dr.
+    Lee about the map, but the surgery was shut
+    and nobody came.
+    """
+  expect strands(text) == [[22]]
+}
 
 test "wrapped lines are joined, even where a sentence ends with the line" {
   text = """
