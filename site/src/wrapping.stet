@@ -10,7 +10,12 @@ const narrowest = 30
 const widest = 120
 
 pub fn unwrap(text: Str, listed: Abbreviations) -> Text {
-  lines = text.replace("\r\n", "\n").replace("\r", "\n").split('\n').list().map(line => Text(line))
+  // Text with a long line, or with none that begins with a small letter, keeps every line break.
+  spec pasted = lines_of(text)
+  claim if any line in pasted { line.char_count() > 120 } { result == pasted.join("\n") }
+  claim if every line in pasted { not begins_small(line) } { result == pasted.join("\n") }
+
+  lines = lines_of(text)
   var result = List<Text>(), block = List<Text>()
   for line in lines {
     if not unicode.trim(line).is_empty() {
@@ -23,6 +28,10 @@ pub fn unwrap(text: Str, listed: Abbreviations) -> Text {
   }
 
   (result + paragraphs_of(block, listed)).join("\n")
+}
+
+fn lines_of(text: Str) -> List<Text> {
+  text.replace("\r\n", "\n").replace("\r", "\n").split('\n').list().map(line => Text(line))
 }
 
 // A block is some lines that have no blank one among them.
@@ -49,9 +58,11 @@ fn wrap_width(block: [Text]) -> Int? {
 fn runs_on(line: Str, next: Str, width: Int?, listed: Abbreviations) -> Bool {
   if width is some(columns) and is_full(line, columns) { return true }
   if line.char_count() <= widest and ends_in_abbreviation(line, listed) { return true }
-  not looks_finished(line)
-    and unicode.trim(next).char_list().first() is some(c)
-    and unicode.is_lower(c)
+  not looks_finished(line) and begins_small(next)
+}
+
+fn begins_small(line: Str) -> Bool {
+  unicode.trim(line).char_list().first() is some(c) and unicode.is_lower(c)
 }
 
 fn is_full(line: Str, width: Int) -> Bool { 4 * line.char_count() >= 3 * width }

@@ -69,3 +69,77 @@ test "nothing but spaces and line breaks is ever changed" (lines: List<Text>) {
   text = lines.join(each("\n", " and so it went on and on and on\n"))
   expect unwrapped(text).words().list() == text.words().list()
 }
+
+// A line is drawn by its parts, so that a test knows its length and its first letter without
+// reading it.
+table Indent | text: Str {
+  flush      | ""
+  spaces     | "  "
+  tab        | "\t"
+  no_break   | "\u{a0}"
+}
+
+table Opening | text: Str | is_small: Bool {
+  capital     | "We"      | false
+  accented    | "Été"     | false
+  quoted      | "“and"    | false
+  digit       | "3rd"     | false
+  caseless    | "洞"      | false
+  small       | "and"     | true
+  small_greek | "και"     | true
+}
+
+table Closing  | text: Str {
+  open         | " and"
+  stop         | " down."
+  quote        | " down.”"
+  abbreviation | " etc."
+  hyphen       | " half-"
+  space        | " 3. "
+}
+
+table Width | columns: Int {
+  short     | 20
+  narrow    | 40
+  usual     | 70
+  limit     | 120
+  over      | 121
+}
+
+type Line = prose(Indent, Opening, Closing, Width) | blank | stars
+
+fn Line.text(self) -> Text {
+  match self {
+    :prose(indent, opening, closing, width) => {
+      start = "{indent.text}{opening.text} "
+      filler = "é".repeat(width.columns - start.char_count() - closing.text.char_count())
+      "{start}{filler}{closing.text}"
+    }
+    :blank => ""
+    :stars => "* * *"
+  }
+}
+
+fn words_of(text: Str) -> List<Text> {
+  cave_of(text).segments.flat_map(segment => segment.sentence.words.map(word => word.text))
+}
+
+test "unless text is wrapped, it's kept as it is and each line with words is a strand" (
+  lines: List<Line>,
+) {
+  texts = lines.map(line => line.text())
+  pasted = texts.join(each("\n", "\r\n", "\r"))
+  is_wrapped = not lines.any(line => line is :prose(_, _, _, :over))
+    and lines.any(line => line is :prose(_, opening, _, _) and opening.is_small)
+  if not is_wrapped {
+    expect unwrapped(pasted) == texts.join("\n")
+    expect strands(pasted) == texts.flat_map(text => lengths(cave_of(text)))
+  }
+
+  expect words_of(unwrapped(pasted)) == texts.flat_map(text => words_of(text))
+}
+
+test "a small letter after any indent is a sign of wrapping" (indent: Indent, opening: Opening) {
+  expect strands("Ask Dr.\n{indent.text}{opening.text}").size
+    == (if opening.is_small { 1 } else { 2 })
+}
