@@ -16,6 +16,7 @@ pub fn unwrap(text: Str, listed: Abbreviations) -> Text {
   claim if every line in pasted { not begins_small(line) } { result == pasted.join("\n") }
 
   lines = lines_of(text)
+  if not may_be_wrapped(lines) { return lines.join("\n") }
   var result = List<Text>(), block = List<Text>()
   for line in lines {
     if not unicode.trim(line).is_empty() {
@@ -32,6 +33,12 @@ pub fn unwrap(text: Str, listed: Abbreviations) -> Text {
 
 fn lines_of(text: Str) -> List<Text> {
   text.replace("\r\n", "\n").replace("\r", "\n").split('\n').list().map(line => Text(line))
+}
+
+// Wrapping can only be guessed at, and a wrong guess costs the writer a paragraph. So no guess is
+// made unless the whole text has both signs of it.
+fn may_be_wrapped(lines: [Text]) -> Bool {
+  lines.all(line => line.char_count() <= widest) and lines.any(line => begins_small(line))
 }
 
 // A block is some lines that have no blank one among them.
@@ -52,12 +59,12 @@ fn wrap_width(block: [Text]) -> Int? {
   width = try block.map(line => line.char_count()).max()
   full = block[..block.size - 1].filter(line => is_full(line, width))
   broken = full.count(line => not looks_finished(line))
-  if narrowest <= width <= widest and broken > 0 and 2 * broken >= full.size { width } else { none }
+  if width >= narrowest and broken > 0 and 2 * broken >= full.size { width } else { none }
 }
 
 fn runs_on(line: Str, next: Str, width: Int?, listed: Abbreviations) -> Bool {
   if width is some(columns) and is_full(line, columns) { return true }
-  if line.char_count() <= widest and ends_in_abbreviation(line, listed) { return true }
+  if ends_in_abbreviation(line, listed) { return true }
   not looks_finished(line) and begins_small(next)
 }
 
