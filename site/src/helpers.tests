@@ -1,5 +1,15 @@
-// Steps that the page tests share.
+// What the page tests share.
 import test_tabs { BrowserTab, TestColor, css, open_blank_tab }
+
+// Five paragraphs, of which the first four are a run.
+pub const dialogue = """
+  “You came.”
+  “You asked.”
+  “I did.”
+  “I know.”
+  He pushed the menu across the table and she left it where it was.
+
+  """
 
 // Opens the page with nothing animated, so that there's nothing to wait for.
 pub fn open_still() -> BrowserTab {

@@ -1,6 +1,6 @@
 import test_tabs { BrowserTab, css, open_tab, wait }
 
-import ./helpers { description, is_amber, label_at, open_with, paste_chapter }
+import ./helpers { description, dialogue, is_amber, label_at, open_with, paste_chapter }
 
 with test_tabs
 
@@ -92,4 +92,22 @@ test "a bar is notched just where its sentence pauses" {
     words => tab.color_at(css("#cave"), bar_x(tab, 5.1) - 12.0, level(tab, words)).b < 90
   )
   expect is_notched == [false, true, false]
+}
+
+// The lengths of the sentences at the left and right margins, and of any that lie outside them.
+fn at_the_margins(tab: BrowserTab, left: F64, y: F64) -> List<Text?> {
+  right = tab.bounding_box(css("#cave")).width - 24.0
+  [left - 15.0, left, right, right + 15.0].map(x => label_at(tab, x, y).first().map(it => Text(it)))
+}
+
+test "Show all brings the first and last strands into the frame, and the first and last bars" {
+  tab = open_with(dialogue.repeat(60))
+  tab.resize(each(1280, 390), 800)
+  expect description(tab) == "A cave of 300 strands"
+  expect tab.texts(css(".figures dd"))[0] == "1,320" and tab.count(css(".run")) == 60
+  tab.click("Show all")
+  expect at_the_margins(tab, 24.0, 72.1) == [none, "2 words", "14 words", none]
+  tab.click("Straighten")
+  tab.click("Show all")
+  expect at_the_margins(tab, 46.0, 73.0) == [none, "2 words", "14 words", none]
 }
