@@ -27,7 +27,11 @@ pub fn room_of(layout: Layout, frame: Frame) -> Room {
   fits_depth = max(frame.height - ceiling_height - floor_height, 40.0) / max(layout.depth, 1.0)
   fits_width = max(frame.width - 2.0 * side_margin, 40.0) / max(layout.width, 1.0)
   first = min(fits_depth, max(fits_width, 4.0)).clamp(2.0, 18.0)
-  least = min(fits_depth, fits_width).clamp(0.4, first)
+
+  // At the least scale all of it is in the frame. A strand that strays may use half of the margin.
+  fits_strays =
+    max(frame.width - side_margin, 40.0) / max(layout.width + 2.0 * layout.overhang, 1.0)
+  least = min(min(fits_depth, first), min(fits_width, fits_strays))
   Room { frame, width: layout.width, depth: layout.depth, least, first, most: 24.0 }
 }
 

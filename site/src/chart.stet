@@ -55,7 +55,7 @@ pub fn Chart.room(self, frame: Frame) -> Room {
     left: axis_width,
     width: @width,
     depth: 0.0,
-    least: fits.clamp(0.5, first),
+    least: min(fits, first),
     first,
     most: 64.0,
   }

@@ -22,10 +22,12 @@ pub fn Ring.toward(self, other: Ring, share: F64) -> Ring {
 }
 
 // `rings` has a list for each segment, with a ring at its root and one after each of its words.
-pub data Layout { rings: List<List<Ring>>, width: F64, depth: F64 }
+// `width` is that of the lanes, and a long strand can stray past either end of them by `overhang`.
+pub data Layout { rings: List<List<Ring>>, width: F64, depth: F64, overhang: F64 = 0.0 }
 
 pub fn hang(cave: Cave) -> Layout {
-  var rings = List<List<Ring>>(), depth = 0.0
+  width = F64(cave.strands.size) * lane_width
+  var rings = List<List<Ring>>(), depth = 0.0, overhang = 0.0
   for number, strand in cave.strands {
     var tip = Point { x: lane_middle(number) }, words_above = 0
     segments = cave.segments_of(strand)
@@ -34,13 +36,17 @@ pub fn hang(cave: Cave) -> Layout {
       hung = hang_segment(segment, tip, words_above, total)
       tip = hung[segment.length()].center
       words_above += segment.length()
+      for ring in hung {
+        overhang = max(overhang, max(-ring.center.x, ring.center.x - width) + ring.radius)
+      }
+
       rings.push(hung)
     }
 
     depth = max(depth, tip.y)
   }
 
-  Layout { rings, width: F64(cave.strands.size) * lane_width, depth }
+  Layout { rings, width, depth, overhang }
 }
 
 pub fn lane_middle(strand: Int) -> F64 { (F64(strand) + 0.5) * lane_width }
