@@ -22,6 +22,11 @@ pub fn Piece.growing_tip(self) -> Point? {
 // `straightness` goes from 0 for the cave to 1 for the chart.
 pub data Viewpoint { frame: Frame, cave: Placement, plot: Plot, straightness: F64 }
 
+// The pixels to a word in the cave, or to a bar in the chart.
+pub fn Viewpoint.scale(self) -> F64 {
+  @cave.scale + (@plot.placement.scale - @cave.scale) * @straightness
+}
+
 pub fn pieces(layout: Layout, chart: Chart, grown: [F64], viewpoint: Viewpoint) -> List<Piece> {
   var found = List<Piece>()
   margin = max(reach * viewpoint.cave.scale, viewpoint.plot.placement.scale)

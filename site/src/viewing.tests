@@ -111,3 +111,26 @@ test "Show all brings the first and last strands into the frame, and the first a
   tab.click("Show all")
   expect at_the_margins(tab, 46.0, 73.0) == [none, "2 words", "14 words", none]
 }
+
+test "in the whole of 20,000 words, the strands and bars can be seen, and so can one short run" {
+  set_time_limit(120s)
+  half = "Hush.\nThen, for a long while, nothing at all fell.\n".repeat(999)
+  tab = open_with("{half}{"So, on, on, on.\n".repeat(4)}{half}")
+  tab.resize(390, 800)
+  tab.click("Show all")
+
+  // The run is half way between the margins.
+  expect is_amber(tab.color_at(css("#cave"), 195.0, 72.0))
+  for x in [30.0, 185.0, 360.0] {
+    color = tab.color_at(css("#cave"), x, 72.0)
+    expect color.g > 140 and not is_amber(color)
+  }
+
+  tab.click("Straighten")
+  tab.click("Show all")
+  expect is_amber(tab.color_at(css("#cave"), 206.0, 100.0))
+  for x in [50.0, 196.0, 360.0] {
+    color = tab.color_at(css("#cave"), x, 100.0)
+    expect color.g > 140 and not is_amber(color)
+  }
+}

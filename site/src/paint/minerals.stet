@@ -33,6 +33,16 @@ pub fn paint_facets(pen: CanvasRenderingContext2D, rings: [Ring], tint: Tint) {
   shade_words(pen, rings, 1.0, 1, "hsl({tint.hue - 14.0} 80% {tint.shade}% / 0.52)")
 }
 
+// A line down the middle, which is `width` pixels wide however small the segment is.
+pub fn paint_thread(pen: CanvasRenderingContext2D, rings: [Ring], tint: Tint, width: F64) {
+  spine(pen, rings)
+  pen.stroke_style = tint.color()
+  pen.line_width = width
+  pen.line_cap = :round
+  pen.stroke()
+  pen.line_cap = :butt
+}
+
 // This goes under the body, which hides the inner half of each line.
 pub fn paint_rim(pen: CanvasRenderingContext2D, rings: [Ring], color: Str) {
   outline(pen, rings)
@@ -49,6 +59,11 @@ fn outline(pen: CanvasRenderingContext2D, rings: [Ring]) {
   for ring in rings { pen.line_to(ring.center.x - ring.radius, ring.center.y) }
   for ring in reverse rings { pen.line_to(ring.center.x + ring.radius, ring.center.y) }
   pen.close_path()
+}
+
+fn spine(pen: CanvasRenderingContext2D, rings: [Ring]) {
+  pen.begin_path()
+  for ring in rings { pen.line_to(ring.center.x, ring.center.y) }
 }
 
 // Shades every other word, from one edge to a ridge that winds down the segment. The light comes
@@ -71,8 +86,7 @@ fn ridge(word: Int, edge: F64) -> F64 { edge * 0.3 + 0.5 * (F64(word) * 0.8 + ed
 
 // A thread of water runs ahead of a growing segment, and holds up whatever hangs below it.
 pub fn paint_trickle(pen: CanvasRenderingContext2D, rings: [Ring]) {
-  pen.begin_path()
-  for ring in rings { pen.line_to(ring.center.x, ring.center.y) }
+  spine(pen, rings)
   pen.stroke_style = "rgb(170 220 255 / 0.16)"
   pen.line_width = 1
   pen.stroke()

@@ -19,6 +19,12 @@ const least_for_numbers = 1.8
 const least_for_words = 16.0
 const least_for_chart_numbers = 9.0
 
+// Below this scale, a segment's body can be too thin to see.
+const least_for_bodies = 1.0
+
+// Below this one, facets and crystals can't be made out, and a whole chapter of them is slow.
+const least_for_detail = 0.4
+
 // The segments that stand out.
 pub data Accents { runs: List<Span>, chosen: Span, pointed: Size? }
 
@@ -41,7 +47,8 @@ pub fn paint(
     paint_piece(pen, cave.segments[piece.segment], piece, viewpoint, accents)
   }
 
-  faded(pen, 1.0 - straight, () => {
+  if viewpoint.scale() < least_for_bodies { paint_threads(pen, cave, pieces, glowing, straight) }
+  faded(pen, detail(viewpoint), () => {
     for piece in pieces {
       paint_trimmings(pen, cave.segments[piece.segment], piece, viewpoint.cave.scale)
     }
@@ -65,6 +72,11 @@ fn faded(pen: CanvasRenderingContext2D, opacity: F64, paint_layer: fn()) {
   pen.global_alpha = 1
 }
 
+// How strongly the facets and crystals show.
+fn detail(viewpoint: Viewpoint) -> F64 {
+  if viewpoint.cave.scale < least_for_detail { 0.0 } else { 1.0 - viewpoint.straightness }
+}
+
 fn glows(piece: Piece, accents: Accents) -> Bool {
   runs.holding(accents.runs, piece.segment) is not none
 }
@@ -83,7 +95,7 @@ fn paint_setting(
   backdrop.paint_walls(pen, viewpoint.frame, viewpoint.cave)
   roots = pieces.filter(piece => is_root(cave, piece)).map(piece => piece.rings[0])
   backdrop.paint_ceiling(pen, viewpoint.frame, viewpoint.cave, roots)
-  glow.paint_halo(pen, glowing, min(11.0 * viewpoint.cave.scale, 130.0))
+  glow.paint_halo(pen, glowing, (11.0 * viewpoint.cave.scale).clamp(4.0, 130.0))
 }
 
 fn paint_piece(
@@ -102,8 +114,28 @@ fn paint_piece(
 
   tint = minerals.tint_of(segment.length(), glows(piece, accents))
   minerals.paint_body(pen, piece.rings, tint)
-  faded(pen, 1.0 - viewpoint.straightness, () => minerals.paint_facets(pen, piece.rings, tint))
+  faded(pen, detail(viewpoint), () => minerals.paint_facets(pen, piece.rings, tint))
   if piece.growing_tip() is some(tip) { minerals.paint_spark(pen, tip) }
+}
+
+// Many segments may share a pixel, so the runs are painted last, and thicker.
+fn paint_threads(
+  pen: CanvasRenderingContext2D,
+  cave: Cave,
+  pieces: [Piece],
+  glowing: [Piece],
+  straightness: F64,
+) {
+  for piece in pieces {
+    if piece.whole_words == 0 { continue }
+    tint = minerals.tint_of(cave.segments[piece.segment].length(), false)
+    minerals.paint_thread(pen, piece.rings, tint, 1.0)
+  }
+
+  for piece in glowing {
+    tint = minerals.tint_of(cave.segments[piece.segment].length(), true)
+    minerals.paint_thread(pen, piece.rings, tint, 3.0 - straightness)
+  }
 }
 
 fn paint_trimmings(pen: CanvasRenderingContext2D, segment: Segment, piece: Piece, scale: F64) {
