@@ -134,3 +134,30 @@ test "in the whole of 20,000 words, the strands and bars can be seen, and so can
     expect color.g > 140 and not is_amber(color)
   }
 }
+
+// The longest unbroken stretch of the run numbers' own amber, in a sample of these rows.
+fn widest_number(tab: BrowserTab, top: F64, rows: Int) -> Int {
+  var widest = 0
+  for row in 0..rows by 2 {
+    var width = 0
+    for x in 100..150 {
+      color = tab.color_at(css("#cave"), F64(x), top + F64(row))
+      is_number = color.r >= 253 and 188 <= color.g <= 192 and 90 <= color.b <= 94
+      width = if is_number { width + 1 } else { 0 }
+      widest = max(widest, width)
+    }
+  }
+
+  widest
+}
+
+test "after Show all, the run numbers are separate discs, in the cave and in the chart" {
+  set_time_limit(120s)
+  tab = open_with(dialogue.repeat(60))
+  tab.resize(each(1280, 390), 800)
+  tab.click("Show all")
+  expect 5 <= widest_number(tab, 50.0, 38) <= 14
+  tab.click("Straighten")
+  tab.click("Show all")
+  expect 8 <= widest_number(tab, tab.bounding_box(css("#cave")).height - 94.0, 8) <= 20
+}
