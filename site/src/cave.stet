@@ -87,6 +87,11 @@ pub fn Cave.segments_of(self, strand: Strand) -> [Segment] {
   @segments[strand.segments.from..strand.segments.to]
 }
 
+// Whether a segment is the one by which its strand hangs from the ceiling.
+pub fn Cave.is_root(self, segment: Size) -> Bool {
+  @strands[@segments[segment].strand].segments.from == segment
+}
+
 pub fn Cave.word_count(self) -> Int { @segments.sum(segment => Int(segment.length())) }
 
 pub fn Cave.rhythms(self) -> List<Rhythm> {

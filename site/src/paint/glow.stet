@@ -2,6 +2,7 @@
 import browser
 import math { tau }
 
+import ../badges { Badge }
 import ../layout { Point }
 import ../scene { Piece }
 
@@ -29,7 +30,8 @@ fn paint_lamp(pen: CanvasRenderingContext2D, center: Point, size: F64) {
   pen.translate(-center.x, -center.y)
 }
 
-pub fn paint_number(pen: CanvasRenderingContext2D, number: Int, center: Point, radius: F64) {
+pub fn paint_number(pen: CanvasRenderingContext2D, badge: Badge) {
+  (center, radius) = (badge.center, badge.radius)
   pen.begin_path()
   pen.arc(center.x, center.y, radius, 0, tau)
   pen.fill_style = "#ffbe5c"
@@ -38,5 +40,5 @@ pub fn paint_number(pen: CanvasRenderingContext2D, number: Int, center: Point, r
   pen.text_align = :center
   pen.text_baseline = :middle
   pen.fill_style = "#2a1700"
-  pen.fill_text("{number}", center.x, center.y + 0.5, max_width: radius * 1.7)
+  pen.fill_text("{badge.number}", center.x, center.y + 0.5, max_width: radius * 1.7)
 }

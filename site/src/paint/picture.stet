@@ -2,8 +2,8 @@
 // straightened, and the chart's fade in.
 import browser
 
+import ../badges
 import ../cave { Cave, Segment }
-import ../layout { Point }
 import ../runs
 import ../scene { Piece, Viewpoint }
 import ../spans { Span }
@@ -55,7 +55,7 @@ pub fn paint(
   })
 
   paint_paragraph_numbers(pen, cave, pieces, viewpoint)
-  paint_run_numbers(pen, cave, glowing, viewpoint, accents)
+  for badge in badges.place(cave, accents.runs, pieces, viewpoint) { glow.paint_number(pen, badge) }
   faded(pen, straight.powi(4), () => {
     for piece in pieces {
       graph.paint_figure(pen, cave.segments[piece.segment], piece, plot)
@@ -81,10 +81,6 @@ fn glows(piece: Piece, accents: Accents) -> Bool {
   runs.holding(accents.runs, piece.segment) is not none
 }
 
-fn is_root(cave: Cave, piece: Piece) -> Bool {
-  cave.strands[cave.segments[piece.segment].strand].segments.from == piece.segment
-}
-
 fn paint_setting(
   pen: CanvasRenderingContext2D,
   cave: Cave,
@@ -93,7 +89,7 @@ fn paint_setting(
   viewpoint: Viewpoint,
 ) {
   backdrop.paint_walls(pen, viewpoint.frame, viewpoint.cave)
-  roots = pieces.filter(piece => is_root(cave, piece)).map(piece => piece.rings[0])
+  roots = pieces.filter(piece => cave.is_root(piece.segment)).map(piece => piece.rings[0])
   backdrop.paint_ceiling(pen, viewpoint.frame, viewpoint.cave, roots)
   glow.paint_halo(pen, glowing, (11.0 * viewpoint.cave.scale).clamp(4.0, 130.0))
 }
@@ -164,38 +160,11 @@ fn paint_paragraph_numbers(
   }
 
   for piece in pieces {
-    if not (has_room and is_root(cave, piece)) { continue }
+    if not (has_room and cave.is_root(piece.segment)) { continue }
     lettering.paint_paragraph_number(
       pen,
       cave.segments[piece.segment].strand + 1,
       piece.rings[0].center,
     )
-  }
-}
-
-// In the cave, a run that goes on into the next strand has its number there too.
-fn paint_run_numbers(
-  pen: CanvasRenderingContext2D,
-  cave: Cave,
-  glowing: [Piece],
-  viewpoint: Viewpoint,
-  accents: Accents,
-) {
-  straight = viewpoint.straightness
-  radius = max(viewpoint.cave.scale * 2.5, straight * 10.0).clamp(7.0, 10.0)
-  for piece in glowing {
-    number = runs.holding(accents.runs, piece.segment) else continue
-    if accents.runs[number].from != piece.segment and (straight > 0.0 or not is_root(cave, piece)) {
-      continue
-    }
-
-    root = piece.rings[0]
-    beside = root.center + Point { x: -root.radius - radius - 3.0, y: radius }
-    below = Point {
-      x: root.center.x - root.radius + 12.0,
-      y: viewpoint.plot.level(F64(viewpoint.plot.axis.end)),
-    }
-
-    glow.paint_number(pen, number + 1, beside + (below - beside) * straight, radius)
   }
 }

@@ -1,0 +1,111 @@
+import extra/gestures { Placement }
+
+import ./camera { Room }
+import ./growth
+import ./layout { Ring }
+import ./runs { Similarity }
+import ./scene { Passage, Screen, cave_from }
+
+// `zoom` goes from Show all at 0 to the closest view at 255, and the others from edge to edge.
+data Look { screen: Screen, zoom: u8 = 0, across: u8 = 0, down: u8 = 0, straightness: Stage }
+
+table Stage | share: F64 {
+  cave      | 0.0
+  early     | 0.2
+  late      | 0.7
+  chart     | 1.0
+}
+
+data Sight { viewpoint: Viewpoint, found: List<Span>, pieces: List<Piece>, badges: List<Badge> }
+
+fn Look.placement(self, room: Room) -> Placement {
+  scale = room.least * (room.most / room.least).pow(F64(@zoom) / 255.0)
+  y = camera.ceiling_height - room.depth * scale * F64(@down) / 255.0
+  room.at_progress(Placement { y, scale }, F64(@across) / 255.0)
+}
+
+fn see(cave: Cave, look: Look) -> Sight {
+  (hung, bars, frame) = (layout.hang(cave), chart.of(cave), look.screen.frame())
+  viewpoint = Viewpoint {
+    frame,
+    cave: look.placement(camera.room_of(hung, frame)),
+    plot: bars.plot(frame, look.placement(bars.room(frame))),
+    straightness: look.straightness.share,
+  }
+
+  found = runs.find(cave.rhythms(), Similarity {})
+  pieces = scene.pieces(hung, bars, growth.complete(cave), viewpoint)
+  Sight { viewpoint, found, pieces, badges: place(cave, found, pieces, viewpoint) }
+}
+
+fn Sight.numbers(self) -> List<Int> { @badges.map(badge => badge.number).sorted() }
+
+fn Sight.rings_of(self, number: Int) -> List<Ring> {
+  @pieces.filter(piece => @found[number - 1].has(piece.segment)).flat_map(piece => piece.rings)
+}
+
+// Whether a point is well inside the part of the canvas that nothing lies over.
+fn Sight.is_in_the_open(self, point: Point) -> Bool {
+  frame = @viewpoint.frame
+  70.0 < point.x < frame.width - 70.0 and 30.0 < point.y < frame.height - 80.0
+}
+
+type Passages = List<(Passage, u8)> where it.size <= 4
+
+fn chapter_of(passages: Passages) -> Cave {
+  cave_from(passages.map(((passage, size)) => (passage, 4 * Int(size))))
+}
+
+test "no number covers another, or is cut off" (passages: Passages, look: Look) {
+  sight = see(chapter_of(passages), look)
+  frame = sight.viewpoint.frame
+  left = if look.straightness == :chart { 42.0 } else { 0.0 }
+  for i, badge in sight.badges {
+    (x, y, radius) = (badge.center.x, badge.center.y, badge.radius)
+    expect sight.badges[..i].all(
+      it => (x - it.center.x).hypot(y - it.center.y) > radius + it.radius
+    )
+    expect left <= x - radius + 0.001 and x + radius - 0.001 <= frame.width
+    expect 0.0 <= y - radius + 0.001 and y + radius <= frame.height - 48.0
+  }
+}
+
+test "each number is next to the run that has that number in the list" (
+  passages: Passages,
+  look: Look,
+) {
+  is_chart = each(false, true)
+  sight =
+    see(chapter_of(passages), Look { ..look, straightness: if is_chart { :chart } else { :cave } })
+  for badge in sight.badges {
+    expect sight.rings_of(badge.number).any(ring => {
+      (badge.center.x - ring.center.x).abs() <= ring.radius + 14.0
+        and (is_chart or (badge.center.y - ring.center.y).abs() <= 45.0)
+    })
+  }
+}
+
+test "a run in view has its number, unless other runs or their numbers crowd it" (
+  passages: Passages,
+  look: Look,
+) {
+  is_chart = each(false, true)
+  sight =
+    see(chapter_of(passages), Look { ..look, straightness: if is_chart { :chart } else { :cave } })
+  for number in 1..=sight.found.size {
+    if sight.numbers().has(number) { continue }
+    others = sight.badges.map(badge => badge.center)
+      + sight.pieces
+        .filter(
+          piece => runs.holding(sight.found, piece.segment) is some(run) and run + 1 != number
+        )
+        .filter(_ => not is_chart)
+        .map(piece => piece.rings[0].center)
+    for ring in sight.rings_of(number).filter(ring => sight.is_in_the_open(ring.center)) {
+      expect others.any(other => {
+        (other.x - ring.center.x).abs() < ring.radius + 40.0
+          and (is_chart or (other.y - ring.center.y).abs() < 60.0)
+      })
+    }
+  }
+}
