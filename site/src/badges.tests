@@ -1,3 +1,4 @@
+import test_tabs { css, open_blank_tab }
 import extra/gestures { Placement }
 
 import ./camera { Room }
@@ -107,5 +108,56 @@ test "a run in view has its number, unless other runs or their numbers crowd it"
           and (is_chart or (other.y - ring.center.y).abs() < 60.0)
       })
     }
+  }
+}
+
+test "a number never hides the whole of a run" (passages: Passages, look: Look) {
+  sight = see(chapter_of(passages), look)
+  for number in 1..=sight.found.size {
+    rings = sight.rings_of(number)
+    if not rings.all(ring => sight.is_in_the_open(ring.center)) or rings.is_empty() { continue }
+    expect rings.any(ring => {
+      sight.badges.all(badge => badge.center.distance_to(ring.center) >= badge.radius)
+    })
+  }
+}
+
+test "with room, a run that crosses four strands has its number on each, and in the chart once" {
+  cave = cave_from([(:talk, 44)])
+  expect see(cave, Look { screen: :desktop, straightness: :cave }).numbers()
+    == [1, 1, 1, 1, 2, 2, 2, 2]
+  expect see(cave, Look { screen: :desktop, straightness: :chart }).numbers() == [1, 2]
+}
+
+test "no run loses its number to another run's repeats" {
+  sight = see(cave_from([(:talk, 22 * 30)]), Look { screen: :desktop, straightness: :cave })
+  expect every number in 1..=30 { sight.numbers().has(number) }
+}
+
+test "of sixty runs, as many are numbered as have room, and the numbers go up from left to right" {
+  cave = cave_from([(:talk, 1320)])
+  for (screen, stage, fewest) in [
+    (Screen.desktop, Stage.cave, 30),
+    (:desktop, :chart, 30),
+    (:phone, :cave, 15),
+    (:phone, :chart, 12),
+  ] {
+    sight = see(cave, Look { screen, straightness: stage })
+    across = sight.badges.sorted_by(badge => badge.center.x.ordered_bits()).map(it => it.number)
+    expect across == sight.numbers() and Set.of(across).size >= fewest
+  }
+}
+
+test "the controls keep to the parts of the canvas that have no numbers" with test_tabs {
+  tab = open_blank_tab()
+  tab.set_reduced_motion(true)
+  if each(false, true) { tab.add_touch_screen() }
+  tab.resize(390, 800)
+  tab.visit("/")
+  cave = tab.bounding_box(css("#cave"))
+  for control in tab.bounding_boxes(css(".stage button, .stage input")) {
+    is_in_corner = control.x >= cave.x + cave.width - corner_size
+      and control.y + control.height <= cave.y + corner_size
+    expect is_in_corner or control.y >= cave.y + cave.height - footer_height
   }
 }

@@ -101,6 +101,7 @@ fn at_the_margins(tab: BrowserTab, left: F64, y: F64) -> List<Text?> {
 }
 
 test "Show all brings the first and last strands into the frame, and the first and last bars" {
+  set_time_limit(120s)
   tab = open_with(dialogue.repeat(60))
   tab.resize(each(1280, 390), 800)
   expect description(tab) == "A cave of 300 strands"

@@ -53,7 +53,7 @@ pub fn paint_figure(pen: CanvasRenderingContext2D, segment: Segment, piece: Piec
   pen.fill_text("{segment.length()}", tip.x, tip.y + 6.0, max_width: plot.placement.scale)
 }
 
-// This is painted last, so that the bars slide under it.
+// This is painted after the bars, so that they slide under it.
 pub fn paint_axis(pen: CanvasRenderingContext2D, frame: Frame, plot: Plot) {
   pen.fill_style = paper
   pen.fill_rect(0, 0, axis_width - 4.0, frame.height)

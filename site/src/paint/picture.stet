@@ -55,7 +55,6 @@ pub fn paint(
   })
 
   paint_paragraph_numbers(pen, cave, pieces, viewpoint)
-  for badge in badges.place(cave, accents.runs, pieces, viewpoint) { glow.paint_number(pen, badge) }
   faded(pen, straight.powi(4), () => {
     for piece in pieces {
       graph.paint_figure(pen, cave.segments[piece.segment], piece, plot)
@@ -63,6 +62,9 @@ pub fn paint(
 
     graph.paint_axis(pen, frame, plot)
   })
+
+  // These come last, so that nothing is painted over them.
+  for badge in badges.place(cave, accents.runs, pieces, viewpoint) { glow.paint_number(pen, badge) }
 }
 
 fn faded(pen: CanvasRenderingContext2D, opacity: F64, paint_layer: fn()) {
