@@ -29,6 +29,10 @@ pub fn are_alike(a: Rhythm, b: Rhythm, similarity: Similarity) -> Bool {
   claim if result and similarity.pattern == :same { a.pattern == b.pattern }
   claim if a == b { result }
 
+  // Sentences are alike just when they're within the chosen similarity, so none stays dark that
+  // should glow.
+  claim result == is_within(a, b, similarity)
+
   if (a.length - b.length).abs() > similarity.slack { return false }
   match similarity.pattern {
     :same => a.pattern == b.pattern
@@ -37,8 +41,28 @@ pub fn are_alike(a: Rhythm, b: Rhythm, similarity: Similarity) -> Bool {
   }
 }
 
+// What the controls promise.
+spec fn is_within(a: Rhythm, b: Rhythm, similarity: Similarity) -> Bool {
+  -similarity.slack <= a.length - b.length <= similarity.slack and match similarity.pattern {
+    :same => a.pattern == b.pattern
+    :close => is_close(a.pattern, b.pattern)
+    :ignored => true
+  }
+}
+
+// The patterns are the same, or would be if one mark were dropped from either, or from the same
+// place in both.
+spec fn is_close(a: [Mark], b: [Mark]) -> Bool {
+  a == b
+    or (any i in 0..a.size { a.without(i) == b })
+    or (any i in 0..b.size { a == b.without(i) })
+    or (a.size == b.size and any i in 0..a.size { a.without(i) == b.without(i) })
+}
+
 // Whether adding, dropping or swapping at most one mark turns one pattern into the other.
 fn are_one_mark_apart(a: [Mark], b: [Mark]) -> Bool {
+  claim result == is_close(a, b)
+
   start = a.common_prefix(b).size
   shared = start + a[start..].common_suffix(b[start..]).size
   max(a.size, b.size) - shared <= 1
@@ -62,6 +86,9 @@ pub fn find(rhythms: [Rhythm], similarity: Similarity) -> List<Span> {
   claim every a in result {
     every b in result { a == b or not a.overlaps(b) }
   }
+
+  // The runs are numbered in reading order, so none is listed twice.
+  claim every i in 1..result.size { result[i - 1].to <= result[i].from }
 
   // No monotony goes unseen: four or more alike sentences always meet a run that's at least as
   // long.
@@ -94,7 +121,7 @@ spec fn fits(run: Span, reaches: [Size], size: Int) -> Bool {
 }
 
 spec fn are_apart(found: [Span]) -> Bool {
-  every a in found {
+  found.all_distinct(run => run.from) and every a in found {
     every b in found { a == b or not a.overlaps(b) }
   }
 }

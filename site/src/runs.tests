@@ -1,3 +1,5 @@
+import ./cave { cave_of }
+
 fn runs_of(lengths: [Size], slack: Slack) -> List<(Int, Int)> {
   rhythms = lengths.map(length => Rhythm { length, pattern: [:stop] })
   find(rhythms, Similarity { slack, pattern: :same }).map(run => (Int(run.from), Int(run.to)))
@@ -51,3 +53,37 @@ test "close patterns are those at most one edit apart" (left: List<Bool>, right:
   (a, b) = (short_pattern(left), short_pattern(right))
   expect are_one_mark_apart(a, b) == (distance(a, b) <= 1)
 }
+
+test "with the opening setting, nearly equal sentences glow, and no others" {
+  near = "We went down. We got very wet. Still, we saw it all. Did we care?"
+  expect glowing(near.replace("care?", "care.")) == [(0, 4)]
+  expect glowing(near.replace("Still,", "Still")) == [(0, 4)]
+
+  // The comma and the question mark make two differences between the last two.
+  expect glowing(near) == []
+  expect glowing("We went down. We got very wet. We saw all of it there. We came up.") == []
+}
+
+fn glowing(text: Str) -> List<(Int, Int)> {
+  find(cave_of(text).rhythms(), Similarity {}).map(run => (Int(run.from), Int(run.to)))
+}
+
+// With so few lengths, stretches often overlap and tie.
+type Length = Size where 5 <= it <= 7
+
+test "where runs would overlap, the longer is chosen, and then the earlier" (
+  lengths: List<Length>,
+) {
+  var chosen = List<(Int, Int)>()
+  for size in reverse 4..lengths.size + 1 {
+    for from in 0..=lengths.size - size {
+      stretch = lengths[from..from + size]
+      is_free = chosen.all(((start, end)) => end <= from or from + size <= start)
+      if is_free and not (stretch.has(5) and stretch.has(7)) { chosen.push((from, from + size)) }
+    }
+  }
+
+  expect runs_of(lengths.map(length => Size(length)), 1) == chosen.sorted()
+}
+
+expect runs_of([5, 6, 6, 6, 7], 1) == [(0, 4)]
