@@ -14,13 +14,43 @@ pub type Abbreviations { keys: Set<Text> }
 
 // Each entry is a word with its period, as in `usual`.
 pub fn Abbreviations.new(listed: [Text]) -> Abbreviations {
-  claim every entry in listed { result.has(entry) }
+  claim every entry: Text {
+    result.has(entry) == listed.any(other => unicode.lower(other) == unicode.lower(entry))
+  }
 
   Abbreviations { keys: Set.of(listed.map(entry => unicode.lower(entry))) }
 }
 
 // Capitals don't matter, so "Dr." covers "DR." too.
 pub fn Abbreviations.has(self, entry: Str) -> Bool { @keys.has(unicode.lower(entry)) }
+
+// Whether a word, with its period, is on the list or has a last part that is, as "anti-U.S.",
+// "Mr/Mrs." and "Lt.Col." do.
+pub fn Abbreviations.covers(self, word: Str) -> Bool {
+  spec spelling = word.char_list()
+  claim result
+    == (@has(word) or any at in 0..spelling.size {
+      is_last_link(spelling, at) and @has(Text.from_chars(spelling[at + 1..]))
+    })
+
+  if @has(word) { return true }
+  chars = word.char_list()
+  last_link = chars.find_last_where(c => c is '-' | '\u{2010}' | '\u{2011}' | '/')
+  last_period = chars[..max(chars.size - 1, 0)].find_last('.')
+  [last_link, last_period].any(link => link is some(at) and @has(Text.from_chars(chars[at + 1..])))
+}
+
+// The last hyphen or slash, or the last period but for the one that closes the word.
+spec fn is_last_link(chars: [Char], at: Size) -> Bool {
+  require at < chars.size
+
+  if chars[at] == '.' {
+    return at + 1 < chars.size and not chars[at + 1..chars.size - 1].has('.')
+  }
+
+  links = ['-', '\u{2010}', '\u{2011}', '/']
+  links.has(chars[at]) and every later in at + 1..chars.size { not links.has(chars[later]) }
+}
 
 // Turns what someone typed into entries, without repeats. Sentences are cut between words, so an
 // entry has to be one word: "et al." is listed as "al.", and "z. B." as "z." and "B.".

@@ -22,7 +22,7 @@ pub data Word { span: Span, text: Text, gap: List<Char>, mark: Mark? }
 
 // Whether the word and the period right after it are on the list.
 pub fn Word.is_listed(self, listed: Abbreviations) -> Bool {
-  @gap.first() == '.' and listed.has("{@text}.")
+  @gap.first() == '.' and listed.covers("{@text}.")
 }
 
 pub fn read_words(chars: [Char], listed: Abbreviations) -> List<Word> {
@@ -50,8 +50,9 @@ fn read_word(chars: [Char], span: Span, next_start: Size, listed: Abbreviations)
   var word = Word { span, text, gap, mark: none }
 
   // The period of an abbreviation is part of its spelling, unless it closes the paragraph.
-  owns_period = next_start < chars.size and (word.is_listed(listed) or is_initial(word))
-  word.mark = marks.strongest_in(if owns_period { gap[1..] } else { gap })
+  is_last = next_start == chars.size
+  owns_period = not is_last and (word.is_listed(listed) or is_initial(word))
+  word.mark = marks.strongest_in(if owns_period { gap[1..] } else { gap }, is_last: is_last)
   word
 }
 
@@ -79,8 +80,7 @@ pub fn ends_sentence(word: Word, rest: [Word], listed: Abbreviations) -> Bool {
 // Whether a quotation is followed by who spoke it, as in `“Who’s there?” Mara asked.`
 fn is_speech_tag(word: Word, rest: [Word]) -> Bool {
   [speaker, verb, ..] = rest else return false
-  word.gap.get(1) is some('"' | '”' | '\'' | '’')
-    and word.gap.size == 3
+  word.gap.last_items(3) is ['?' | '!', '"' | '”' | '\'' | '’', _]
     and speaker.mark is none
     and not pronouns.has(speaker.text)
     and speech_verbs.has(verb.text)

@@ -1,4 +1,5 @@
 // The punctuation that shapes a sentence. Quotation marks don't, since they add no pause.
+import ./words
 
 pub table Mark | label: Str {
   comma        | "Comma"
@@ -11,11 +12,19 @@ pub table Mark | label: Str {
   exclamation  | "Exclamation"
 }
 
-// The strongest mark in the gap after a word.
-pub fn strongest_in(gap: [Char]) -> Mark? {
+// The part of a gap that stays with the word before it. That ends at the gap's last space, so that
+// a closing quotation mark stays behind and an opening one goes ahead.
+pub fn closing_of(gap: [Char]) -> [Char] {
+  gap[..gap.find_last_where(c => words.is_space(c)) else gap.size]
+}
+
+// The strongest mark in the gap after a word. `is_last` is for the last word of a paragraph.
+pub fn strongest_in(gap: [Char], is_last: Bool = false) -> Mark? {
+  // The "!" of "Dr. !Xabbu" belongs to the next word.
+  closing = if is_last { gap } else { closing_of(gap) }
+  if closing.has('?') { return :question }
+  if closing.has('!') { return :exclamation }
   dots = gap.count(c => c == '.')
-  if gap.has('?') { return :question }
-  if gap.has('!') { return :exclamation }
   if dots >= 2 or gap.has('…') { return :ellipsis }
   if gap.has(';') or gap.has(':') { return :semicolon }
 

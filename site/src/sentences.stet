@@ -58,8 +58,5 @@ fn extent(chars: [Char], found: [Word], part: Span) -> Span {
   Span { from, to }
 }
 
-// Where the next sentence takes over from one that ends with this word. That's at the gap's last
-// space, so that a closing quotation mark stays behind and an opening one goes ahead.
-fn handover(word: Word) -> Size {
-  word.span.to + (word.gap.find_last_where(c => words.is_space(c)) else word.gap.size)
-}
+// Where the next sentence takes over from one that ends with this word.
+fn handover(word: Word) -> Size { word.span.to + marks.closing_of(word.gap).size }

@@ -34,6 +34,30 @@ test "a question mark after an abbreviation still ends the sentence" {
   expect cut("At 5 p.m.? Yes.") == "At 5 p.m.?|Yes."
 }
 
+test "a question mark or an exclamation mark that opens the next word ends nothing" {
+  text = each("We met Dr. !Xabbu there.", "We met the !Kung there.", "It dates from ?1850 or so.")
+  expect cut(text) == text
+  expect sentences_in(text).map(it => it.pattern()) == [[:stop]]
+  expect cut("We left. !Xabbu stayed.") == "We left.|!Xabbu stayed."
+}
+
+test "one that's set off by spaces, or by none, still ends its sentence" {
+  expect cut("Quoi ? Stop!Go. Non !") == "Quoi ?|Stop!|Go.|Non !"
+  expect sentences_in("Quoi ? Non !").map(it => it.pattern()) == [[:question], [:exclamation]]
+}
+
+test "a listed abbreviation counts when it's the last part of a longer word" {
+  text = "See {each("anti-U.S.", "ex\u{2011}Gen.", "Mr/Mrs.", "Lt.Col.", "ex-Lt.Col.")} Lee."
+  expect cut(text) == text
+  expect cut("A half-lit. The 1st. A tetc. I'd. Go.", listed: ["St.", "etc.", "d."])
+    == "A half-lit.|The 1st.|A tetc.|I'd.|Go."
+}
+
+test "an abbreviation's period doesn't part a quotation from who spoke it" {
+  text = "“At 5 p.m.{each("?", "!", "?!")}” Mara asked."
+  expect cut(text) == text
+}
+
 test "initials don't end a sentence" {
   expect cut("J. M. Barrie went. So did I. We left.") == "J. M. Barrie went.|So did I.|We left."
 }

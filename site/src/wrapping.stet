@@ -81,5 +81,5 @@ fn looks_finished(line: Str) -> Bool {
 
 fn ends_in_abbreviation(line: Str, listed: Abbreviations) -> Bool {
   last = unicode.words(line).last() else return false
-  listed.has(unicode.split_prefix_where(last, c => not unicode.is_word_char(c)).1)
+  listed.covers(unicode.split_prefix_where(last, c => not unicode.is_word_char(c)).1)
 }
