@@ -2,6 +2,7 @@
 import unicode
 
 import ./abbreviations { Abbreviations }
+import ./ending_rules
 import ./marks { Mark }
 import ./spans { Span }
 import ./words
@@ -9,13 +10,13 @@ import ./words
 // Unicode's line separator, which is a space that ends a sentence without any punctuation.
 pub const sentence_break: Char = '\u{2028}'
 
-const speech_verbs: List<Text> = [
+pub const speech_verbs: List<Text> = [
   "said", "says", "asked", "asks", "cried", "called", "shouted", "whispered", "replied", "answered",
   "muttered", "yelled", "demanded", "exclaimed",
 ]
 
 // With a capital, these begin a new sentence even before a verb of speech.
-const pronouns: List<Text> = ["He", "She", "They", "We", "You", "It"]
+pub const pronouns: List<Text> = ["He", "She", "They", "We", "You", "It"]
 
 // `gap` is all that lies between this word and the next.
 pub data Word { span: Span, text: Text, gap: List<Char>, mark: Mark? }
@@ -37,6 +38,8 @@ pub fn read_words(chars: [Char], listed: Abbreviations) -> List<Word> {
     if word.mark is some(:question | :exclamation) { word.gap.has('?') or word.gap.has('!') }
   }
 
+  claim every word in result[..max(result.size - 1, 0)] { is_marked(word, listed) }
+
   found = words.find(chars)
   List.filled_by(found.size, i => {
     next_start = if i + 1 < found.size { found[i + 1].from } else { chars.size }
@@ -44,7 +47,22 @@ pub fn read_words(chars: [Char], listed: Abbreviations) -> List<Word> {
   })
 }
 
+// The marks that can end a sentence are read just where the rules find them.
+pub spec fn is_marked(word: Word, listed: Abbreviations) -> Bool {
+  owns_period = word.is_listed(listed) or is_initial(word)
+  dots = (if owns_period { word.gap[1..] } else { word.gap }).count(c => c == '.')
+  if ending_rules.asks_or_exclaims(word.gap) { return word.mark is some(:question | :exclamation) }
+  if dots >= 2 or word.gap.has('…') { return word.mark == :ellipsis }
+  if dots == 1 and not (word.gap.has(',') or word.gap.has(';') or word.gap.has(':')) {
+    return word.mark == :stop
+  }
+
+  word.mark is not some(:question | :exclamation | :ellipsis | :stop)
+}
+
 fn read_word(chars: [Char], span: Span, next_start: Size, listed: Abbreviations) -> Word {
+  claim if next_start < chars.size { is_marked(result, listed) }
+
   text = Text.from_chars(chars[span.from..span.to])
   gap = chars[span.to..next_start]
   var word = Word { span, text, gap, mark: none }
@@ -64,8 +82,13 @@ fn is_initial(word: Word) -> Bool {
     and starts_with_capital(word)
 }
 
-// Whether a sentence ends after `word`, given the words that follow it in its paragraph.
-pub fn ends_sentence(word: Word, rest: [Word], listed: Abbreviations) -> Bool {
+// Whether a sentence ends after the word at `at`, among all those of its paragraph.
+pub fn ends_sentence(all: [Word], at: Size, listed: Abbreviations) -> Bool {
+  require at < all.size
+  proved require at + 1 == all.size or is_marked(all[at], listed)
+  claim result == ending_rules.is_ending(all, at, listed)
+
+  (word, rest) = (all[at], all[at + 1..])
   next = rest.first() else return true
   if word.gap.has(sentence_break) and not word.is_listed(listed) { return true }
   match word.mark {

@@ -62,6 +62,50 @@ test "initials don't end a sentence" {
   expect cut("J. M. Barrie went. So did I. We left.") == "J. M. Barrie went.|So did I.|We left."
 }
 
+test "an initial is one capital other than I, with a period and a plain space" {
+  expect cut("Ask É. Zola. Try plan B. Then go.") == "Ask É. Zola.|Try plan B. Then go."
+  expect cut("Take a. Take 3. Take OK. “Take B.” Go.") == "Take a.|Take 3.|Take OK.|“Take B.”|Go."
+  expect cut("J.M. Barrie went.") == "J.M.|Barrie went."
+  expect cut("J.M. Barrie went.", listed: ["J.M."]) == "J.M. Barrie went."
+}
+
+test "a question or an exclamation goes on only into a small letter" {
+  mark = each("?", "!", "?!", "?…")
+  expect cut("Oh{mark} été. Oh{mark} Été. Oh{mark} 3 came. Oh{mark} 洞.")
+    == "Oh{mark} été.|Oh{mark}|Été.|Oh{mark}|3 came.|Oh{mark}|洞."
+}
+
+test "each verb of speech keeps a speaker with the quotation, in each kind of quotation marks" {
+  verbs = "said says asked asks cried called shouted whispered replied answered muttered yelled demanded exclaimed"
+  quotation = "Who{each("?", "!")}{each("”", "’", "\"", "'")}"
+  for verb in verbs.words() {
+    text = "{quotation} Mara {verb}."
+    expect cut(text) == text
+  }
+}
+
+test "anything else after a quotation begins a sentence" {
+  rest = each(
+    "He said so.",
+    "She said so.",
+    "They said so.",
+    "We said so.",
+    "You said so.",
+    "It says so.",
+    "Well, said Mara.",
+    "The doctor said so.",
+    "Mara.",
+  )
+  expect cut("“Who?” {rest}") == "“Who?”|{rest}"
+  expect cut("Who? Mara asked. (Who?) Mara asked. “Go.” Mara said.")
+    == "Who?|Mara asked.|(Who?)|Mara asked.|“Go.”|Mara said."
+}
+
+test "a period with a comma, a colon or a semicolon isn't a full stop" {
+  text = "Ask Bros.{each(",", ":", ";")} They know."
+  expect cut(text) == text
+}
+
 test "quotation marks stay with their sentence, and so does who spoke" {
   expect cut("“Go.” “Why?” she asked. (No reason.) Fine.")
     == "“Go.”|“Why?” she asked.|(No reason.)|Fine."
@@ -73,6 +117,11 @@ test "quotation marks stay with their sentence, and so does who spoke" {
 test "an ellipsis ends a sentence only before a capital" {
   expect cut("Well… maybe. Well... I see. And then . . . Nothing.")
     == "Well… maybe.|Well... I see.|And then . . .|Nothing."
+}
+
+test "two dots are an ellipsis too, and it goes on into a digit or into I alone" {
+  expect cut("Well.. maybe.. No… 3 came… I left… It fell.")
+    == "Well.. maybe..|No… 3 came… I left…|It fell."
 }
 
 test "a sentence's pattern leaves out the periods of abbreviations and decimals" {

@@ -1,0 +1,77 @@
+// README.md's rules for where a sentence ends, in terms of the characters after each word. They're
+// only for proofs, and are kept apart from endings.stet so that one slip can't change both.
+import unicode
+
+import ./abbreviations { Abbreviations }
+import ./endings { Word }
+import ./words
+
+// Whether a sentence ends after the word at `at`, among all those of its paragraph.
+pub spec fn is_ending(all: [Word], at: Int, listed: Abbreviations) -> Bool {
+  opaque
+
+  require 0 <= at < all.size
+
+  if at == all.size - 1 { return true }
+  (word, next) = (all[at], all[at + 1])
+  is_listed = word.is_listed(listed)
+  if word.gap.has('\u{2028}') and not is_listed { return true }
+  if asks_or_exclaims(word.gap) { return not is_small(next) and not is_quoted(all, at) }
+  if is_listed { return false }
+  dots = (if is_initial(word) { word.gap[1..] } else { word.gap }).count(c => c == '.')
+  if dots >= 2 or word.gap.has('…') { return is_capital(next) and next.text != "I" }
+  dots == 1 and not (word.gap.has(',') or word.gap.has(';') or word.gap.has(':'))
+}
+
+// What follows from the rules, whatever the exceptions for quotations, initials and ellipses.
+pub proof fn plain_cases(all: [Word], at: Int, listed: Abbreviations) {
+  require 0 <= at < all.size
+
+  spec (word, ends) = (all[at], is_ending(all, at, listed))
+  claim if at + 1 == all.size { ends }
+  claim if at + 1 < all.size and word.is_listed(listed) and ends {
+    asks_or_exclaims(word.gap) and not is_small(all[at + 1])
+  }
+
+  claim if at + 1 < all.size and word.gap is ['?' | '!', ' '] { ends == not is_small(all[at + 1]) }
+  claim if endings.is_marked(word, listed) and word.mark == :stop { ends or word.is_listed(listed) }
+}
+
+// The gap has a "?" or a "!" that doesn't open the next word, as the one in "the !Kung" does.
+pub spec fn asks_or_exclaims(gap: [Char]) -> Bool {
+  any at in 0..gap.size {
+    gap[at] is '?' | '!'
+      and (gap[at..].any(c => words.is_space(c)) or not gap.any(c => words.is_space(c)))
+  }
+}
+
+spec fn is_initial(word: Word) -> Bool {
+  word.span.to == word.span.from + 1
+    and is_capital(word)
+    and word.text != "I"
+    and word.gap.size >= 2
+    and word.gap[0] == '.'
+    and word.gap[1] == ' '
+}
+
+// The word closes a quotation, and the next two say who spoke it.
+spec fn is_quoted(all: [Word], at: Int) -> Bool {
+  require 0 <= at < all.size
+
+  gap = all[at].gap
+  at + 2 < all.size
+    and gap.size >= 3
+    and gap[gap.size - 3] is '?' | '!'
+    and gap[gap.size - 2] is '"' | '”' | '\'' | '’'
+    and all[at + 1].mark is none
+    and not endings.pronouns.has(all[at + 1].text)
+    and endings.speech_verbs.has(all[at + 2].text)
+}
+
+pub spec fn is_small(word: Word) -> Bool {
+  word.text.char_list().size > 0 and unicode.is_lower(word.text.char_list()[0])
+}
+
+spec fn is_capital(word: Word) -> Bool {
+  word.text.char_list().size > 0 and unicode.is_upper(word.text.char_list()[0])
+}
