@@ -5,6 +5,7 @@ import ./runs { Rhythm }
 import ./sentences { Sentence }
 import ./shape { Step }
 import ./spans { Span }
+import ./wording
 
 // `place` is where the sentence is among the chapter's characters.
 pub data Segment { strand: Size, place: Span, sentence: Sentence, steps: List<Step> }
@@ -14,13 +15,63 @@ pub data Strand { place: Span, segments: Span }
 
 pub data Cave { strands: List<Strand> = [], segments: List<Segment> = [] }
 
-// Each line is a paragraph. One that has no words, such as "* * *", grows no strand.
-fn lines_of(chars: [Char]) -> List<Span> { spans.cut_after(chars.map(c => c == '\n')) }
+// Each line is a paragraph. One that has no words, such as "* * *", grows no strand. The line break
+// is left out, so that a paragraph is read the same whether or not it's the last.
+fn lines_of(chars: [Char]) -> List<Span> {
+  claim every line in result { is_line(chars, line) }
+  claim every i in 1..result.size { result[i - 1].to < result[i].from }
+  claim result.flat_map(line => wording.of(chars[line.from..line.to])) == wording.of(chars)
+
+  parts = spans.cut_after(chars.map(c => c == '\n'))
+  var lines = List<Span>()
+  for at, part in parts {
+    spec done = if at == 0 { 0 } else { parts[at - 1].to }
+
+    invariant lines.size == at and (every line in lines { is_line(chars, line) })
+    invariant at == 0 or lines[at - 1].to < done or done == chars.size
+    invariant lines.flat_map(line => wording.of(chars[line.from..line.to]))
+      == wording.of(chars[..done])
+
+    line = if chars[part.to - 1] == '\n' { Span { ..part, to: part.to - 1 } } else { part }
+    proof add_line(chars, line, part.to)
+    lines.push(line)
+  }
+
+  lines
+}
+
+pub spec fn is_line(chars: [Char], line: Span) -> Bool {
+  line.to <= chars.size
+    and (line.from == 0 or chars[line.from - 1] == '\n')
+    and (line.to == chars.size or chars[line.to] == '\n')
+    and every at in line.from..line.to { chars[at] != '\n' }
+}
+
+proof fn add_line(chars: [Char], line: Span, end: Int) {
+  require is_line(chars, line) and line.to <= end <= min(line.to + 1, chars.size)
+  claim wording.of(chars[..end])
+    == wording.of(chars[..line.from]) + wording.of(chars[line.from..line.to])
+
+  wording.side_by_side(chars[..line.from], chars[line.from..line.to])
+  prove chars[..line.from] + chars[line.from..line.to] == chars[..line.to]
+  if end > line.to {
+    wording.round_a_space(chars[..line.to], '\n', [])
+    prove chars[..end] == chars[..line.to] + ['\n'] + []
+  }
+}
+
+// The words of all the segments, in order.
+pub spec fn Cave.wording(self) -> List<List<Char>> {
+  @segments.flat_map(segment => segment.sentence.words).map(word => word.spelling())
+}
 
 pub fn grow(chars: [Char], listed: Abbreviations) -> Cave {
   // The segments have all the words of all the lines, once each and in order.
   claim result.segments.flat_map(segment => segment.sentence.words)
     == lines_of(chars).flat_map(line => endings.read_words(chars[line.from..line.to], listed))
+
+  // Those are the words of the chapter as a whole, so none is lost or cut where a line ends.
+  claim result.wording() == wording.of(chars)
 
   // A segment is as long as its sentence, and has that sentence's own shape.
   claim every segment in result.segments {
@@ -38,6 +89,8 @@ pub fn grow(chars: [Char], listed: Abbreviations) -> Cave {
   for at, line in lines {
     invariant cave.segments.flat_map(segment => segment.sentence.words)
       == lines[..at].flat_map(done => endings.read_words(chars[done.from..done.to], listed))
+
+    invariant cave.wording() == lines[..at].flat_map(done => wording.of(chars[done.from..done.to]))
 
     found = sentences.read(chars[line.from..line.to], listed)
     if found.is_empty() { continue }

@@ -14,6 +14,11 @@ test "each paragraph with words is a strand, and each sentence is as long as its
   expect cave_of("") == Cave {}
 }
 
+test "a paragraph is read the same whether or not a line break follows it" {
+  paragraph = "Ask Dr. Lee. Bring rope, etc{each("", ".", " -", " ?")}"
+  expect cave_of("{paragraph}\n") == cave_of(paragraph)
+}
+
 test "a segment knows where its sentence is in the chapter" {
   chars = "“Déjà vu.”\n\n  It fell. 🦇 It flew.".char_list()
   cave = grow(chars, Abbreviations([]))

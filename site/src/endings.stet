@@ -5,6 +5,7 @@ import ./abbreviations { Abbreviations }
 import ./ending_rules
 import ./marks { Mark }
 import ./spans { Span }
+import ./wording
 import ./words
 
 // Unicode's line separator, which is a space that ends a sentence without any punctuation.
@@ -21,6 +22,8 @@ pub const pronouns: List<Text> = ["He", "She", "They", "We", "You", "It"]
 // `gap` is all that lies between this word and the next.
 pub data Word { span: Span, text: Text, gap: List<Char>, mark: Mark? }
 
+pub spec fn Word.spelling(self) -> List<Char> { wording.chars_of(@text) }
+
 // Whether the word and the period right after it are on the list.
 pub fn Word.is_listed(self, listed: Abbreviations) -> Bool {
   @gap.first() == '.' and listed.covers("{@text}.")
@@ -28,6 +31,7 @@ pub fn Word.is_listed(self, listed: Abbreviations) -> Bool {
 
 pub fn read_words(chars: [Char], listed: Abbreviations) -> List<Word> {
   claim result.map(word => word.span) == words.find(chars)
+  claim result.map(word => word.spelling()) == wording.of(chars)
   claim every i, word in result {
     next_start = if i + 1 < result.size { result[i + 1].span.from } else { chars.size }
     word.text == Text.from_chars(chars[word.span.from..word.span.to])
@@ -62,8 +66,10 @@ pub spec fn is_marked(word: Word, listed: Abbreviations) -> Bool {
 
 fn read_word(chars: [Char], span: Span, next_start: Size, listed: Abbreviations) -> Word {
   claim if next_start < chars.size { is_marked(result, listed) }
+  claim result.spelling() == chars[span.from..span.to]
 
   text = Text.from_chars(chars[span.from..span.to])
+  proof wording.reads_back(chars[span.from..span.to], text)
   gap = chars[span.to..next_start]
   var word = Word { span, text, gap, mark: none }
 

@@ -3,6 +3,7 @@
 import unicode
 
 import ./spans { Span }
+import ./wording
 
 pub fn is_letter_or_digit(c: Char) -> Bool {
   if c <= '~' { return c is 'a'..='z' | 'A'..='Z' | '0'..='9' }
@@ -22,13 +23,17 @@ pub fn is_in_word(chars: [Char], at: Size) -> Bool {
 
   before = if at > 0 { chars[at - 1] } else { ' ' }
   after = if at + 1 < chars.size { chars[at + 1] } else { ' ' }
+  is_word_part(before, chars[at], after)
+}
+
+pub fn is_word_part(before: Char, c: Char, after: Char) -> Bool {
   is_between_letters = is_letter_or_digit(before) and is_letter_or_digit(after)
-  match chars[at] {
+  match c {
     '.' => is_between_letters or (after.is_digit() and before != '.')
     ',' | ':' => before.is_digit() and after.is_digit()
     '\'' | '’' | '-' | '\u{2010}' | '\u{2011}' | '\u{ad}' | '/' | '&' | '@' | '_' =>
       is_between_letters
-    else => is_letter_or_digit(chars[at])
+    else => is_letter_or_digit(c)
   }
 }
 
@@ -39,8 +44,15 @@ pub fn find(chars: [Char]) -> List<Span> {
     result.count(word => word.has(at)) == (if is_in_word(chars, at) { 1 } else { 0 })
   }
 
+  claim result.map(word => chars[word.from..word.to]) == wording.of(chars)
+
+  spec masked = wording.masked(chars)
   var found = List<Span>(), from: Size = 0
   for at in 0..chars.size {
+    invariant from == 0 or masked[from - 1] == ' '
+    invariant wording.pieces(masked[..at])
+      == found.map(word => chars[word.from..word.to])
+        + (if from < at { [chars[from..at]] } else { [] })
     invariant from <= at and (every word in found { word.from < word.to < from })
     invariant every index in from..at { is_in_word(chars, index) }
     invariant every index in 0..chars.size {
@@ -61,7 +73,9 @@ pub fn find(chars: [Char]) -> List<Span> {
 pub proof fn words_are_whole(chars: [Char], at: Size) {
   require at < chars.size
   claim if is_letter_or_digit(chars[at]) { find(chars).count(word => word.has(at)) == 1 }
-  claim if chars[at] is ' ' | '\n' { not find(chars).any(word => word.has(at)) }
+  claim if is_space(chars[at]) { not find(chars).any(word => word.has(at)) }
+
+  wording.spaces_are_not_letters(chars[at])
 }
 
 // A decimal is all one word. Sentences are only cut between words, so its point can't end one.
@@ -69,4 +83,11 @@ pub proof fn decimals_are_whole(chars: [Char], at: Size) {
   require 0 < at < chars.size - 1
   require chars[at - 1].is_digit() and chars[at] == '.' and chars[at + 1].is_digit()
   claim find(chars).any(word => word.has(at - 1) and word.has(at + 1))
+}
+
+// So is one with no digit before its point, as in ".5", unless that's the last dot of an ellipsis.
+pub proof fn bare_decimals_are_whole(chars: [Char], at: Size) {
+  require at < chars.size - 1
+  require chars[at] == '.' and chars[at + 1].is_digit() and (at == 0 or chars[at - 1] != '.')
+  claim find(chars).any(word => word.has(at) and word.has(at + 1))
 }
