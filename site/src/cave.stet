@@ -6,6 +6,7 @@ import ./sentences { Sentence }
 import ./shape { Step }
 import ./spans { Span }
 import ./wording
+import ./words
 
 // `place` is where the sentence is among the chapter's characters.
 pub data Segment { strand: Size, place: Span, sentence: Sentence, steps: List<Step> }
@@ -84,19 +85,42 @@ pub fn grow(chars: [Char], listed: Abbreviations) -> Cave {
   claim every strand in result.strands { lines_of(chars).has(strand.place) }
   claim every strand in result.strands { is_grown_from(result.segments, strand, chars, listed) }
 
+  // A segment's place has just its own sentence. It's in its strand's paragraph, and shares no
+  // character with another's.
+  claim every segment in result.segments { is_in_place(segment, chars) }
+  claim every i, segment in result.segments { hangs_in(result.strands, segment, i) }
+  claim every i in 1..result.segments.size {
+    result.segments[i - 1].place.to <= result.segments[i].place.from
+  }
+
   var cave = Cave {}
   lines = lines_of(chars)
   for at, line in lines {
     invariant cave.segments.flat_map(segment => segment.sentence.words)
       == lines[..at].flat_map(done => endings.read_words(chars[done.from..done.to], listed))
 
+    invariant every i, segment in cave.segments { hangs_in(cave.strands, segment, i) }
+    invariant every segment in cave.segments { is_in_place(segment, chars) }
+    invariant every segment in cave.segments {
+      segment.steps.size == segment.sentence.words.size
+        and segment.steps == shape.grow(segment.sentence)
+    }
+
     invariant cave.wording() == lines[..at].flat_map(done => wording.of(chars[done.from..done.to]))
+    invariant cave.segments.size == 0
+      or (at > 0 and cave.segments[cave.segments.size - 1].place.to <= lines[at - 1].to)
 
     found = sentences.read(chars[line.from..line.to], listed)
     if found.is_empty() { continue }
     first = cave.segments.size
     strand = cave.strands.size
-    cave.segments.append(segments_from(found, strand, line.from))
+    grown = segments_from(found, strand, line.from)
+    prove every segment in grown { is_in_place(segment, chars) } by { placed(segment, chars, line) }
+    prove grown.flat_map(segment => segment.sentence.words).map(word => word.spelling())
+      == wording.of(chars[line.from..line.to])
+    spec earlier = cave.wording()
+    cave.segments.append(grown)
+    prove cave.wording() == earlier + wording.of(chars[line.from..line.to])
     cave.strands.push(Strand {
       place: line,
       segments: Span { from: first, to: cave.segments.size },
@@ -109,6 +133,13 @@ pub fn grow(chars: [Char], listed: Abbreviations) -> Cave {
 fn segments_from(found: [Sentence], strand: Size, offset: Size) -> List<Segment> {
   claim result.map(it => it.sentence) == found
   claim result.flat_map(it => it.sentence.words) == found.flat_map(it => it.words)
+  claim every segment in result {
+    segment.strand == strand
+      and segment.place.from == offset + segment.sentence.span.from
+      and segment.place.to == offset + segment.sentence.span.to
+      and segment.steps.size == segment.sentence.words.size
+      and segment.steps == shape.grow(segment.sentence)
+  }
 
   var segments = List<Segment>()
   for at, sentence in found {
@@ -119,6 +150,31 @@ fn segments_from(found: [Sentence], strand: Size, offset: Size) -> List<Segment>
   }
 
   segments
+}
+
+// What's at the segment's place is its sentence's text, and no word reaches over either end of it.
+pub spec fn is_in_place(segment: Segment, chars: [Char]) -> Bool {
+  place = segment.place
+  place.from < place.to <= chars.size
+    and chars[place.from..place.to] == wording.chars_of(segment.sentence.text)
+    and not words.is_space(chars[place.from])
+    and wording.is_seam(chars, place.from)
+    and wording.is_seam(chars, place.to)
+}
+
+spec fn hangs_in(strands: [Strand], segment: Segment, index: Int) -> Bool {
+  if segment.strand >= strands.size { return false }
+  strand = strands[segment.strand]
+  strand.segments.from <= index < strand.segments.to
+    and strand.place.from <= segment.place.from
+    and segment.place.to <= strand.place.to
+}
+
+proof fn placed(segment: Segment, chars: [Char], line: Span) {
+  require is_line(chars, line) and sentences.is_placed(segment.sentence, chars[line.from..line.to])
+  require segment.place.from == line.from + segment.sentence.span.from
+  require segment.place.to == line.from + segment.sentence.span.to
+  claim is_in_place(segment, chars)
 }
 
 // The strand's segments are the sentences of its own paragraph, read with nothing round it.

@@ -4,6 +4,7 @@ import ./ending_rules
 import ./endings { Word }
 import ./marks { Mark }
 import ./spans { Span }
+import ./wording
 import ./words
 
 // `span` is where `text` is in its paragraph.
@@ -18,6 +19,10 @@ pub fn read(chars: [Char], listed: Abbreviations) -> List<Sentence> {
   // Each of the paragraph's words is in just one sentence, and they're still in order.
   claim result.flat_map(sentence => sentence.words) == all
   claim every sentence in result { sentence.words.size > 0 }
+
+  // The sentences' texts are the paragraph's, in order, with nothing but spaces round them.
+  claim every sentence in result { is_placed(sentence, chars) }
+  claim are_in_turn(result, chars)
 
   // A sentence ends just where the rules say.
   claim every number, sentence in result {
@@ -74,8 +79,40 @@ pub fn read(chars: [Char], listed: Abbreviations) -> List<Sentence> {
   sentences_from(chars, found, spans.cut_after(is_end))
 }
 
+// The sentence's text is what's at its span, which has all of its words and cuts no word in two.
+pub spec fn is_placed(sentence: Sentence, chars: [Char]) -> Bool {
+  span = sentence.span
+  span.from < span.to <= chars.size
+    and wording.chars_of(sentence.text) == chars[span.from..span.to]
+    and holds_words(span, sentence.words, chars)
+}
+
+spec fn holds_words(span: Span, held: [Word], chars: [Char]) -> Bool {
+  span.from < span.to <= chars.size
+    and not words.is_space(chars[span.from])
+    and not words.is_space(chars[span.to - 1])
+    and wording.is_seam(chars, span.from)
+    and wording.is_seam(chars, span.to)
+    and every word in held { span.from <= word.span.from < word.span.to <= span.to }
+}
+
+pub spec fn are_in_turn(sentences: [Sentence], chars: [Char]) -> Bool {
+  sentences.size == 0
+    or (is_blank(chars, 0, sentences[0].span.from)
+      and is_blank(chars, sentences[sentences.size - 1].span.to, chars.size)
+      and every i in 1..sentences.size {
+        is_blank(chars, sentences[i - 1].span.to, sentences[i].span.from)
+      })
+}
+
+spec fn is_blank(chars: [Char], from: Int, to: Int) -> Bool {
+  0 <= from <= to <= chars.size and every at in from..to { words.is_space(chars[at]) }
+}
+
 fn sentences_from(chars: [Char], found: [Word], parts: [Span]) -> List<Sentence> {
-  proved require spans.tiles(parts, found.size)
+  proved require spans.tiles(parts, found.size) and are_found_in(found, chars)
+  claim every sentence in result { is_placed(sentence, chars) }
+  claim are_in_turn(result, chars)
   claim result.size == parts.size and result.flat_map(sentence => sentence.words) == found
   claim every i, part in parts {
     result[i].words == found[part.from..part.to] and words_before(result, i) == part.from
@@ -90,8 +127,17 @@ fn sentences_from(chars: [Char], found: [Word], parts: [Span]) -> List<Sentence>
     invariant sentences.flat_map(sentence => sentence.words)
       == found[..if at == 0 { 0 } else { parts[at - 1].to }]
 
+    invariant every sentence in sentences { is_placed(sentence, chars) }
+    invariant at == 0 or is_blank(chars, 0, sentences[0].span.from)
+    invariant at == 0
+      or is_blank(chars, sentences[at - 1].span.to, border(chars, found, parts[at - 1].to))
+    invariant every i in 1..at {
+      is_blank(chars, sentences[i - 1].span.to, sentences[i].span.from)
+    }
+
     span = extent(chars, found, part)
     text = Text.from_chars(chars[span.from..span.to])
+    proof wording.reads_back(chars[span.from..span.to], text)
     sentences.push(Sentence { span, text, words: found[part.from..part.to] })
   }
 
@@ -104,14 +150,55 @@ spec fn words_before(sentences: [Sentence], number: Int) -> Int {
   sentences[..number].sum(sentence => sentence.words.size)
 }
 
+// What's known of a paragraph's words.
+spec fn are_found_in(found: [Word], chars: [Char]) -> Bool {
+  every i, word in found {
+    next_start = if i + 1 < found.size { found[i + 1].span.from } else { chars.size }
+    word.span.from < word.span.to <= next_start <= chars.size
+      and word.gap == chars[word.span.to..next_start]
+      and wording.is_seam(chars, word.span.from)
+      and not words.is_space(chars[word.span.from])
+      and not words.is_space(chars[word.span.to - 1])
+  }
+}
+
 // Where some of a paragraph's words are, with their punctuation but without the spaces round them.
 fn extent(chars: [Char], found: [Word], part: Span) -> Span {
-  var from = if part.from == 0 { 0 } else { handover(found[part.from - 1]) }
-  var to = if part.to == found.size { chars.size } else { handover(found[part.to - 1]) }
-  while words.is_space(chars[from]) { from += 1 }
-  while words.is_space(chars[to - 1]) { to -= 1 }
+  proved require part.from < part.to <= found.size and are_found_in(found, chars)
+  claim holds_words(result, found[part.from..part.to], chars)
+  claim is_blank(chars, border(chars, found, part.from), result.from)
+  claim is_blank(chars, result.to, border(chars, found, part.to))
+
+  proof in_order(found, chars, part.from, part.to - 1)
+  var from = border(chars, found, part.from), to = border(chars, found, part.to)
+  spec (start, end) = (from, to)
+  while words.is_space(chars[from]) {
+    invariant is_blank(chars, start, from) and from <= found[part.from].span.from
+
+    from += 1
+  }
+
+  while words.is_space(chars[to - 1]) {
+    invariant is_blank(chars, to, end) and found[part.to - 1].span.to <= to
+
+    to -= 1
+  }
+
   Span { from, to }
 }
 
-// Where the next sentence takes over from one that ends with this word.
-fn handover(word: Word) -> Size { word.span.to + marks.closing_of(word.gap).size }
+// Where a sentence that begins with the word at `at` takes over from the one before.
+fn border(chars: [Char], found: [Word], at: Size) -> Size {
+  if at == 0 { return 0 }
+  if at == found.size { return chars.size }
+  found[at - 1].span.to + marks.closing_of(found[at - 1].gap).size
+}
+
+proof fn in_order(found: [Word], chars: [Char], first: Int, last: Int) {
+  require are_found_in(found, chars) and 0 <= first <= last < found.size
+  claim every i in first..=last {
+    found[first].span.from <= found[i].span.from and found[i].span.to <= found[last].span.to
+  }
+
+  if first < last { in_order(found, chars, first, last - 1) }
+}

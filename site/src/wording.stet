@@ -49,6 +49,29 @@ pub spec fn are_apart(left: [Char], right: [Char]) -> Bool {
     and not (ends_in_word and starts_in_word)
 }
 
+// The text can be cut here without any of its words changing.
+pub spec fn is_seam(chars: [Char], at: Int) -> Bool {
+  0 <= at <= chars.size
+    and (at == 0
+      or at == chars.size
+      or words.is_space(chars[at - 1])
+      or words.is_space(chars[at])
+      or (is_kept(chars, at) and not is_kept(chars, at - 1)))
+}
+
+pub proof fn cut_at(chars: [Char], at: Int) {
+  require is_seam(chars, at)
+  claim of(chars) == of(chars[..at]) + of(chars[at..])
+
+  if 0 < at < chars.size {
+    spaces_are_not_letters(chars[at - 1])
+    spaces_are_not_letters(chars[at])
+  }
+
+  prove chars[..at] + chars[at..] == chars
+  side_by_side(chars[..at], chars[at..])
+}
+
 pub proof fn side_by_side(left: [Char], right: [Char]) {
   require are_apart(left, right)
   claim of(left + right) == of(left) + of(right)

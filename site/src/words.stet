@@ -44,7 +44,16 @@ pub fn find(chars: [Char]) -> List<Span> {
     result.count(word => word.has(at)) == (if is_in_word(chars, at) { 1 } else { 0 })
   }
 
+  claim every word in result { wording.is_seam(chars, word.from) }
+  claim every word in result {
+    every at in word.from..word.to { not is_space(chars[at]) }
+  }
+
   claim result.map(word => chars[word.from..word.to]) == wording.of(chars)
+
+  prove every c in chars { not (is_space(c) and is_letter_or_digit(c)) } by {
+    wording.spaces_are_not_letters(c)
+  }
 
   spec masked = wording.masked(chars)
   var found = List<Span>(), from: Size = 0
