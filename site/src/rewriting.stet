@@ -2,6 +2,7 @@
 import ./cave { Cave }
 import ./endings
 import ./spans { Span }
+import ./words
 
 pub type Rewrite {
   before: List<Char>,
@@ -36,9 +37,19 @@ pub fn Rewrite.is_changed(self) -> Bool { @draft.char_list() != @original }
 pub fn Rewrite.original_chapter(self) -> List<Char> { @before + @original + @after }
 
 pub fn Rewrite.chapter(self) -> List<Char> {
+  if not @is_changed() { return @original_chapter() }
+
   // A sentence that's deleted takes the space after it along.
-  if @draft.is_empty() and @after.first() == ' ' { return @before + @after[1..] }
-  @before + @draft.char_list() + @after
+  rest = if @draft.is_empty() and @after.first() == ' ' { @after[1..] } else { @after[..] }
+  joined(joined(@before, @draft.char_list()), rest)
+}
+
+// Sentences needn't have a space between them, as in "And then…Nothing." The writer can't see that
+// in the editor, so one is put in if a word would otherwise run into its neighbor's.
+fn joined(take left: List<Char>, right: [Char]) -> List<Char> {
+  if words.would_fuse(left, right) { left.push(' ') }
+  left.extend(right)
+  left
 }
 
 // The chapter to grow meanwhile. A half-typed sentence has no full stop, and would swallow the next
@@ -48,15 +59,16 @@ pub fn Rewrite.preview(self) -> List<Char> {
 
   var chars = @chapter()
   end = @place().to
-  if @is_changed() and not @draft.is_blank() and chars.get(end) == ' ' {
-    chars[end] = endings.sentence_break
-  }
+  is_spaced = chars.get(end) is some(next) and words.is_space(next) and next != '\n'
+  if @is_changed() and not @draft.is_blank() and is_spaced { chars[end] = endings.sentence_break }
 
   chars
 }
 
 fn Rewrite.place(self) -> Span {
-  Span { from: @before.size, to: @before.size + @draft.char_count() }
+  draft = @draft.char_list()
+  from = @before.size + (if @is_changed() and words.would_fuse(@before, draft) { 1 } else { 0 })
+  Span { from, to: from + draft.size }
 }
 
 // The segments that the draft has grown into. It may have become several sentences, or none.

@@ -37,6 +37,17 @@ pub fn is_word_part(before: Char, c: Char, after: Char) -> Bool {
   }
 }
 
+// Whether writing the two side by side would change a word, as it does with "then." and "Nothing".
+pub fn would_fuse(left: [Char], right: [Char]) -> Bool {
+  claim result == not wording.are_apart(left, right)
+
+  if left.is_empty() or right.is_empty() { return false }
+  (end, start) = (left.last_items(2), right.first_items(2))
+  both = end + start
+  is_next_in_word = is_in_word(both, end.size)
+  is_next_in_word != is_in_word(start, 0) or (is_next_in_word and is_in_word(both, end.size - 1))
+}
+
 pub fn find(chars: [Char]) -> List<Span> {
   claim every word in result { word.from < word.to <= chars.size }
   claim every i in 1..result.size { result[i - 1].to < result[i].from }
