@@ -59,8 +59,20 @@ pub spec fn is_seam(chars: [Char], at: Int) -> Bool {
       or (is_kept(chars, at) and not is_kept(chars, at - 1)))
 }
 
-pub proof fn cut_at(chars: [Char], at: Int) {
+pub proof fn cut_out(chars: [Char], from: Int, to: Int) {
+  require from < to and is_seam(chars, from) and is_seam(chars, to)
+  claim of(chars) == of(chars[..from]) + of(chars[from..to]) + of(chars[to..])
+
+  cut_at(chars, to)
+  prove is_kept(chars[..to], to - 1) == is_kept(chars, to - 1)
+  prove every at in 0..to - 1 { is_kept(chars[..to], at) == is_kept(chars, at) }
+  cut_at(chars[..to], from)
+  prove chars[..to][..from] == chars[..from] and chars[..to][from..] == chars[from..to]
+}
+
+proof fn cut_at(chars: [Char], at: Int) {
   require is_seam(chars, at)
+  claim is_kept(chars[..at], at - 1) == is_kept(chars, at - 1)
   claim of(chars) == of(chars[..at]) + of(chars[at..])
 
   if 0 < at < chars.size {
@@ -103,6 +115,16 @@ pub proof fn round_a_space(left: [Char], space: Char, right: [Char]) {
   side_by_side(left + [space], right)
   prove masked([space]) == [' ']
   prove of([space]) == []
+}
+
+pub proof fn swap_space(chars: [Char], at: Int, space: Char) {
+  require 0 <= at < chars.size and words.is_space(chars[at]) and words.is_space(space)
+  claim of(chars.with_item_at(at, space)) == of(chars)
+
+  round_a_space(chars[..at], chars[at], chars[at + 1..])
+  round_a_space(chars[..at], space, chars[at + 1..])
+  prove chars == chars[..at] + [chars[at]] + chars[at + 1..]
+  prove chars.with_item_at(at, space) == chars[..at] + [space] + chars[at + 1..]
 }
 
 // The prover can't read Unicode's tables, so the build looks these up.
