@@ -1,3 +1,4 @@
+import random
 import test_tabs { BrowserTab, css, role }
 
 import ./helpers { chapter, open_still, open_with, paste_chapter }
@@ -113,4 +114,124 @@ test "removing the only sentence leaves an empty cave" {
   tab.type("Sentence", "")
   tab.click("Done")
   expect tab.texts(css(".figures dd")) == ["0", "0", "0.0", "0%"]
+}
+
+table Draft | text: Str {
+  short     | "Uno."
+  split     | "Déjà 🦇 vu? It fell 3.5 m!"
+  titled    | "Ask Dr. Lee."
+}
+
+type Move = choose(Int) | write(Draft) | revert | done | undo | redo | reload
+
+// The chapter as a plain list of sentences, and the versions that Undo and Redo lead to.
+type Model {
+  now: List<Text>,
+  earlier: List<List<Text>> = [],
+  later: List<List<Text>> = [],
+  open: (Int, List<Text>)? = none,
+}
+
+fn Model.finish(edit self) {
+  (_, original) = @open.take() else return
+  if original == @now { return }
+  @earlier.push(original)
+  @later.clear()
+}
+
+fn make_move(tab: BrowserTab, edit model: Model, move: Move) {
+  match move {
+    :choose(choice) => {
+      model.finish()
+      index = choice % model.now.size
+      tab.click(css("#sentence-{index}"))
+      expect tab.value("Sentence") == model.now[index]
+      model.open = (index, model.now)
+    }
+    :write(draft) => if model.open is some((index, original)) {
+      tab.type("Sentence", draft.text)
+      typed = draft.text.replace("? ", "?|").split('|').list().map(part => Text(part))
+      model.now = original[..index] + typed + original[index + 1..]
+    }
+    :revert => if model.open is some((_, original)) and original != model.now {
+      tab.click("Revert")
+      model.now = original
+    }
+    :done => if model.open is not none {
+      tab.click("Done")
+      model.finish()
+    }
+    :undo => if not tab.is_disabled("Undo") {
+      tab.click("Undo")
+      model.finish()
+      previous = model.earlier.pop() else panic("Undo was offered with nothing to undo")
+      model.later.push(replace(edit model.now, previous))
+    }
+    :redo => if not tab.is_disabled("Redo") {
+      tab.click("Redo")
+      model.finish()
+      next = model.later.pop() else panic("Redo was offered with nothing to redo")
+      model.earlier.push(replace(edit model.now, next))
+    }
+    :reload => {
+      tab.reload()
+      tab.click(role(:tab, "Text"))
+      model = Model { now: model.now }
+    }
+  }
+}
+
+fn follow(moves: [Move]) {
+  var model = Model { now: ["“Été.”", "We got wet.", "Three!"] }
+  tab = open_with(model.now.join(" "))
+
+  // The reload leaves nothing to undo.
+  for move in [Move.reload, :choose(1), :write(:split)] + moves {
+    make_move(tab, edit model, move)
+    is_edited = model.open is some((_, original)) and original != model.now
+    expect tab.texts(css(".sentence")) == model.now and chapter(tab) == model.now.join(" ")
+    expect tab.is_disabled("Undo") == (model.earlier.is_empty() and not is_edited)
+    expect tab.is_disabled("Redo") == (model.later.is_empty() or is_edited)
+  }
+}
+
+// Each move takes a real browser a moment, so these are a few long walks and not many short ones.
+test "what's shown and what's copied agree with a plain list of sentences" {
+  set_time_limit(120s)
+  var rng = random.new(each(1, 2))
+  follow(List.filled_by(40, _ => match rng.below(12) {
+    0..=2 => Move.choose(rng.below(6))
+    3..=6 => :write(Draft.all[rng.below(Draft.all.size)])
+    7 => :revert
+    8 => :done
+    9 | 10 => :undo
+    else => :redo
+  }))
+}
+
+test "they agree through each kind of move" {
+  set_time_limit(120s)
+  follow([
+    :choose(3), :write(:titled), :revert, :write(:short), :choose(2), :write(:short), :done, :undo,
+    :undo, :choose(0), :redo, :choose(0), :write(:split), :undo, :redo, :reload,
+  ])
+}
+
+test "going on from a half-typed sentence rewrites just the one that was clicked" {
+  tab = open_with("One. Two. Three.")
+  open_sentence(tab, "One.")
+  tab.type("Sentence", "Déjà 🦇 half,")
+  open_sentence(tab, "Two.")
+  expect tab.value("Sentence") == "Two."
+  tab.type("Sentence", "whole.")
+  expect chapter(tab) == "Déjà 🦇 half, whole. Three."
+}
+
+test "the mark that holds a half-typed sentence apart is never saved" {
+  tab = open_with("One. Two.")
+  open_sentence(tab, "One.")
+  tab.type("Sentence", "Ask Dr.")
+  tab.click(css("#sentence-0"))
+  expect tab.value("Sentence") == "Ask Dr. Two."
+  expect chapter(tab) == "Ask Dr. Two."
 }

@@ -40,6 +40,9 @@ live has_unrecorded_edit = @rewrite?.is_changed() else false
 pub live can_undo = @history.can_undo() or @has_unrecorded_edit
 pub live can_redo = @history.can_redo() and not @has_unrecorded_edit
 
+// The proofs about a rewrite are about its chapter, so that has to be the text that's saved.
+tested claim if @rewrite is some(current) { @text == Text.from_chars(current.chapter()) }
+
 // Replaces the chapter. Returns false, and leaves it alone, if the new one has no words.
 pub fn bring_in(text: Str) -> Bool {
   if not has_words(text) { return false }
