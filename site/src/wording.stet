@@ -145,6 +145,14 @@ pub spec fn chars_of(text: [u8]) -> List<Char> {
   utf8_chars(text).map(code => Char.of(code) else ' ')
 }
 
+pub spec fn in_text(text: [u8]) -> List<List<Char>> {
+  opaque
+
+  claim if text.size == 0 { result.size == 0 }
+
+  of(chars_of(text))
+}
+
 pub proof fn reads_back(chars: [Char], text: Str) {
   require utf8_chars(text) == chars.map(c => Int(u32(c)))
   claim chars_of(text) == chars

@@ -3,7 +3,11 @@
 import unicode
 
 import ./abbreviations { Abbreviations }
+import ./cave
 import ./spans
+import ./wording
+
+part proofs/wrapping
 
 // Lines are wrapped at a width between these, in characters.
 const narrowest = 30
@@ -15,10 +19,16 @@ pub fn unwrap(text: Str, listed: Abbreviations) -> Text {
   claim if any line in pasted { line.char_count() > 120 } { result == pasted.join("\n") }
   claim if every line in pasted { not begins_small(line) } { result == pasted.join("\n") }
 
+  // Joining lines never loses, adds, changes or reorders a word.
+  claim wording.in_text(result) == wording.in_text(text)
+
   lines = lines_of(text)
+  proof joining(lines, '\n')
   if not may_be_wrapped(lines) { return lines.join("\n") }
   var result = List<Text>(), block = List<Text>()
-  for line in lines {
+  for at, line in lines {
+    invariant words_in(result) + words_in(block) == words_in(lines[..at])
+
     if not unicode.trim(line).is_empty() {
       block.push(line)
       continue
@@ -28,11 +38,28 @@ pub fn unwrap(text: Str, listed: Abbreviations) -> Text {
     block.clear()
   }
 
-  (result + paragraphs_of(block, listed)).join("\n")
+  result.append(paragraphs_of(block, listed))
+  proof joining(result, '\n')
+  result.join("\n")
+}
+
+spec fn words_in(lines: [Text]) -> List<List<Char>> {
+  lines.flat_map(line => wording.in_text(line))
 }
 
 fn lines_of(text: Str) -> List<Text> {
-  text.replace("\r\n", "\n").replace("\r", "\n").split('\n').list().map(line => Text(line))
+  // The lines are the whole text, with one kind of line break, and are cut at every one.
+  claim result.join("\n") == text.replace("\r\n", "\n").replace("\r", "\n")
+  claim every line in result { not line.bytes.has('\n') }
+  claim words_in(result) == wording.in_text(text)
+
+  plain = text.replace("\r\n", "\n").replace("\r", "\n")
+  lines = plain.split('\n').list().map(line => Text(line))
+  proof replacing(text, "\r\n")
+  proof replacing(text.replace("\r\n", "\n"), "\r")
+  proof parts_rejoin(plain, lines, "\n")
+  proof joining(lines, '\n')
+  lines
 }
 
 // Wrapping can only be guessed at, and a wrong guess costs the writer a paragraph. So no guess is
@@ -43,15 +70,36 @@ fn may_be_wrapped(lines: [Text]) -> Bool {
 
 // A block is some lines that have no blank one among them.
 fn paragraphs_of(block: [Text], listed: Abbreviations) -> List<Text> {
+  claim words_in(result) == words_in(block)
+
   width = wrap_width(block)
   is_end = List.filled_by(block.size, i => {
     i + 1 == block.size or not runs_on(block[i], block[i + 1], width, listed)
   })
 
-  spans.cut_after(is_end).map(part => {
-    if part.size() == 1 { return block[part.from] }
-    block[part.from..part.to].map(line => Text(line.trim())).join(" ")
-  })
+  var paragraphs = List<Text>()
+  parts = spans.cut_after(is_end)
+  for at, part in parts {
+    invariant words_in(paragraphs) == words_in(block[..if at == 0 { 0 } else { parts[at - 1].to }])
+
+    paragraphs.push(joined(block[part.from..part.to]))
+  }
+
+  paragraphs
+}
+
+fn joined(lines: [Text]) -> Text {
+  claim wording.in_text(result) == words_in(lines)
+
+  if lines is [only] { return only }
+  trimmed = lines.map(line => Text(line.trim()))
+  prove every i in 0..lines.size { wording.in_text(trimmed[i]) == wording.in_text(lines[i]) } by {
+    trimming(lines[i])
+  }
+
+  proof flat_map_same(trimmed, line => wording.in_text(line), lines, line => wording.in_text(line))
+  proof joining(trimmed, ' ')
+  trimmed.join(" ")
 }
 
 // A block was wrapped if at least half of its full lines break off in the middle of a sentence.
@@ -82,4 +130,13 @@ fn looks_finished(line: Str) -> Bool {
 fn ends_in_abbreviation(line: Str, listed: Abbreviations) -> Bool {
   last = unicode.words(line).last() else return false
   listed.covers(unicode.split_prefix_where(last, c => not unicode.is_word_char(c)).1)
+}
+
+// The cave that grows from pasted text has that text's words, however its lines were joined.
+pub proof fn grows_what_is_pasted(text: Str, listed: Abbreviations) {
+  spec unwrapped = unwrap(text, listed)
+  claim cave.grow(unwrapped.char_list(), listed).wording() == wording.of(text.char_list())
+
+  wording.reads_back(text.char_list(), text)
+  wording.reads_back(unwrapped.char_list(), unwrapped)
 }
