@@ -71,6 +71,41 @@ test "nothing but spaces and line breaks is ever changed" (lines: List<Text>) {
   expect unwrapped(text).words().list() == text.words().list()
 }
 
+// Whether the lines are joined for reaching the margin. None of them begins with a small letter.
+fn joins(lines: [Text]) -> List<Bool> {
+  found = unwrapped("{lines.join("\n")}\n\nand so on").lines()
+  lines[1..].map(line => not found.any(paragraph => paragraph.starts_with(line)))
+}
+
+fn line_of(letter: Str, width: Int, ending: Str = "") -> Text {
+  "{letter.repeat(width - ending.char_count())}{ending}"
+}
+
+test "a block has a margin only from 30 characters on" {
+  expect joins([line_of("É", 30), "End."]) == [true]
+  expect joins([line_of("É", 29), "End."]) == [false]
+}
+
+test "a line reaches the margin at three quarters of the longest" {
+  expect joins([line_of("A", 40), line_of("É", 30), "End."]) == [true, true]
+  expect joins([line_of("A", 40), line_of("É", 29), "End."]) == [true, false]
+}
+
+test "at least half of the full lines have to be unfinished, not counting the last" {
+  (open, shut) = (line_of("A", 40), line_of("B", 40, ending: "."))
+  expect joins([open, shut, line_of("C", 40, ending: ".")]) == [true, true]
+  expect joins([open, shut, line_of("C", 40, ending: "."), line_of("D", 40)])
+    == [false, false, false]
+}
+
+test "a small letter joins only a line that's unfinished" {
+  for ending in ".?!…:—)\"”'’»".chars {
+    expect unwrapped("So{ending} \nand on") == "So{ending} \nand on"
+  }
+
+  expect unwrapped("So{each("", ",", ";", "-")}\nand on").lines().size == 1
+}
+
 // A line is drawn by its parts, so that a test knows its length and its first letter without
 // reading it.
 table Indent | text: Str {
@@ -143,4 +178,17 @@ test "unless text is wrapped, it's kept as it is and each line with words is a s
 test "a small letter after any indent is a sign of wrapping" (indent: Indent, opening: Opening) {
   expect strands("Ask Dr.\n{indent.text}{opening.text}").size
     == (if opening.is_small { 1 } else { 2 })
+}
+
+test "nothing is joined across a blank line" (above: List<Line>, below: List<Line>) {
+  (top, bottom) = (above.map(line => line.text()), below.map(line => line.text()))
+  blank = each("", " \t", "\u{a0}")
+  lines = unwrapped((top + ["Ask Dr.", blank, "and so on"] + bottom).join("\n")).lines()
+  expect List
+    .filled_by(lines.size - 2, i => i)
+    .any(
+      i => lines[i].ends_with("Ask Dr.")
+        and lines[i + 1] == blank
+        and lines[i + 2].starts_with("and so")
+    )
 }
