@@ -25,3 +25,48 @@ test "the same paragraph is drawn the same in another lane" {
     expect ring.radius == alone[i].radius
   }
 }
+
+table Pause | text: Str {
+  plain     | ""
+  comma     | ","
+  dash      | " —"
+  stop      | "."
+  paragraph | ".\n"
+}
+
+// Each stretch is some words and a pause, so sentences can be long.
+type Stretch { words: Int where 1 <= it <= 40, pause: Pause }
+
+fn prose(stretches: [Stretch]) -> Text {
+  stretches.map(stretch => "{" Drip".repeat(stretch.words)}{stretch.pause.text}").join("")
+}
+
+test "in any chapter, each word is one unit of its strand, and leads down" (
+  stretches: List<Stretch>,
+) {
+  layout = hang(cave_of(prose(stretches)))
+  expect layout.rings.sum(rings => rings.size - 1) == stretches.sum(stretch => Int(stretch.words))
+  for rings in layout.rings {
+    for i in 1..rings.size {
+      (above, below) = (rings[i - 1].center, rings[i].center)
+      expect above.distance_to(below).is_near(1.0, 0.000001) and below.y > above.y
+    }
+  }
+}
+
+test "any paragraphs are drawn the same, whatever comes before and after them" (
+  before: List<Stretch>,
+  own: List<Stretch>,
+  after: List<Stretch>,
+) {
+  (earlier, alone) = (cave_of(prose(before)), hang(cave_of(prose(own))).rings)
+  among = hang(cave_of("{prose(before)}\n{prose(own)}\n{prose(after)}")).rings
+  shift = Point { x: F64(earlier.strands.size) * lane_width }
+  for segment, rings in alone {
+    moved = among[earlier.segments.size + segment]
+    expect moved.map(ring => ring.radius) == rings.map(ring => ring.radius)
+    for i, ring in rings {
+      expect moved[i].center.distance_to(ring.center + shift) < 0.000001
+    }
+  }
+}

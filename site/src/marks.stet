@@ -51,4 +51,18 @@ test "each kind of punctuation is recognized" {
   }
 }
 
+test "so is every dash and bracket" {
+  expect strongest_in(each("–", "―", " – ", "---").char_list()) == :dash
+  expect strongest_in(each(" [", "] ", ") ").char_list()) == :bracket
+}
+
+test "of two marks in a gap, the stronger counts" {
+  strongest_first = ["?", "!", "…", ";", "—", ")", ","]
+  for i, strong in strongest_first {
+    for weak in strongest_first[i + 1..] {
+      expect strongest_in("{weak}{strong} ".char_list()) == strongest_in(strong.char_list())
+    }
+  }
+}
+
 expect strongest_in(each("", " ", "” “", "- ").char_list()) is none

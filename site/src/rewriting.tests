@@ -45,6 +45,17 @@ test "a draft that ends in a listed abbreviation is shown running on" {
   expect rewrite.runs_on(rewrite.growing())
 }
 
+test "a draft that has an ending doesn't run on" {
+  rewrite = rewritten("One. Two.", 0, "Whole{each(".", "?", "!", "…", ".”")}")
+  expect not rewrite.runs_on(rewrite.growing())
+}
+
+test "a draft is still held apart when a space is put in before it" {
+  rewrite = rewritten("“Go”.Then go. Two.", 1, "5 left")
+  expect words_of(rewrite.growing()) == [["Go"], ["5", "left"], ["Two"]]
+  expect rewrite.segments(rewrite.growing()) == Span { from: 1, to: 2 }
+}
+
 test "a deleted sentence takes one space along, and no line break" {
   expect rewritten("One. Two.  Three.", 1, "").copied() == "One.  Three."
   expect rewritten("One. Two.\nThree.", 1, "").copied() == "One. \nThree."

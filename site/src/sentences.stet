@@ -11,7 +11,11 @@ import ./words
 pub data Sentence { span: Span, text: Text, words: List<Word> }
 
 // A sentence's pattern is its punctuation, in order.
-pub fn Sentence.pattern(self) -> List<Mark> { @words.filter_map(word => word.mark) }
+pub fn Sentence.pattern(self) -> List<Mark> {
+  claim result == @words.flat_map(word => if word.mark is some(mark) { [mark] } else { [] })
+
+  @words.filter_map(word => word.mark)
+}
 
 pub fn read(chars: [Char], listed: Abbreviations) -> List<Sentence> {
   spec all = endings.read_words(chars, listed)

@@ -25,6 +25,12 @@ test "no listed abbreviation ends a sentence, whatever follows it" {
   expect cut(text) == text
 }
 
+test "the page opens with the common abbreviations listed, and not those that are also words" {
+  text = "Mr. Mrs. Ms. Dr. Prof. Rev. Capt. Col. Gen. Lt. Sgt. Jr. Sr. St. Mt. Ave. Inc. Ltd. Co. U.S. U.K. Ph.D. a.m. p.m. e.g. i.e. etc. vs. cf. approx. vol. pp. End."
+  expect cut(text) == text
+  expect cut("No. Jan. End.") == "No.|Jan.|End."
+}
+
 test "only the abbreviations on the list count" {
   expect cut("See Fig. Two. Ask Dr. Lee.") == "See Fig.|Two.|Ask Dr. Lee."
   expect cut("See Fig. Two. Ask Dr. Lee.", listed: ["fig."]) == "See Fig. Two.|Ask Dr.|Lee."

@@ -23,3 +23,25 @@ test "words may be in any alphabet" {
 test "punctuation alone has no words" {
   expect words_in(each("", " ", "* * *", "…?!", "- . -")) == []
 }
+
+test "the letters and digits are Unicode's" {
+  for code in 0..0x250 {
+    c = Char.of(code) else panic("there are no surrogates this low")
+    expect is_letter_or_digit(c) == unicode.is_word_char(c)
+  }
+}
+
+test "just these hold letters or digits together" {
+  marks = ("!\"#$%&'()*+,-./:;<=>?@[\\]^_`\{|}~" + "\u{ad}\u{2010}\u{2011}–—‘’“”…").char_list()
+  links = "&'-./@_\u{ad}\u{2010}\u{2011}’"
+  expect marks.filter(c => words_in("a{c}b").size == 1) == links.char_list()
+  expect marks.filter(c => words_in("a{c}2").size == 1) == links.char_list()
+  expect marks.filter(c => words_in("1{c}b").size == 1) == links.char_list()
+  expect marks.filter(c => words_in("1{c}2").size == 1) == (links + ",:").char_list().sorted()
+  for c in marks { expect words_in("a{c} {c}b {c}") == ["a", "b"] }
+}
+
+test "the spaces of word processors and web pages are spaces" {
+  pasted = " \t\n\r\u{c}\u{a0}\u{2000}\u{2009}\u{200b}\u{2028}\u{2029}\u{202f}\u{3000}\u{feff}"
+  expect pasted.char_list().all(c => is_space(c))
+}
