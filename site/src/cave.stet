@@ -28,7 +28,6 @@ fn lines_of(chars: [Char]) -> List<Span> {
   for at, part in parts {
     spec done = if at == 0 { 0 } else { parts[at - 1].to }
 
-    invariant lines.size == at and (every line in lines { is_line(chars, line) })
     invariant at == 0 or lines[at - 1].to < done or done == chars.size
     invariant lines.flat_map(line => wording.of(chars[line.from..line.to]))
       == wording.of(chars[..done])
@@ -54,11 +53,7 @@ proof fn add_line(chars: [Char], line: Span, end: Int) {
     == wording.of(chars[..line.from]) + wording.of(chars[line.from..line.to])
 
   wording.side_by_side(chars[..line.from], chars[line.from..line.to])
-  prove chars[..line.from] + chars[line.from..line.to] == chars[..line.to]
-  if end > line.to {
-    wording.round_a_space(chars[..line.to], '\n', [])
-    prove chars[..end] == chars[..line.to] + ['\n'] + []
-  }
+  if end > line.to { wording.round_a_space(chars[..line.to], '\n', []) }
 }
 
 // The words of all the segments, in order.
@@ -142,9 +137,7 @@ fn segments_from(found: [Sentence], strand: Size, offset: Size) -> List<Segment>
   }
 
   var segments = List<Segment>()
-  for at, sentence in found {
-    invariant segments.flat_map(it => it.sentence.words) == found[..at].flat_map(it => it.words)
-
+  for sentence in found {
     place = Span { from: offset + sentence.span.from, to: offset + sentence.span.to }
     segments.push(Segment { strand, place, sentence, steps: shape.grow(sentence) })
   }

@@ -190,10 +190,13 @@ pub proof fn changes_only_its_sentence(
   claim wording.of(chapter) == earlier + wording.of(rewrite.draft.char_list()) + later
 
   spec place = segments[index].place
+
+  // Places come in order, so every other sentence is wholly in `before` or in `after`.
   prove every other in 0..index { segments[other].place.to <= place.from } by {
     in_order(segments, other, index)
   }
 
+  // This is the half for `after`.
   prove every other in index + 1..segments.size { place.to <= segments[other].place.from } by {
     in_order(segments, index, other)
   }

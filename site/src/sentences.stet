@@ -67,6 +67,7 @@ pub fn read(chars: [Char], listed: Abbreviations) -> List<Sentence> {
     if found.size > 0 { ending_rules.plain_cases(found, found.size - 1, listed) }
   }
 
+  // The claims on abbreviations and plain endings follow from the rules, a word at a time.
   prove every at in 0..found.size - 1 {
     if is_end[at] {
       if found[at].is_listed(listed) {
@@ -125,13 +126,9 @@ fn sentences_from(chars: [Char], found: [Word], parts: [Span]) -> List<Sentence>
   var sentences = List<Sentence>()
   for at, part in parts {
     invariant sentences.size == at
-    invariant every i in 0..at { sentences[i].words == found[parts[i].from..parts[i].to] }
-    invariant every i in 0..at { words_before(sentences, i) == parts[i].from }
-    invariant words_before(sentences, at) == (if at == 0 { 0 } else { parts[at - 1].to })
     invariant sentences.flat_map(sentence => sentence.words)
       == found[..if at == 0 { 0 } else { parts[at - 1].to }]
 
-    invariant every sentence in sentences { is_placed(sentence, chars) }
     invariant at == 0 or is_blank(chars, 0, sentences[0].span.from)
     invariant at == 0
       or is_blank(chars, sentences[at - 1].span.to, border(chars, found, parts[at - 1].to))
@@ -141,7 +138,6 @@ fn sentences_from(chars: [Char], found: [Word], parts: [Span]) -> List<Sentence>
 
     span = extent(chars, found, part)
     text = Text.from_chars(chars[span.from..span.to])
-    proof wording.reads_back(chars[span.from..span.to], text)
     sentences.push(Sentence { span, text, words: found[part.from..part.to] })
   }
 
@@ -175,18 +171,14 @@ fn extent(chars: [Char], found: [Word], part: Span) -> Span {
 
   proof in_order(found, chars, part.from, part.to - 1)
   var from = border(chars, found, part.from), to = border(chars, found, part.to)
-  spec (start, end) = (from, to)
+  spec start = from
   while words.is_space(chars[from]) {
     invariant is_blank(chars, start, from) and from <= found[part.from].span.from
 
     from += 1
   }
 
-  while words.is_space(chars[to - 1]) {
-    invariant is_blank(chars, to, end) and found[part.to - 1].span.to <= to
-
-    to -= 1
-  }
+  while words.is_space(chars[to - 1]) { to -= 1 }
 
   Span { from, to }
 }

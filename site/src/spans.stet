@@ -29,7 +29,6 @@ pub fn cut_after(is_end: [Bool]) -> List<Span> {
   var spans = List<Span>(), from: Size = 0
   for at in 0..is_end.size {
     invariant from <= at and tiles(spans, from)
-    invariant if at == is_end.size { from == at }
     invariant every index in from..at { not is_end[index] }
     invariant every index in 0..is_end.size {
       spans.count(span => span.has(index)) == (if index < from { 1 } else { 0 })

@@ -64,10 +64,7 @@ pub proof fn cut_out(chars: [Char], from: Int, to: Int) {
   claim of(chars) == of(chars[..from]) + of(chars[from..to]) + of(chars[to..])
 
   cut_at(chars, to)
-  prove is_kept(chars[..to], to - 1) == is_kept(chars, to - 1)
-  prove every at in 0..to - 1 { is_kept(chars[..to], at) == is_kept(chars, at) }
   cut_at(chars[..to], from)
-  prove chars[..to][..from] == chars[..from] and chars[..to][from..] == chars[from..to]
 }
 
 proof fn cut_at(chars: [Char], at: Int) {
@@ -88,8 +85,6 @@ pub proof fn side_by_side(left: [Char], right: [Char]) {
   require are_apart(left, right)
   claim of(left + right) == of(left) + of(right)
 
-  prove every at in 0..left.size { is_kept(left + right, at) == is_kept(left, at) }
-  prove every at in 0..right.size { is_kept(left + right, left.size + at) == is_kept(right, at) }
   prove masked(left + right) == masked(left) + masked(right)
 
   pieces_join(masked(left), masked(right))
@@ -99,10 +94,7 @@ proof fn pieces_join(left: [Char], right: [Char]) {
   require left.size == 0 or right.size == 0 or left[left.size - 1] == ' ' or right[0] == ' '
   claim pieces(left + right) == pieces(left) + pieces(right)
 
-  if right.size > 0 {
-    pieces_join(left, right[..right.size - 1])
-    prove (left + right)[..left.size + right.size - 1] == left + right[..right.size - 1]
-  }
+  if right.size > 0 { pieces_join(left, right[..right.size - 1]) }
 }
 
 // Any kind of space parts two texts, and changes no word of either.
@@ -113,7 +105,6 @@ pub proof fn round_a_space(left: [Char], space: Char, right: [Char]) {
   spaces_are_not_letters(space)
   side_by_side(left, [space])
   side_by_side(left + [space], right)
-  prove masked([space]) == [' ']
   prove of([space]) == []
 }
 
@@ -123,8 +114,6 @@ pub proof fn swap_space(chars: [Char], at: Int, space: Char) {
 
   round_a_space(chars[..at], chars[at], chars[at + 1..])
   round_a_space(chars[..at], space, chars[at + 1..])
-  prove chars == chars[..at] + [chars[at]] + chars[at + 1..]
-  prove chars.with_item_at(at, space) == chars[..at] + [space] + chars[at + 1..]
 }
 
 // The prover can't read Unicode's tables, so the build looks these up.

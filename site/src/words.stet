@@ -94,8 +94,6 @@ pub proof fn words_are_whole(chars: [Char], at: Size) {
   require at < chars.size
   claim if is_letter_or_digit(chars[at]) { find(chars).count(word => word.has(at)) == 1 }
   claim if is_space(chars[at]) { not find(chars).any(word => word.has(at)) }
-
-  wording.spaces_are_not_letters(chars[at])
 }
 
 // A decimal is all one word. Sentences are only cut between words, so its point can't end one.

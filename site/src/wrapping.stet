@@ -136,7 +136,4 @@ fn ends_in_abbreviation(line: Str, listed: Abbreviations) -> Bool {
 pub proof fn grows_what_is_pasted(text: Str, listed: Abbreviations) {
   spec unwrapped = unwrap(text, listed)
   claim cave.grow(unwrapped.char_list(), listed).wording() == wording.of(text.char_list())
-
-  wording.reads_back(text.char_list(), text)
-  wording.reads_back(unwrapped.char_list(), unwrapped)
 }

@@ -9,13 +9,7 @@ proof fn round_a_blank(left: [u8], blank: u8, right: [u8]) {
   claim is_utf8(left + [blank] + right)
   claim wording.in_text(left + [blank] + right) == wording.in_text(left) + wording.in_text(right)
 
-  utf8_join(left, [blank])
-  utf8_join(left + [blank], right)
   utf8_chars_join(left, [blank])
-  utf8_chars_join(left + [blank], right)
-  prove utf8_chars([blank]) == [Int(blank)]
-  prove wording.chars_of(left + [blank] + right)
-    == wording.chars_of(left) + [Char(blank)] + wording.chars_of(right)
   wording.round_a_space(wording.chars_of(left), Char(blank), wording.chars_of(right))
 }
 
@@ -24,9 +18,7 @@ proof fn cut_at_blank(text: [u8], at: Int) {
   claim is_utf8(text[..at]) and is_utf8(text[at + 1..])
   claim wording.in_text(text) == wording.in_text(text[..at]) + wording.in_text(text[at + 1..])
 
-  utf8_chars_around(text, at, _ => false)
   round_a_blank(text[..at], text[at], text[at + 1..])
-  prove text == text[..at] + [text[at]] + text[at + 1..]
 }
 
 proof fn joining(lines: [Text], blank: u8) {
@@ -48,10 +40,7 @@ proof fn replacing(text: [u8], ending: [u8]) {
 
   if text.find_bytes(ending) is some(at) {
     cut_at_blank(text, at)
-    if ending.size == 2 {
-      cut_at_blank(text[at + 1..], 0)
-      prove text[at + 1..][1..] == text[at + 2..]
-    }
+    if ending.size == 2 { cut_at_blank(text[at + 1..], 0) }
 
     replacing(text[at + ending.size..], ending)
     round_a_blank(text[..at], '\n', text[at + ending.size..].replace(ending, "\n"))
@@ -75,10 +64,8 @@ proof fn without_blanks(text: [u8], from: Int, to: Int) {
   if from > 0 {
     cut_at_blank(text, 0)
     without_blanks(text[1..], from - 1, to - 1)
-    prove text[1..][from - 1..to - 1] == text[from..to]
   } else if to < text.size {
     cut_at_blank(text, text.size - 1)
     without_blanks(text[..text.size - 1], from, to)
-    prove text[..text.size - 1][from..to] == text[from..to]
   }
 }
