@@ -14,6 +14,14 @@ test "each paragraph with words is a strand, and each sentence is as long as its
   expect cave_of("") == Cave {}
 }
 
+test "an emoji isn't a word, and a line of them grows no strand" {
+  expect lengths(cave_of("I love you ❤\u{fe0f}.\n{"❄\u{fe0f}".repeat(3)}\nWe left.")) == [[3], [2]]
+}
+
+test "a word with an invisible joiner in it is one word" {
+  expect lengths(cave_of("می\u{200c}خواهم")) == [[1]]
+}
+
 test "a paragraph is read the same whether or not a line break follows it" {
   paragraph = "Ask Dr. Lee. Bring rope, etc{each("", ".", " -", " ?")}"
   expect cave_of("{paragraph}\n") == cave_of(paragraph)
