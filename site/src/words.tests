@@ -31,6 +31,31 @@ test "the letters and digits are Unicode's" {
   }
 }
 
+// The characters that have a Unicode property.
+fn having(property: Str) -> List<Char> {
+  ranges = unicode.property_ranges(property) else panic("Unicode has no such property")
+  var found = List<Char>()
+  for range in ranges.chunks(2) {
+    for code in range[0]..=range[1] { found.push(Char.of(code) else panic("it's a surrogate")) }
+  }
+
+  found
+}
+
+test "a character that can't be seen is never a word, and parts one only if it's a space" {
+  for c in having("Default_Ignorable_Code_Point") {
+    expect words_in("{c} a{c} {c}b —{c}.") == ["a", "b"]
+    expect words_in("a{c}b").size == (if is_space(c) { 2 } else { 1 })
+  }
+}
+
+test "an emoji is a word only if it's a letter or a digit, in whatever style it's drawn" {
+  style = each("", "\u{fe0e}", "\u{fe0f}", "\u{fe0f}\u{20e3}", "\u{fe0f}\u{200d}🔥")
+  for c in having("Emoji") {
+    expect words_in("{c}{style}").size == (if unicode.is_letter(c) or c.is_digit() { 1 } else { 0 })
+  }
+}
+
 test "just these hold letters or digits together" {
   marks = ("!\"#$%&'()*+,-./:;<=>?@[\\]^_`\{|}~" + "\u{ad}\u{2010}\u{2011}–—‘’“”…").char_list()
   links = "&'-./@_\u{ad}\u{2010}\u{2011}’"
