@@ -5,10 +5,14 @@ import unicode
 import ./spans { Span }
 import ./wording
 
+// An accent counts as a letter. The marks that make an emoji of "❤" or a key of "#" don't.
 pub fn is_letter_or_digit(c: Char) -> Bool {
   if c <= '~' { return c is 'a'..='z' | 'A'..='Z' | '0'..='9' }
-  unicode.is_word_char(c)
+  unicode.is_word_char(c) and not is_invisible(c) and unicode.mark_category(c) != :enclosing_mark
 }
+
+// Such as a soft hyphen, or the joiners in Persian and Hindi words.
+pub fn is_invisible(c: Char) -> Bool { not is_space(c) and unicode.is_default_ignorable(c) }
 
 // Word processors and web pages put all of these in pasted text.
 pub fn is_space(c: Char) -> Bool {
@@ -31,9 +35,8 @@ pub fn is_word_part(before: Char, c: Char, after: Char) -> Bool {
   match c {
     '.' => is_between_letters or (after.is_digit() and before != '.')
     ',' | ':' => before.is_digit() and after.is_digit()
-    '\'' | '’' | '-' | '\u{2010}' | '\u{2011}' | '\u{ad}' | '/' | '&' | '@' | '_' =>
-      is_between_letters
-    else => is_letter_or_digit(c)
+    '\'' | '’' | '-' | '\u{2010}' | '\u{2011}' | '/' | '&' | '@' | '_' => is_between_letters
+    else => is_letter_or_digit(c) or (is_between_letters and is_invisible(c))
   }
 }
 
