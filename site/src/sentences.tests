@@ -59,6 +59,11 @@ test "a listed abbreviation counts when it's the last part of a longer word" {
     == "A half-lit.|The 1st.|A tetc.|I'd.|Go."
 }
 
+test "it counts after a number or an ampersand too, and may have periods of its own" {
+  text = "See {each("5p.m.", "9:30A.M.", "300pp.", "Mr&Mrs.", "Smith&Co.", "B.A.Ph.D.")} Lee."
+  expect cut(text) == text
+}
+
 test "an abbreviation's period doesn't part a quotation from who spoke it" {
   text = "“At 5 p.m.{each("?", "!", "?!")}” Mara asked."
   expect cut(text) == text

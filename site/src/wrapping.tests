@@ -63,6 +63,7 @@ test "paragraphs that have a line each are left alone" {
 
 test "a line break after an abbreviation, or before a small letter, isn't the end of a paragraph" {
   expect unwrapped("Ask ex-Gen.\nLee to\ncome.") == "Ask ex-Gen. Lee to come."
+  expect unwrapped("Ask him—Dr.\nLee—to\ncome.") == "Ask him—Dr. Lee—to come."
   expect unwrapped("Ask “Dr.\r\n  Lee” to \r\ncome.\r\nNow.") == "Ask “Dr. Lee” to come.\nNow."
 }
 
