@@ -10,6 +10,8 @@ pub const usual: List<Text> = [
   "e.g.", "i.e.", "etc.", "vs.", "cf.", "approx.", "vol.", "pp.",
 ]
 
+const ordinal_endings: List<Text> = ["st.", "nd.", "rd.", "th."]
+
 pub type Abbreviations { keys: Set<Text> }
 
 // Each entry is a word with its period, as in `usual`.
@@ -25,12 +27,12 @@ pub fn Abbreviations.new(listed: [Text]) -> Abbreviations {
 pub fn Abbreviations.has(self, entry: Str) -> Bool { @keys.has(unicode.lower(entry)) }
 
 // Whether a word, with its period, is on the list or has a last part that is, as "anti-U.S.",
-// "Mr/Mrs." and "Lt.Col." do.
+// "Mr&Mrs.", "Lt.Col." and "5p.m." do.
 pub fn Abbreviations.covers(self, word: Str) -> Bool {
   spec spelling = word.char_list()
   claim result
-    == (@has(word) or any at in 0..spelling.size {
-      is_last_link(spelling, at) and @has(Text.from_chars(spelling[at + 1..]))
+    == (@has(word) or any at in 1..spelling.size {
+      not is_spelled_on(spelling, at) and @has(Text.from_chars(spelling[at..]))
     })
 
   if @has(word) { return true }
@@ -40,16 +42,15 @@ pub fn Abbreviations.covers(self, word: Str) -> Bool {
   [last_link, last_period].any(link => link is some(at) and @has(Text.from_chars(chars[at + 1..])))
 }
 
-// The last hyphen or slash, or the last period but for the one that closes the word.
-spec fn is_last_link(chars: [Char], at: Size) -> Bool {
-  require at < chars.size
+// What's from `at` on is only the end of a longer spelling, as in "first.", "did'st." and "21st.".
+spec fn is_spelled_on(chars: [Char], at: Size) -> Bool {
+  require 0 < at < chars.size
 
-  if chars[at] == '.' {
-    return at + 1 < chars.size and not chars[at + 1..chars.size - 1].has('.')
-  }
-
-  links = ['-', '\u{2010}', '\u{2011}', '/']
-  links.has(chars[at]) and every later in at + 1..chars.size { not links.has(chars[later]) }
+  before = chars[at - 1]
+  (before.is_digit() and ordinal_endings.has(unicode.lower(Text.from_chars(chars[at..]))))
+    or (not before.is_digit() and words.is_letter_or_digit(before))
+    or (not before.is_digit() and words.is_invisible(before))
+    or before is '\'' | '’'
 }
 
 // Turns what someone typed into entries, without repeats. Sentences are cut between words, so an

@@ -64,6 +64,23 @@ test "it counts after a number or an ampersand too, and may have periods of its 
   expect cut(text) == text
 }
 
+test "no listed abbreviation ends a sentence, whatever digit or sign it's written against" {
+  listed = Abbreviations(abbreviations.usual)
+  for c in ("23456789!\"#$%&()*+,-./:;<=>?@[\\]^_`\{|}~\u{2010}\u{2011}–—‘“…❤").chars {
+    for entry in abbreviations.usual {
+      // "2st." would be an ordinal number.
+      if c.is_digit() and entry == "St." { continue }
+      last = read("See x{c}{entry} Lee.".char_list(), listed).last() else panic("it has words")
+      expect last.text.ends_with("{entry} Lee.")
+    }
+  }
+}
+
+test "the end of an ordinal number or of a longer spelling isn't an abbreviation" {
+  word = each("21st", "2ND", "3rd", "4th", "first", "fir\u{ad}st", "déjàst", "did'st", "did’st")
+  expect cut("The {word}. Go.", listed: ["St.", "nd.", "Rd.", "Th."]) == "The {word}.|Go."
+}
+
 test "an abbreviation's period doesn't part a quotation from who spoke it" {
   text = "“At 5 p.m.{each("?", "!", "?!")}” Mara asked."
   expect cut(text) == text
