@@ -37,9 +37,17 @@ pub fn Abbreviations.covers(self, word: Str) -> Bool {
 
   if @has(word) { return true }
   chars = word.char_list()
-  last_link = chars.find_last_where(c => c is '-' | '\u{2010}' | '\u{2011}' | '/')
-  last_period = chars[..max(chars.size - 1, 0)].find_last('.')
-  [last_link, last_period].any(link => link is some(at) and @has(Text.from_chars(chars[at + 1..])))
+  for at in 1..chars.size {
+    before = chars[at - 1]
+    is_in_spelling =
+      words.is_letter_or_digit(before) or words.is_invisible(before) or before is '\'' | '’'
+    if is_in_spelling and not before.is_digit() { continue }
+    last_part = Text.from_chars(chars[at..])
+    is_ordinal = before.is_digit() and ordinal_endings.has(unicode.lower(last_part))
+    if @has(last_part) and not is_ordinal { return true }
+  }
+
+  false
 }
 
 // What's from `at` on is only the end of a longer spelling, as in "first.", "did'st." and "21st.".
