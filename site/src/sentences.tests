@@ -40,6 +40,11 @@ test "a question mark after an abbreviation still ends the sentence" {
   expect cut("At 5 p.m.? Yes.") == "At 5 p.m.?|Yes."
 }
 
+test "so does a full stop after the bracket or the quotation mark that closes round it" {
+  expect cut("Bring gear (rope, etc.). Then go.") == "Bring gear (rope, etc.).|Then go."
+  expect cut("It said “5 p.m.”. We went.") == "It said “5 p.m.”.|We went."
+}
+
 test "a question mark or an exclamation mark that opens the next word ends nothing" {
   text = each("We met Dr. !Xabbu there.", "We met the !Kung there.", "It dates from ?1850 or so.")
   expect cut(text) == text
