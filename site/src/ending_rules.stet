@@ -37,6 +37,12 @@ pub proof fn plain_cases(all: [Word], at: Int, listed: Abbreviations) {
   claim if endings.is_marked(word, listed) and word.mark == :stop { ends or word.is_listed(listed) }
 }
 
+// The word is a listed abbreviation, and no bracket or quotation mark closes right after it.
+pub spec fn is_sheltered(word: Word, listed: Abbreviations) -> Bool {
+  word.is_listed(listed)
+    and (word.gap.size < 2 or word.gap[1] is not (')' | ']' | '"' | '”' | '\'' | '’' | '»'))
+}
+
 // The gap has a "?" or a "!" that doesn't open the next word, as the one in "the !Kung" does.
 pub spec fn asks_or_exclaims(gap: [Char]) -> Bool {
   any at in 0..gap.size {

@@ -53,10 +53,11 @@ pub fn read(chars: [Char], listed: Abbreviations) -> List<Sentence> {
     }
   }
 
-  // A full stop always ends its sentence, so the rules above aren't met by never cutting.
+  // A full stop always ends its sentence, so the rules above aren't met by never cutting. A listed
+  // abbreviation can't hide one that's outside its brackets or quotation marks.
   claim every sentence in result {
     every i in 0..sentence.words.size - 1 {
-      sentence.words[i].mark != :stop or sentence.words[i].is_listed(listed)
+      sentence.words[i].mark != :stop or ending_rules.is_sheltered(sentence.words[i], listed)
     }
   }
 

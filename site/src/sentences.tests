@@ -45,6 +45,16 @@ test "so does a full stop after the bracket or the quotation mark that closes ro
   expect cut("It said “5 p.m.”. We went.") == "It said “5 p.m.”.|We went."
 }
 
+test "past a closing bracket or quotation mark, an abbreviation is read as any word is" {
+  closing = "{each(")", "]", "”", "’", "\"", "'", "»", "”)")}{each("", ".", ".,", "…", "...", "!")}"
+  for next in ["Then", "then", "I", "3"] {
+    for entry in ["etc.", "5p.m."] {
+      expect cut("See {entry}{closing} {next} go.")
+        == cut("See rope{closing} {next} go.").replace("rope", entry)
+    }
+  }
+}
+
 test "a question mark or an exclamation mark that opens the next word ends nothing" {
   text = each("We met Dr. !Xabbu there.", "We met the !Kung there.", "It dates from ?1850 or so.")
   expect cut(text) == text
