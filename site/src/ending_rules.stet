@@ -17,8 +17,8 @@ pub spec fn is_ending(all: [Word], at: Int, listed: Abbreviations) -> Bool {
   is_listed = word.is_listed(listed)
   if word.gap.has('\u{2028}') and not is_listed { return true }
   if asks_or_exclaims(word.gap) { return not is_small(next) and not is_quoted(all, at) }
-  if is_listed { return false }
-  dots = (if is_initial(word) { word.gap[1..] } else { word.gap }).count(c => c == '.')
+  if is_sheltered(word, listed) { return false }
+  dots = (if is_listed or is_initial(word) { word.gap[1..] } else { word.gap }).count(c => c == '.')
   if dots >= 2 or word.gap.has('…') { return is_capital(next) and next.text != "I" }
   dots == 1 and not (word.gap.has(',') or word.gap.has(';') or word.gap.has(':'))
 }
@@ -30,17 +30,22 @@ pub proof fn plain_cases(all: [Word], at: Int, listed: Abbreviations) {
   spec (word, ends) = (all[at], is_ending(all, at, listed))
   claim if at + 1 == all.size { ends }
   claim if at + 1 < all.size and word.is_listed(listed) and ends {
-    asks_or_exclaims(word.gap) and not is_small(all[at + 1])
+    (asks_or_exclaims(word.gap) and not is_small(all[at + 1])) or has_outer_stop(word, listed)
   }
 
   claim if at + 1 < all.size and word.gap is ['?' | '!', ' '] { ends == not is_small(all[at + 1]) }
-  claim if endings.is_marked(word, listed) and word.mark == :stop { ends or word.is_listed(listed) }
+  claim if endings.is_marked(word, listed) and word.mark == :stop { ends or is_sheltered(word, listed) }
 }
 
 // The word is a listed abbreviation, and no bracket or quotation mark closes right after it.
 pub spec fn is_sheltered(word: Word, listed: Abbreviations) -> Bool {
   word.is_listed(listed)
     and (word.gap.size < 2 or word.gap[1] is not (')' | ']' | '"' | '”' | '\'' | '’' | '»'))
+}
+
+// As in "(etc.).", where the last dot isn't the abbreviation's.
+pub spec fn has_outer_stop(word: Word, listed: Abbreviations) -> Bool {
+  not is_sheltered(word, listed) and (word.gap.count(c => c == '.') >= 2 or word.gap.has('…'))
 }
 
 // The gap has a "?" or a "!" that doesn't open the next word, as the one in "the !Kung" does.

@@ -98,12 +98,17 @@ pub fn ends_sentence(all: [Word], at: Size, listed: Abbreviations) -> Bool {
   next = rest.first() else return true
   if word.gap.has(sentence_break) and not word.is_listed(listed) { return true }
   match word.mark {
-    some(:stop) => not word.is_listed(listed)
-    some(:ellipsis) => not word.is_listed(listed) and starts_with_capital(next) and next.text != "I"
+    some(:stop) => not keeps_dots(word, listed)
+    some(:ellipsis) => not keeps_dots(word, listed) and starts_with_capital(next) and next.text != "I"
     some(:question | :exclamation) =>
       not starts_in_lowercase(next) and not is_speech_tag(word, rest)
     else => false
   }
+}
+
+// The dots after a listed abbreviation are taken as its own, but not the last one in "(etc.).".
+fn keeps_dots(word: Word, listed: Abbreviations) -> Bool {
+  word.is_listed(listed) and word.gap is not [_, ')' | ']' | '"' | '”' | '\'' | '’' | '»', ..]
 }
 
 // Whether a quotation is followed by who spoke it, as in `“Who’s there?” Mara asked.`

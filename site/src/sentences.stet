@@ -38,11 +38,13 @@ pub fn read(chars: [Char], listed: Abbreviations) -> List<Sentence> {
   }
 
   // Before the paragraph's end, a sentence stops at a listed abbreviation only for a "?" or a "!"
-  // of its own, and never before a small letter.
+  // of its own that no small letter follows, or for dots outside its brackets or quotation marks.
   claim every i in 0..result.size - 1 {
     last = result[i].words[result[i].words.size - 1]
     if last.is_listed(listed) {
-      ending_rules.asks_or_exclaims(last.gap) and not ending_rules.is_small(result[i + 1].words[0])
+      (ending_rules.asks_or_exclaims(last.gap)
+          and not ending_rules.is_small(result[i + 1].words[0]))
+        or ending_rules.has_outer_stop(last, listed)
     }
   }
 
@@ -72,10 +74,11 @@ pub fn read(chars: [Char], listed: Abbreviations) -> List<Sentence> {
   prove every at in 0..found.size - 1 {
     if is_end[at] {
       if found[at].is_listed(listed) {
-        ending_rules.asks_or_exclaims(found[at].gap) and not ending_rules.is_small(found[at + 1])
+        (ending_rules.asks_or_exclaims(found[at].gap) and not ending_rules.is_small(found[at + 1]))
+          or ending_rules.has_outer_stop(found[at], listed)
       }
     } else {
-      (found[at].mark != :stop or found[at].is_listed(listed))
+      (found[at].mark != :stop or ending_rules.is_sheltered(found[at], listed))
         and (found[at].gap is not ['?' | '!', ' '] or ending_rules.is_small(found[at + 1]))
     }
   } by {
