@@ -62,6 +62,13 @@ test "a question mark or an exclamation mark that opens the next word ends nothi
   expect cut("We left. !Xabbu stayed.") == "We left.|!Xabbu stayed."
 }
 
+test "nor does a period that opens the next word" {
+  text = each("We chose the .NET one.", "Open a .txt file.", "It was the “.com” boom.")
+  expect cut(text) == text
+  expect sentences_in(text).map(it => it.pattern()) == [[:stop]]
+  expect cut("It fell . Then . . .Nothing.") == "It fell .|Then . .|.Nothing."
+}
+
 test "one that's set off by spaces, or by none, still ends its sentence" {
   expect cut("Quoi ? Stop!Go. Non !") == "Quoi ?|Stop!|Go.|Non !"
   expect sentences_in("Quoi ? Non !").map(it => it.pattern()) == [[:question], [:exclamation]]
