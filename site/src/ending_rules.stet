@@ -34,7 +34,9 @@ pub proof fn plain_cases(all: [Word], at: Int, listed: Abbreviations) {
   }
 
   claim if at + 1 < all.size and word.gap is ['?' | '!', ' '] { ends == not is_small(all[at + 1]) }
-  claim if endings.is_marked(word, listed) and word.mark == :stop { ends or is_sheltered(word, listed) }
+  claim if endings.is_marked(word, listed) and word.mark == :stop {
+    ends or is_sheltered(word, listed)
+  }
 }
 
 // The word is a listed abbreviation, and no bracket or quotation mark closes right after it.

@@ -99,7 +99,8 @@ pub fn ends_sentence(all: [Word], at: Size, listed: Abbreviations) -> Bool {
   if word.gap.has(sentence_break) and not word.is_listed(listed) { return true }
   match word.mark {
     some(:stop) => not keeps_dots(word, listed)
-    some(:ellipsis) => not keeps_dots(word, listed) and starts_with_capital(next) and next.text != "I"
+    some(:ellipsis) =>
+      not keeps_dots(word, listed) and starts_with_capital(next) and next.text != "I"
     some(:question | :exclamation) =>
       not starts_in_lowercase(next) and not is_speech_tag(word, rest)
     else => false

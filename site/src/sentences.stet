@@ -48,6 +48,11 @@ pub fn read(chars: [Char], listed: Abbreviations) -> List<Sentence> {
     }
   }
 
+  // No sentence is cut by a sign that opens the next word, as in "the .NET one" or "the !Kung".
+  claim every i in 0..result.size - 1 {
+    result[i].words[result[i].words.size - 1].gap is not [' ', '.' | '?' | '!']
+  }
+
   // A plain "?" or "!" always ends its sentence, unless a small letter comes next.
   claim every sentence in result {
     every i in 0..sentence.words.size - 1 {
