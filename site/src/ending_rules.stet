@@ -20,7 +20,7 @@ pub spec fn is_ending(all: [Word], at: Int, listed: Abbreviations) -> Bool {
   if is_sheltered(word, listed) { return false }
   dots = (if is_listed or is_initial(word) { word.gap[1..] } else { word.gap }).count(c => c == '.')
   if dots >= 2 or word.gap.has('…') { return is_capital(next) and next.text != "I" }
-  dots == 1 and not (word.gap.has(',') or word.gap.has(';') or word.gap.has(':'))
+  dots == 1 and may_be_full_stop(word.gap)
 }
 
 // What follows from the rules, whatever the exceptions for quotations, initials and ellipses.
@@ -34,6 +34,7 @@ pub proof fn plain_cases(all: [Word], at: Int, listed: Abbreviations) {
   }
 
   claim if at + 1 < all.size and word.gap is ['?' | '!', ' '] { ends == not is_small(all[at + 1]) }
+  claim if at + 1 < all.size and word.gap is [' ', '.' | '?' | '!'] { not ends }
   claim if endings.is_marked(word, listed) and word.mark == :stop {
     ends or is_sheltered(word, listed)
   }
@@ -56,6 +57,12 @@ pub spec fn asks_or_exclaims(gap: [Char]) -> Bool {
     gap[at] is '?' | '!'
       and (gap[at..].any(c => words.is_space(c)) or not gap.any(c => words.is_space(c)))
   }
+}
+
+// The gap's period has no weaker mark with it, and doesn't open the next word.
+pub spec fn may_be_full_stop(gap: [Char]) -> Bool {
+  not (gap.has(',') or gap.has(';') or gap.has(':'))
+    and not (gap.last() == '.' and gap.any(c => words.is_space(c)))
 }
 
 spec fn is_initial(word: Word) -> Bool {

@@ -57,10 +57,7 @@ pub spec fn is_marked(word: Word, listed: Abbreviations) -> Bool {
   dots = (if owns_period { word.gap[1..] } else { word.gap }).count(c => c == '.')
   if ending_rules.asks_or_exclaims(word.gap) { return word.mark is some(:question | :exclamation) }
   if dots >= 2 or word.gap.has('…') { return word.mark == :ellipsis }
-  if dots == 1 and not (word.gap.has(',') or word.gap.has(';') or word.gap.has(':')) {
-    return word.mark == :stop
-  }
-
+  if dots == 1 and ending_rules.may_be_full_stop(word.gap) { return word.mark == :stop }
   word.mark is not some(:question | :exclamation | :ellipsis | :stop)
 }
 

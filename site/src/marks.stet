@@ -28,8 +28,9 @@ pub fn strongest_in(gap: [Char], is_last: Bool = false) -> Mark? {
   if dots >= 2 or gap.has('…') { return :ellipsis }
   if gap.has(';') or gap.has(':') { return :semicolon }
 
-  // In "Bros., who", the comma shows that the dot isn't a full stop.
-  if dots == 1 and not gap.has(',') { return :stop }
+  // The dot isn't a full stop in "Bros., who", nor in "the .NET one".
+  opens_next = gap.last() == '.' and closing.size < gap.size
+  if dots == 1 and not gap.has(',') and not opens_next { return :stop }
   if gap.any(c => c is '—' | '–' | '―') or is_typed_dash(gap) { return :dash }
   if gap.any(c => c is '(' | ')' | '[' | ']') { return :bracket }
   if gap.has(',') { return :comma }

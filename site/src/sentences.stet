@@ -78,10 +78,12 @@ pub fn read(chars: [Char], listed: Abbreviations) -> List<Sentence> {
   // The claims on abbreviations and plain endings follow from the rules, a word at a time.
   prove every at in 0..found.size - 1 {
     if is_end[at] {
-      if found[at].is_listed(listed) {
-        (ending_rules.asks_or_exclaims(found[at].gap) and not ending_rules.is_small(found[at + 1]))
-          or ending_rules.has_outer_stop(found[at], listed)
-      }
+      found[at].gap is not [' ', '.' | '?' | '!']
+        and if found[at].is_listed(listed) {
+          (ending_rules.asks_or_exclaims(found[at].gap)
+              and not ending_rules.is_small(found[at + 1]))
+            or ending_rules.has_outer_stop(found[at], listed)
+        }
     } else {
       (found[at].mark != :stop or ending_rules.is_sheltered(found[at], listed))
         and (found[at].gap is not ['?' | '!', ' '] or ending_rules.is_small(found[at + 1]))
