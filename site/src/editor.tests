@@ -63,6 +63,18 @@ test "a sentence that's left without an ending joins the next" {
   expect chapter(tab) == "Half, Two. Three."
 }
 
+test "the editor warns of a draft that only looks finished" {
+  tab = open_with("One. I left.")
+  open_sentence(tab, "One.")
+  for draft in ["Try plan B.", "Well…"] {
+    tab.type("Sentence", draft)
+    expect said(tab)[1].ends_with("this will run on into the next sentence.")
+  }
+
+  tab.click("Done")
+  expect tab.texts(css(".sentence")) == ["Well… I left."]
+}
+
 test "moving to another sentence keeps the edit, and each sentence is one step to undo" {
   tab = open_with("One. Two.")
   open_sentence(tab, "One.")
