@@ -11,6 +11,8 @@ fn Rewrite.copied(self) -> Text { Text.from_chars(@chapter()) }
 
 fn Rewrite.growing(self) -> Cave { cave.grow(@preview(), Abbreviations(abbreviations.usual)) }
 
+fn Rewrite.is_warned(self) -> Bool { @runs_on(@growing()) }
+
 fn words_of(grown: Cave) -> List<List<Text>> {
   grown.segments.map(segment => segment.sentence.words.map(word => word.text))
 }
@@ -30,24 +32,24 @@ test "no space is added where none is needed" {
 test "a half-typed sentence is held apart from the next, whatever space follows it" {
   space = each(" ", "  ", "\t", "\u{a0} ", "\u{2003}")
   rewrite = rewritten("One.{space}Two.", 0, "Half")
-  expect words_of(rewrite.growing()) == [["Half"], ["Two"]] and rewrite.runs_on(rewrite.growing())
+  expect words_of(rewrite.growing()) == [["Half"], ["Two"]] and rewrite.is_warned()
   expect rewrite.copied() == "Half{space}Two."
 }
 
 test "a half-typed sentence at the end of its paragraph leaves the next paragraph alone" {
   rewrite = rewritten("One.\nTwo.", 0, "Half")
-  expect rewrite.growing().strands.size == 2 and not rewrite.runs_on(rewrite.growing())
+  expect rewrite.growing().strands.size == 2 and not rewrite.is_warned()
 }
 
 test "a draft that ends in a listed abbreviation is shown running on" {
   rewrite = rewritten("One. Two.", 0, "Ask Dr.")
   expect words_of(rewrite.growing()) == [["Ask", "Dr", "Two"]]
-  expect rewrite.runs_on(rewrite.growing())
+  expect rewrite.is_warned()
 }
 
 test "a draft that has an ending doesn't run on" {
   rewrite = rewritten("One. Two.", 0, "Whole{each(".", "?", "!", "…", ".”")}")
-  expect not rewrite.runs_on(rewrite.growing())
+  expect not rewrite.is_warned()
 }
 
 test "a draft is still held apart when a space is put in before it" {
@@ -79,6 +81,31 @@ table Scrap  | text: Str {
 }
 
 fn text_of(scraps: [Scrap]) -> Text { scraps.map(scrap => Text(scrap.text)).join("") }
+
+test "the warning is given just when the draft's last word won't end a sentence" {
+  (opening, draft) = (each("", "One. "), each("Half", "Try B", "Ask Dr", "“Who", "(See etc"))
+  for ending in ["", ",", ".", "?", "?”", "…", ".).", ". “", ". And", ".\nAnd", "\n"] {
+    for rest in [" Two.", " I left.", " 3 came.", " and so.", " Mara said.", "\nTwo.", ""] {
+      var rewrite = Rewrite("{opening}Old.{rest}".char_list(), Span {
+        from: opening.size,
+        to: opening.size + 4,
+      })
+
+      rewrite.set_draft("{draft}{ending}")
+      expect rewrite.is_warned() == rewrite.is_joined_on_done(rest)
+    }
+  }
+}
+
+// Whether no sentence of the saved chapter stops where the words of `rest` begin.
+fn Rewrite.is_joined_on_done(self, rest: Str) -> Bool {
+  var words_left = cave_of(rest).word_count()
+  for segment in reverse cave_of(@copied()).segments {
+    if words_left > 0 { words_left -= segment.length() }
+  }
+
+  words_left < 0
+}
 
 test "whatever is typed, the other sentences keep their words, and Revert puts it all back" (
   chapter: List<Scrap>,
