@@ -49,8 +49,8 @@ pub view Editor(rewrite: Rewrite) {
     ></textarea>
     <footer>
       <p role="status">
-        if rewrite.runs_on(manuscript.cave) {
-          "With no ending, this will run on into the next sentence."
+        if manuscript.draft_runs_on {
+          "As it stands, this will run on into the next sentence."
         } else {
           {report.verdict(manuscript.cave, manuscript.runs, @chosen)}
         }

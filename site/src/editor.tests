@@ -44,8 +44,7 @@ test "a sentence can be split, left unfinished, removed and put back" {
   expect said(tab) == ["Sentences 2–3 of 6", "1 + 7 words"]
   expect tab.texts(css(".chosen")) == ["Rain.", "It came through the roof all night."]
   tab.type("Sentence", "Rain")
-  expect said(tab)
-    == ["Sentence 2 of 5", "With no ending, this will run on into the next sentence."]
+  expect said(tab) == ["Sentence 2 of 5", "As it stands, this will run on into the next sentence."]
   tab.type("Sentence", "")
   expect said(tab) == ["Sentence removed", "No words"]
   expect chapter(tab) == drone.replace("We got wet. ", "")

@@ -36,6 +36,8 @@ pub live runs = run_finder.find(@cave.rhythms(), settings.similarity)
 // The segments that are being rewritten, if any.
 pub live chosen = @rewrite?.segments(@cave) else Span { from: 0, to: 0 }
 
+pub live draft_runs_on = @rewrite?.runs_on(@cave, @listed) else false
+
 live has_unrecorded_edit = @rewrite?.is_changed() else false
 pub live can_undo = @history.can_undo() or @has_unrecorded_edit
 pub live can_redo = @history.can_redo() and not @has_unrecorded_edit

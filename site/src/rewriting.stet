@@ -2,6 +2,7 @@
 import ./abbreviations { Abbreviations }
 import ./cave { Cave, Segment }
 import ./endings
+import ./sentences
 import ./spans { Span }
 import ./wording
 import ./words
@@ -149,14 +150,15 @@ pub fn Rewrite.segments(self, cave: Cave) -> Span {
   Span { from, to: from + cave.segments[from..].count(segment => segment.place.from < place.to) }
 }
 
-// Whether the draft has no ending, so that it's going to be one sentence with the next.
-pub fn Rewrite.runs_on(self, cave: Cave) -> Bool {
+// Whether the draft is going to be one sentence with the next. `cave` is grown from the preview,
+// which holds the two apart, so their paragraph is read again as it's saved.
+pub fn Rewrite.runs_on(self, cave: Cave, listed: Abbreviations) -> Bool {
   grown = @segments(cave)
   if grown.size() == 0 { return false }
-  last = cave.segments[grown.to - 1]
-  if last.place.to > @place().to { return true }
-  cave.segments.get(grown.to)?.strand == last.strand
-    and last.sentence.words.last()?.mark is not some(:stop | :question | :exclamation | :ellipsis)
+  line = cave.strands[cave.segments[grown.to - 1].strand].place
+  end = @place().to - line.from
+  sentences.read(@chapter()[line.from..line.to], listed)
+    .any(sentence => sentence.span.from < end and sentence.words.any(word => word.span.from >= end))
 }
 
 // What grows while the writer types has the words of the text that's saved and copied back.

@@ -11,7 +11,7 @@ fn Rewrite.copied(self) -> Text { Text.from_chars(@chapter()) }
 
 fn Rewrite.growing(self) -> Cave { cave.grow(@preview(), Abbreviations(abbreviations.usual)) }
 
-fn Rewrite.is_warned(self) -> Bool { @runs_on(@growing()) }
+fn Rewrite.is_warned(self) -> Bool { @runs_on(@growing(), Abbreviations(abbreviations.usual)) }
 
 fn words_of(grown: Cave) -> List<List<Text>> {
   grown.segments.map(segment => segment.sentence.words.map(word => word.text))
