@@ -18,6 +18,10 @@ test "text in which no line begins with a small letter keeps its paragraphs" {
   expect strands("{title}\nThe door had been shut for forty years.") == [[11], [8]]
 }
 
+test "Unicode's paragraph separator parts paragraphs" {
+  expect strands("Chapter One\u{2029}It was dark.\u{2029}We left.") == [[2], [3], [2]]
+}
+
 test "a wrapped line has up to 120 characters, not counting its ending" {
   (letter, ending) = (each("a", "é", "𐐨"), each("\n", "\r\n", "\r"))
   expect strands("{letter.repeat(120)}{ending}and so on.") == [[4]]
