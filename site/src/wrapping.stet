@@ -49,7 +49,8 @@ spec fn words_in(lines: [Text]) -> List<List<Char>> {
 
 fn lines_of(text: Str) -> List<Text> {
   // The lines are the whole text, with one kind of line break, and are cut at every one.
-  claim result.join("\n") == text.replace("\r\n", "\n").replace("\r", "\n")
+  claim result.join("\n")
+    == text.replace("\r\n", "\n").replace("\r", "\n").replace("\u{2029}", "\n")
   claim every line in result { not line.bytes.has('\n') }
   claim words_in(result) == wording.in_text(text)
 

@@ -169,7 +169,7 @@ test "unless text is wrapped, it's kept as it is and each line with words is a s
   lines: List<Line>,
 ) {
   texts = lines.map(line => line.text())
-  pasted = texts.join(each("\n", "\r\n", "\r"))
+  pasted = texts.join(each("\n", "\r\n", "\r", "\u{2029}"))
   is_wrapped = not lines.any(line => line is :prose(_, _, _, :over))
     and lines.any(line => line is :prose(_, opening, _, _) and opening.is_small)
   if not is_wrapped {
