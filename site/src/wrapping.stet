@@ -54,10 +54,11 @@ fn lines_of(text: Str) -> List<Text> {
   claim every line in result { not line.bytes.has('\n') }
   claim words_in(result) == wording.in_text(text)
 
-  plain = text.replace("\r\n", "\n").replace("\r", "\n")
+  plain = text.replace("\r\n", "\n").replace("\r", "\n").replace("\u{2029}", "\n")
   lines = plain.split('\n').list().map(line => Text(line))
   proof replacing(text, "\r\n")
   proof replacing(text.replace("\r\n", "\n"), "\r")
+  proof replacing(text.replace("\r\n", "\n").replace("\r", "\n"), "\u{2029}")
   proof parts_rejoin(plain, lines, "\n")
   proof joining(lines, '\n')
   lines

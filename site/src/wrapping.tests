@@ -73,7 +73,7 @@ test "a line break after an abbreviation, or before a small letter, isn't the en
 
 test "nothing but spaces and line breaks is ever changed" (lines: List<Text>) {
   text = lines.join(each("\n", " and so it went on and on and on\n"))
-  expect unwrapped(text).words().list() == text.words().list()
+  expect unwrapped(text).words().list() == text.replace("\u{2029}", "\n").words().list()
 }
 
 // Whether the lines are joined for reaching the margin. None of them begins with a small letter.

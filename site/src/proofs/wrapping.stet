@@ -21,6 +21,23 @@ proof fn cut_at_blank(text: [u8], at: Int) {
   round_a_blank(text[..at], text[at], text[at + 1..])
 }
 
+proof fn cut_at_separator(text: [u8], at: Int) {
+  require is_utf8(text) and 0 <= at <= text.size - 3 and text[at..at + 3] == "\u{2029}"
+  claim is_utf8(text[..at]) and is_utf8(text[at + 3..])
+  claim wording.in_text(text) == wording.in_text(text[..at]) + wording.in_text(text[at + 3..])
+
+  spec (left, right) = (text[..at], text[at + 3..])
+  utf8_match(text, "\u{2029}", at)
+  utf8_part(text, 0, at)
+  utf8_part(text, at + 3, text.size)
+  prove text == left + "\u{2029}".bytes + right
+  utf8_chars_join(left, "\u{2029}")
+  utf8_chars_join(left + "\u{2029}".bytes, right)
+  prove wording.chars_of("\u{2029}") == ['\u{2029}']
+  prove wording.chars_of(text) == wording.chars_of(left) + ['\u{2029}'] + wording.chars_of(right)
+  wording.round_a_space(wording.chars_of(left), '\u{2029}', wording.chars_of(right))
+}
+
 proof fn joining(lines: [Text], blank: u8) {
   require is_blank(blank)
   claim is_utf8(lines.join([blank]))
@@ -34,12 +51,12 @@ proof fn joining(lines: [Text], blank: u8) {
 
 proof fn replacing(text: [u8], ending: [u8]) {
   decreases text.size
-  require is_utf8(text) and (ending == "\r\n" or ending == "\r")
+  require is_utf8(text) and (ending == "\r\n" or ending == "\r" or ending == "\u{2029}")
   claim is_utf8(text.replace(ending, "\n"))
   claim wording.in_text(text.replace(ending, "\n")) == wording.in_text(text)
 
   if text.find_bytes(ending) is some(at) {
-    cut_at_blank(text, at)
+    if ending.size == 3 { cut_at_separator(text, at) } else { cut_at_blank(text, at) }
     if ending.size == 2 { cut_at_blank(text[at + 1..], 0) }
 
     replacing(text[at + ending.size..], ending)
