@@ -84,6 +84,19 @@ test "a wide cave can be walked to its end, seen whole, and led to a chosen sent
   expect tab.count(role(:field, "Walk through the chapter")) == 0 and tab.is_disabled("Zoom out")
 }
 
+test "close up, the view follows a long strand that has strayed from its lane" {
+  set_time_limit(120s)
+  tab = open_with("{"We went—on. ".repeat(300)}Last of all.")
+  tab.resize(390, 800)
+  while not tab.is_disabled("Zoom in") { tab.click("Zoom in") }
+  tab.click(role(:tab, "Text"))
+  tab.click(css("#sentence-300"))
+  y = tab.bounding_box(css("#cave")).height - 110.0
+  expect List
+    .filled_by(13, i => label_at(tab, 15.0 + 30.0 * F64(i), y))
+    .has(["3 words", "Last of all."])
+}
+
 test "a picture of the cave can be saved" {
   tab = open_with(drone)
   tab.click("Save a picture")
