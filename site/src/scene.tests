@@ -76,3 +76,20 @@ test "Show all has room for a first or last strand that strays far from its lane
   expect_all_in_frame(cave_from([(:leaning, 18_000), (:drips, 2000)]))
   expect_all_in_frame(cave_from([(:drips, 2000), (:leaning, 18_000)]))
 }
+
+// Choosing a sentence moves the view as far as dragging could, so this covers both.
+test "at any zoom, each part of each strand can be brought into the frame" (
+  passages: Passages,
+  screen: Screen,
+  zoom: u8,
+) {
+  hung = layout.hang(cave_from(passages.map(((passage, size)) => (passage, 16 * Int(size)))))
+  (frame, room) = (screen.frame(), camera.room_of(hung, screen.frame()))
+  start = room.after(room.home(), Motion { x: 100.0, y: 72.0, scale: F64(zoom) / 16.0 })
+  for rings in hung.rings {
+    point = rings[rings.size / 2].center
+    view = room.showing(start, point)
+    expect 0.0 <= view.x + point.x * view.scale <= frame.width
+    expect 0.0 <= view.y + point.y * view.scale <= frame.height
+  }
+}
