@@ -11,12 +11,14 @@ pub const side_margin = 24.0
 pub data Frame { width: F64, height: F64 }
 
 // Something to look round: its size in its own units, and the scales that it can be seen at.
-// `left` is the margin on that side, in pixels.
+// `left` is the margin on that side, in pixels. What's in it may stray past either side by
+// `overhang`.
 pub data Room {
   frame: Frame,
   left: F64 = side_margin,
   width: F64,
   depth: F64,
+  overhang: F64 = 0.0,
   least: F64,
   first: F64,
   most: F64,
@@ -32,25 +34,46 @@ pub fn room_of(layout: Layout, frame: Frame) -> Room {
   fits_strays =
     max(frame.width - side_margin, 40.0) / max(layout.width + 2.0 * layout.overhang, 1.0)
   least = min(min(fits_depth, first), min(fits_width, fits_strays))
-  Room { frame, width: layout.width, depth: layout.depth, least, first, most: 24.0 }
+  Room {
+    frame,
+    width: layout.width,
+    depth: layout.depth,
+    overhang: layout.overhang,
+    least,
+    first,
+    most: 24.0,
+  }
 }
 
 pub fn Room.home(self) -> Placement {
-  @confine(Placement { x: @left, y: ceiling_height, scale: @first })
+  @confine(Placement { x: max(@left, @centered(@first)), y: ceiling_height, scale: @first })
 }
 
 // The nearest placement that keeps the room in view.
 pub fn Room.confine(self, wanted: Placement) -> Placement {
   scale = wanted.scale.clamp(@least, @most)
-  travel = @travel(scale)
+  (start, travel) = (@start(scale), @travel(scale))
   highest = min(@frame.height - floor_height - @depth * scale, ceiling_height)
-  x = if travel > 0.0 { wanted.x.clamp(@left - travel, @left) } else { @left - travel / 2.0 }
+  x = if travel > 0.0 { wanted.x.clamp(start - travel, start) } else { @centered(scale) }
 
   Placement { x, y: wanted.y.clamp(highest, ceiling_height), scale }
 }
 
+// How many pixels further the view goes at each end, to reach a strand that strays.
+fn Room.leeway(self, scale: F64) -> F64 { max(@overhang * scale - side_margin / 2.0, 0.0) }
+
+// Where the room's left side is on the screen when the view is at that end.
+fn Room.start(self, scale: F64) -> F64 { @left + @leeway(scale) }
+
+fn Room.centered(self, scale: F64) -> F64 { @start(scale) - @travel(scale) / 2.0 }
+
 // How many pixels of the room's width don't fit in the frame.
-fn Room.travel(self, scale: F64) -> F64 { @width * scale + @left + side_margin - @frame.width }
+fn Room.travel(self, scale: F64) -> F64 {
+  @width * scale + 2.0 * @leeway(scale) + @left + side_margin - @frame.width
+}
+
+// How far across the room this is, from 0 to 1.
+pub fn Room.share(self, x: F64) -> F64 { (x + @overhang) / (@width + 2.0 * @overhang) }
 
 pub fn Room.after(self, start: Placement, motion: Motion) -> Placement {
   var moved = start
@@ -78,11 +101,11 @@ pub fn Room.showing(self, start: Placement, point: Point) -> Placement {
 // How far along the room the view is, from 0 to 1, or none if the whole width is in view.
 pub fn Room.progress(self, placement: Placement) -> F64? {
   travel = @travel(placement.scale)
-  if travel < 1.0 { none } else { (@left - placement.x) / travel }
+  if travel < 1.0 { none } else { (@start(placement.scale) - placement.x) / travel }
 }
 
 pub fn Room.at_progress(self, start: Placement, progress: F64) -> Placement {
-  @confine(Placement { ..start, x: @left - progress * @travel(start.scale) })
+  @confine(Placement { ..start, x: @start(start.scale) - progress * @travel(start.scale) })
 }
 
 // A view of a room, which stays at home until it's moved. It can jump, or glide.

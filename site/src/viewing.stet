@@ -40,7 +40,7 @@ pub live progress = @room.progress(@placement)
 
 // How far along the room each run begins, from 0 to 1.
 pub live run_places =
-  manuscript.runs.filter_map(run => middle_of(run.from).map(it => it.x / @room.width))
+  manuscript.runs.filter_map(run => middle_of(run.from).map(it => @room.share(it.x)))
 
 pub live can_zoom_in = @goal.scale < @room.most
 pub live can_zoom_out = @goal.scale > @room.least
