@@ -97,6 +97,14 @@ test "a dropped text file comes in, and any other file is refused" {
   expect chapter(tab) == "From a file."
 }
 
+test "a file can be dropped on the dialog" {
+  tab = open_still()
+  tab.add_file("one.txt", "text/plain", "From a file.".bytes)
+  tab.click("Paste a chapter")
+  tab.drop_files("Your chapter", ["one.txt"])
+  expect chapter(tab) == "From a file."
+}
+
 test "a second tab follows the first, and can't undo its work" {
   (first, second) = (open_with("Mine."), open_still())
   paste_chapter(second, "Yours.")
