@@ -105,6 +105,17 @@ test "a file can be dropped on the dialog" {
   expect chapter(tab) == "From a file."
 }
 
+test "a file can be dropped on any other part of the page" {
+  tab = open_with("Mine.")
+  tab.paste(css("#cave"), "Ours.")
+  tab.press_in(css("#cave"), "enter")
+  for i, part in ["#draft", ".toast:first-child", "h1", ".app > header .primary", ".figures"] {
+    tab.add_file("{i}.txt", "text/plain", "File {i}.".bytes)
+    tab.drop_files(css(part), ["{i}.txt"])
+    expect chapter(tab) == "File {i}."
+  }
+}
+
 test "a second tab follows the first, and can't undo its work" {
   (first, second) = (open_with("Mine."), open_still())
   paste_chapter(second, "Yours.")
