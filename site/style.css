@@ -34,8 +34,8 @@ h1, h2 { font-family: var(--font-prose) }
 .app > header button { flex: none }
 .app > header .end { margin-inline-start: auto }
 
-.workspace { display: block; height: 100%; padding: 0; border: 0; border-radius: 0 }
-.workspace.dropping { opacity: 0.6 }
+.whole-page { display: block; padding: 0; border: 0; border-radius: 0 }
+.whole-page.dropping :is(main, dialog > *) { opacity: 0.6 }
 
 /* In the usual corner, a toast would cover the editor. */
 .toasts { --toasts-inset: auto auto 4rem 0.75rem }

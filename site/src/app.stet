@@ -39,19 +39,19 @@ view Page() {
   var listener = shortcuts.Listener()
 
   <div
-    class="app dark"
+    class="dark"
     on.keydown={if @listener.press(event, commands) is some(command) { run(command) }}
     on.paste={intake.paste(event)}
   >
-    <Header/>
-    <main>
-      <uploads.DropZone class="workspace" on.files={intake.open_files(value)}>
-        <Workspace/>
-      </uploads.DropZone>
-    </main>
-    <intake.ChapterDialog/>
-    <toasts.ToastList/>
-    <tooltips.Tooltips/>
+    <uploads.DropZone class="whole-page" on.files={intake.open_files(value)}>
+      <div class="app dark">
+        <Header/>
+        <main><Workspace/></main>
+        <intake.ChapterDialog/>
+        <toasts.ToastList/>
+        <tooltips.Tooltips/>
+      </div>
+    </uploads.DropZone>
   </div>
 }
 
