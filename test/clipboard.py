@@ -81,6 +81,39 @@ def text_with_a_picture_grows(tab):
     tab.expect_chapter("From a word processor.", "pasting onto the cave")
 
 
+def text_goes_to_the_chapter_or_the_field(tab):
+    """Wherever the focus is, and whether or not there's a picture, the text is taken."""
+    for has_picture in [False, True]:
+        for place in ["body", "#cave", ".app > header .primary", "[role=tab]", "[type=range]"]:
+            tab.run(f"document.activeElement.blur(); document.querySelector({json.dumps(place)}).focus()")
+            text = f"Pasted on {place}, {has_picture}."
+            tab.copy(text, has_picture)
+            tab.paste()
+            tab.expect_chapter(text, f"pasting on {place}")
+
+        tab.run("document.querySelector('.app > header .primary').click()")
+        tab.expect("document.activeElement.id", "chapter", "opening the dialog")
+        tab.copy("For the field.", has_picture)
+        tab.paste()
+        tab.expect("chapter.value", "For the field.", "pasting into the dialog")
+        tab.expect_chapter(text, "pasting into the dialog")
+        tab.run("document.querySelector('dialog .primary').click()")
+        tab.expect('document.querySelector("dialog") == null', True, "closing the dialog")
+        tab.expect('document.body.innerText.includes("isn’t plain text")', False, "the complaint")
+
+
+def a_copied_file_is_opened(tab):
+    """A file manager may give the file's name as text, and that mustn't become the chapter."""
+    tab.run("""{
+        const clipboardData = new DataTransfer();
+        clipboardData.setData("text/plain", "one.txt");
+        clipboardData.items.add(new File(["From a file."], "one.txt", { type: "text/plain" }));
+        cave.focus();
+        cave.dispatchEvent(new ClipboardEvent("paste", { clipboardData, bubbles: true, cancelable: true }));
+    }""")
+    tab.expect_chapter("From a file.", "pasting a file")
+
+
 signal.signal(signal.SIGALRM, lambda *_: sys.exit("this took over two minutes"))
 signal.alarm(120)
 names = [os.environ.get("CHROME_PATH"), os.environ.get("CHROME"), "chromium", "chromium-browser", "google-chrome"]
@@ -91,4 +124,6 @@ if chromium is None:
     sys.exit()
 
 with open_page(chromium) as tab:
+    a_copied_file_is_opened(tab)
+    text_goes_to_the_chapter_or_the_field(tab)
     text_with_a_picture_grows(tab)
