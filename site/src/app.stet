@@ -44,7 +44,8 @@ view Page() {
     on.paste={intake.paste(event)}
   >
     <uploads.DropZone class="whole-page" on.files={intake.open_files(value)}>
-      <div class="app dark">
+      // The zone would take a paste for its picture alone, so the page hears it first.
+      <div class="app dark" on.paste={intake.paste(event)}>
         <Header/>
         <main><Workspace/></main>
         <intake.ChapterDialog/>

@@ -26,7 +26,10 @@ fn start_from_current() {
 }
 
 pub fn paste(event: TextEvent) {
-  if event.in_text_field or event.text.is_empty() { return }
+  // Formatted text may come with a picture of itself, but a file's text is only its name.
+  is_file = not event.files.is_empty() and event.html.is_empty()
+  if event.in_text_field or event.text.is_empty() or is_file { return }
+  event.stop_propagation()
   if bring_in(event.text) {
     toasts.show("Growing what you pasted. Undo brings back the last chapter.")
   }
