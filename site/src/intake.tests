@@ -87,6 +87,16 @@ test "a copy of the text that was only looked at doesn't linger in the dialog" {
   expect tab.value("Your chapter") == ""
 }
 
+test "nor does it linger when a file is opened in its place" {
+  tab = open_with("Mine.")
+  tab.add_file("one.txt", "text/plain", "From a file.".bytes)
+  tab.click("Paste a chapter")
+  tab.click("Edit the current text")
+  tab.type(css("input[type=file]"), "one.txt")
+  paste_chapter(tab, "Next.")
+  expect chapter(tab) == "Next."
+}
+
 test "a dropped text file comes in, and any other file is refused" {
   tab = open_still()
   tab.add_file("one.txt", "text/plain", "From a file.".bytes)
