@@ -97,6 +97,36 @@ test "nor does it linger when a file is opened in its place" {
   expect chapter(tab) == "Next."
 }
 
+type Exit = escape | file | drop | other_tab
+
+test "however the dialog closes, it keeps a copy of the text only if that was changed" {
+  set_time_limit(120s)
+  tab = open_still()
+  tab.add_file("one.txt", "text/plain", "From a file.".bytes)
+  for exit in Exit.all {
+    for typed in ["", "Typed."] {
+      paste_chapter(tab, "Mine.")
+      tab.click("Paste a chapter")
+      tab.click("Edit the current text")
+      if not typed.is_empty() { tab.type("Your chapter", typed) }
+      match exit {
+        :escape => tab.press("escape")
+        :file => tab.type(css("input[type=file]"), "one.txt")
+        :drop => tab.drop_files("Your chapter", ["one.txt"])
+        :other_tab => {
+          tab.store(:local, "chapter", `{"text":"Theirs."}`)
+          tab.press("escape")
+        }
+      }
+
+      tab.click("Paste a chapter")
+      expect tab.value("Your chapter") == typed
+      tab.type("Your chapter", "")
+      tab.press("escape")
+    }
+  }
+}
+
 test "a dropped text file comes in, and any other file is refused" {
   tab = open_still()
   tab.add_file("one.txt", "text/plain", "From a file.".bytes)
