@@ -12,16 +12,21 @@ var is_open = false
 // This outlasts the dialog, so that a stray click or Escape doesn't lose what was typed.
 var draft = ""
 
+// The chapter as it was when it was put in the dialog, until that closes.
+var copied = ""
+
 pub fn open() { @is_open = true }
 
 // An untouched copy of the chapter isn't kept, since it would be out of date by the next time.
 fn close() {
-  if @draft == manuscript.text { @draft = "" }
+  if @draft == @copied or @draft == manuscript.text { @draft = "" }
+  @copied = ""
   @is_open = false
 }
 
 fn start_from_current() {
   @draft = manuscript.text
+  @copied = manuscript.text
   Window.focus("chapter")
 }
 
@@ -52,7 +57,7 @@ pub action open_files(files: List<File>) {
 
 fn bring_in(text: Str) -> Bool {
   is_in = manuscript.bring_in(text)
-  if is_in { @is_open = false } else { toasts.show("There are no words in that.", kind: :warning) }
+  if is_in { close() } else { toasts.show("There are no words in that.", kind: :warning) }
   is_in
 }
 
