@@ -27,13 +27,7 @@ proof fn cut_at_separator(text: [u8], at: Int) {
   claim wording.in_text(text) == wording.in_text(text[..at]) + wording.in_text(text[at + 3..])
 
   spec (left, right) = (text[..at], text[at + 3..])
-  utf8_match(text, "\u{2029}", at)
-  utf8_part(text, 0, at)
-  utf8_part(text, at + 3, text.size)
   prove text == left + "\u{2029}".bytes + right
-  utf8_chars_join(left, "\u{2029}")
-  utf8_chars_join(left + "\u{2029}".bytes, right)
-  prove wording.chars_of("\u{2029}") == ['\u{2029}']
   prove wording.chars_of(text) == wording.chars_of(left) + ['\u{2029}'] + wording.chars_of(right)
   wording.round_a_space(wording.chars_of(left), '\u{2029}', wording.chars_of(right))
 }
