@@ -7,6 +7,8 @@ fn cut(text: Str, listed: [Text] = abbreviations.usual) -> Text {
   sentences_in(text, listed: listed).map(sentence => sentence.text).join("|")
 }
 
+fn lengths_in(text: Str) -> List<Int> { sentences_in(text).map(it => Int(it.words.size)) }
+
 test "a stop, a question or an exclamation ends a sentence, and so does the paragraph" {
   expect cut("  It fell. Did it?  It did! No stop \n") == "It fell.|Did it?|It did!|No stop"
   expect cut("it fell. so did i.") == "it fell.|so did i."
@@ -162,6 +164,17 @@ test "quotation marks stay with their sentence, and so does who spoke" {
   expect cut("“Who?” Mara asked. “Me!” I said.") == "“Who?” Mara asked.|“Me!” I said."
   expect cut("“Who?” He said nothing. “Who?” Mara ran.")
     == "“Who?”|He said nothing.|“Who?”|Mara ran."
+}
+
+test "speech that breaks off at a dash ends its sentence" {
+  text = each("“I was going to—” He turned away.", `"I was going to--" He turned away.`)
+  expect lengths_in(text) == [4, 3]
+  expect sentences_in(text)[0].pattern() == [:dash]
+}
+
+test "a dash ends nothing before a speaker, after an abbreviation, or with no quotation to close" {
+  expect lengths_in(each("“But—” Mara said.", "“But—” she began.", `He said—"Stop."`)) == [3]
+  expect lengths_in(each("“Ask Dr.—” He stopped.", "She saw it—London.")) == [4]
 }
 
 test "an ellipsis ends a sentence only before a capital" {
