@@ -16,6 +16,7 @@ pub spec fn is_ending(all: [Word], at: Int, listed: Abbreviations) -> Bool {
   (word, next) = (all[at], all[at + 1])
   is_listed = word.is_listed(listed)
   if word.gap.has('\u{2028}') and not is_listed { return true }
+  if is_interrupted(all, at) and is_capital(next) and not is_listed { return true }
   if asks_or_exclaims(word.gap) { return not is_small(next) and not is_quoted(all, at) }
   if is_sheltered(word, listed) { return false }
   dots = (if is_listed or is_initial(word) { word.gap[1..] } else { word.gap }).count(c => c == '.')
@@ -35,6 +36,13 @@ pub proof fn plain_cases(all: [Word], at: Int, listed: Abbreviations) {
 
   claim if at + 1 < all.size and word.gap is ['?' | '!', ' '] { ends == not is_small(all[at + 1]) }
   claim if at + 1 < all.size and word.gap is [' ', '.' | '?' | '!'] { not ends }
+
+  // Speech that breaks off doesn't swallow "He turned", but a dash within a sentence cuts nothing.
+  claim if at + 1 < all.size and word.gap is ['—', '”', ' '] | ['-', '-', '"', ' '] {
+    if endings.pronouns.has(all[at + 1].text) and is_capital(all[at + 1]) { ends }
+  }
+
+  claim if at + 1 < all.size and word.gap is ['—'] | [' ', '—', ' '] | ['—', '"' | '“'] { not ends }
   claim if endings.is_marked(word, listed) and word.mark == :stop {
     ends or is_sheltered(word, listed)
   }
@@ -74,15 +82,38 @@ spec fn is_initial(word: Word) -> Bool {
     and word.gap[1] == ' '
 }
 
+// A quotation breaks off after the word, a space comes next, and its speaker doesn't follow.
+spec fn is_interrupted(all: [Word], at: Int) -> Bool {
+  require 0 <= at < all.size
+
+  gap = all[at].gap
+  (any space in 0..gap.size {
+    words.is_space(gap[space]) and closes_on_dash(gap, space - 1)
+  }) and not (closes_on_dash(gap, gap.size - 2) and is_speaker_next(all, at))
+}
+
+// There's a closing quotation mark at `at`, with a dash right before it.
+spec fn closes_on_dash(gap: [Char], at: Int) -> Bool {
+  1 <= at < gap.size
+    and gap[at] is '"' | '”' | '\'' | '’' | '»'
+    and (gap[at - 1] is '—' | '–' | '―' or (at >= 2 and gap[at - 2] == '-' and gap[at - 1] == '-'))
+}
+
 // The word closes a quotation, and the next two say who spoke it.
 spec fn is_quoted(all: [Word], at: Int) -> Bool {
   require 0 <= at < all.size
 
   gap = all[at].gap
-  at + 2 < all.size
-    and gap.size >= 3
+  gap.size >= 3
     and gap[gap.size - 3] is '?' | '!'
     and gap[gap.size - 2] is '"' | '”' | '\'' | '’'
+    and is_speaker_next(all, at)
+}
+
+spec fn is_speaker_next(all: [Word], at: Int) -> Bool {
+  require 0 <= at < all.size
+
+  at + 2 < all.size
     and all[at + 1].mark is none
     and not endings.pronouns.has(all[at + 1].text)
     and endings.speech_verbs.has(all[at + 2].text)

@@ -23,7 +23,7 @@ test "a decimal point doesn't end a sentence, but a stop after a number does" {
 
 test "no listed abbreviation ends a sentence, whatever follows it" {
   entry = abbreviations.usual[each(0..abbreviations.usual.size)]
-  text = "See {each(entry, entry.upper_ascii())}{each(" ", "” ", ") ", "\n", ".. ", ". ")}Then go."
+  text = "See {each(entry, entry.upper_ascii())}{each(" ", "” ", ") ", "\n", ".. ", ". ", "—” ")}Then go."
   expect cut(text) == text
 }
 
@@ -175,6 +175,26 @@ test "speech that breaks off at a dash ends its sentence" {
 test "a dash ends nothing before a speaker, after an abbreviation, or with no quotation to close" {
   expect lengths_in(each("“But—” Mara said.", "“But—” she began.", `He said—"Stop."`)) == [3]
   expect lengths_in(each("“Ask Dr.—” He stopped.", "She saw it—London.")) == [4]
+}
+
+test "a quotation breaks off at each kind of dash, quotation mark and space" {
+  speech = "But{each("—", "–", "―", "--", "---", " —")}{each("”", "’", "\"", "'", "»")}"
+  for space in [" ", "\u{a0}", "\t"] {
+    for rest in [
+      "He said so.", "Mara ran.", "I left.", "Éva.", "“Mara said so.”", "Well, said I.",
+    ] {
+      expect cut("{speech}{space}{rest}") == "{speech}|{rest}"
+    }
+
+    for rest in ["Mara said.", "I asked.", "he left.", "3 came.", "“no.”"] {
+      expect cut("{speech}{space}{rest}") == "{speech}{space}{rest}"
+    }
+  }
+}
+
+test "a hyphen isn't a dash, and a quotation mark that opens ends nothing" {
+  text = each("“But-” He left.", "He said—“ Stop.”", `He said— "Stop."`, "“But—”He left.")
+  expect cut(text) == text
 }
 
 test "an ellipsis ends a sentence only before a capital" {
