@@ -94,6 +94,10 @@ pub fn ends_sentence(all: [Word], at: Size, listed: Abbreviations) -> Bool {
   (word, rest) = (all[at], all[at + 1..])
   next = rest.first() else return true
   if word.gap.has(sentence_break) and not word.is_listed(listed) { return true }
+  if breaks_off(word, rest) and starts_with_capital(next) and not word.is_listed(listed) {
+    return true
+  }
+
   match word.mark {
     some(:stop) => not keeps_dots(word, listed)
     some(:ellipsis) =>
@@ -111,9 +115,29 @@ fn keeps_dots(word: Word, listed: Abbreviations) -> Bool {
 
 // Whether a quotation is followed by who spoke it, as in `“Who’s there?” Mara asked.`
 fn is_speech_tag(word: Word, rest: [Word]) -> Bool {
+  word.gap.last_items(3) is ['?' | '!', '"' | '”' | '\'' | '’', _] and starts_with_speaker(rest)
+}
+
+// Whether a quotation stops short, as in `“But—” He left.`, and isn't followed by who spoke it.
+fn breaks_off(word: Word, rest: [Word]) -> Bool {
+  gap = word.gap
+  for at, c in gap {
+    if words.is_space(c) and ends_in_dash_and_quote(gap[..at]) {
+      return not (ends_in_dash_and_quote(gap[..gap.size - 1]) and starts_with_speaker(rest))
+    }
+  }
+
+  false
+}
+
+fn ends_in_dash_and_quote(chars: [Char]) -> Bool {
+  chars.last() is some('"' | '”' | '\'' | '’' | '»')
+    and (chars.last_items(2) is ['—' | '–' | '―', _] or chars.last_items(3) is ['-', '-', _])
+}
+
+fn starts_with_speaker(rest: [Word]) -> Bool {
   [speaker, verb, ..] = rest else return false
-  word.gap.last_items(3) is ['?' | '!', '"' | '”' | '\'' | '’', _]
-    and speaker.mark is none
+  speaker.mark is none
     and not pronouns.has(speaker.text)
     and speech_verbs.has(verb.text)
 }
