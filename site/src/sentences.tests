@@ -114,11 +114,19 @@ test "initials don't end a sentence" {
   expect cut("J. M. Barrie went. So did I. We left.") == "J. M. Barrie went.|So did I.|We left."
 }
 
-test "an initial is one capital other than I, with a period and a plain space" {
+test "an initial has to be a capital, with a period and a space" {
   expect cut("Ask É. Zola. Try plan B. Then go.") == "Ask É. Zola.|Try plan B. Then go."
   expect cut("Take a. Take 3. Take OK. “Take B.” Go.") == "Take a.|Take 3.|Take OK.|“Take B.”|Go."
-  expect cut("J.M. Barrie went.") == "J.M.|Barrie went."
+  expect cut("J.M. Barrie went.") == "J.M. Barrie went."
   expect cut("J.M. Barrie went.", listed: ["J.M."]) == "J.M. Barrie went."
+}
+
+test "initials may be written together, or with no-break spaces" {
+  expect lengths_in("J.K. Rowling met C.S. Lewis.") == [5]
+  expect lengths_in("I.M. Pei built it.") == [4]
+  expect lengths_in("J.\u{a0}M.\u{a0}Barrie wrote it.") == [5]
+  expect lengths_in("We flew to L.A. It rained.") == [6]
+  expect lengths_in("So did I. Then we left.") == [3, 3]
 }
 
 test "a question or an exclamation goes on only into a small letter" {
