@@ -73,13 +73,15 @@ pub spec fn may_be_full_stop(gap: [Char]) -> Bool {
     and not (gap.last() == '.' and gap.any(c => words.is_space(c)))
 }
 
+// Capitals and periods take turns, as in "J." and "J.K.", and a space comes next.
 spec fn is_initial(word: Word) -> Bool {
-  word.span.to == word.span.from + 1
-    and is_capital(word)
+  spelling = word.text.char_list()
+  spelling.size % 2 == 1
+    and (every at, c in spelling { if at % 2 == 0 { unicode.is_upper(c) } else { c == '.' } })
     and word.text != "I"
     and word.gap.size >= 2
     and word.gap[0] == '.'
-    and word.gap[1] == ' '
+    and word.gap[1] is ' ' | '\u{a0}' | '\u{202f}'
 }
 
 // A quotation breaks off after the word, a space comes next, and its speaker doesn't follow.

@@ -129,6 +129,31 @@ test "initials may be written together, or with no-break spaces" {
   expect lengths_in("So did I. Then we left.") == [3, 3]
 }
 
+table Part | text: Str | is_capital: Bool {
+  plain    | "J"       | true
+  accented | "É"       | true
+  pronoun  | "I"       | true
+  small    | "k"       | false
+  digit    | "3"       | false
+  pair     | "OK"      | false
+  three    | "BBC"     | false
+}
+
+test "a word is read as an initial just if all its parts are single capitals, and it isn't I" (
+  first: Part,
+  others: List<Part>,
+) {
+  parts = [first] + others
+  word = parts.map(part => "{part.text}.").join("")
+  are_initials = parts.all(part => part.is_capital) and word != "I."
+  patterns = sentences_in("Ask {word}{each(" ", "\u{a0}", "\u{202f}")}Lee!").map(it => it.pattern())
+  if are_initials {
+    expect patterns == [[:exclamation]]
+  } else {
+    expect patterns == [[:stop], [:exclamation]]
+  }
+}
+
 test "a question or an exclamation goes on only into a small letter" {
   mark = each("?", "!", "?!", "?…")
   expect cut("Oh{mark} été. Oh{mark} Été. Oh{mark} 3 came. Oh{mark} 洞.")
