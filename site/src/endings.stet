@@ -77,12 +77,16 @@ fn read_word(chars: [Char], span: Span, next_start: Size, listed: Abbreviations)
   word
 }
 
-// As in "J. M. Barrie". But "So did I." is a whole sentence.
+// As in "J. M. Barrie" and "I.M. Pei". But "So did I." is a whole sentence.
 fn is_initial(word: Word) -> Bool {
-  word.gap.starts_with(['.', ' '])
-    and word.span.size() == 1
-    and word.text != "I"
-    and starts_with_capital(word)
+  if word.gap is not ['.', ' ' | '\u{a0}' | '\u{202f}', ..] or word.text == "I" { return false }
+  spelling = word.text.char_list()
+  for at, c in spelling {
+    is_in_turn = if at % 2 == 0 { unicode.is_upper(c) } else { c == '.' }
+    if not is_in_turn { return false }
+  }
+
+  spelling.size % 2 == 1
 }
 
 // Whether a sentence ends after the word at `at`, among all those of its paragraph.
