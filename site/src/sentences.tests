@@ -240,6 +240,12 @@ test "two dots are an ellipsis too, and it goes on into a digit or into I alone"
     == "Well.. maybe..|No… 3 came… I left…|It fell."
 }
 
+test "an ellipsis goes on into I’m and I'll" {
+  expect lengths_in("Well… I’m not sure.") == [4]
+  expect lengths_in("Well... I'll go.") == [3]
+  expect lengths_in("Well… It’s late.") == [1, 2]
+}
+
 test "a sentence's pattern leaves out the periods of abbreviations and decimals" {
   expect sentences_in("Dr. Lee, at 3.5 m; fell (hard)! Rope, etc.").map(it => it.pattern())
     == [[:comma, :semicolon, :bracket, :exclamation], [:comma, :stop]]
