@@ -20,7 +20,7 @@ pub spec fn is_ending(all: [Word], at: Int, listed: Abbreviations) -> Bool {
   if asks_or_exclaims(word.gap) { return not is_small(next) and not is_quoted(all, at) }
   if is_sheltered(word, listed) { return false }
   dots = (if is_listed or is_initial(word) { word.gap[1..] } else { word.gap }).count(c => c == '.')
-  if dots >= 2 or word.gap.has('…') { return is_capital(next) and next.text != "I" }
+  if dots >= 2 or word.gap.has('…') { return is_capital(next) and not is_first_person(next) }
   dots == 1 and may_be_full_stop(word.gap)
 }
 
@@ -77,7 +77,9 @@ pub spec fn may_be_full_stop(gap: [Char]) -> Bool {
 spec fn is_initial(word: Word) -> Bool {
   spelling = word.text.char_list()
   spelling.size % 2 == 1
-    and (every at, c in spelling { if at % 2 == 0 { unicode.is_upper(c) } else { c == '.' } })
+    and (every at, c in spelling {
+      if at % 2 == 0 { unicode.is_upper(c) } else { c == '.' }
+    })
     and word.text != "I"
     and word.gap.size >= 2
     and word.gap[0] == '.'
@@ -123,6 +125,10 @@ spec fn is_speaker_next(all: [Word], at: Int) -> Bool {
 
 pub spec fn is_small(word: Word) -> Bool {
   word.text.char_list().size > 0 and unicode.is_lower(word.text.char_list()[0])
+}
+
+spec fn is_first_person(word: Word) -> Bool {
+  word.text is "I" | "I’m" | "I’d" | "I’ll" | "I’ve" | "I'm" | "I'd" | "I'll" | "I've"
 }
 
 spec fn is_capital(word: Word) -> Bool {

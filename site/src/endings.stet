@@ -141,9 +141,7 @@ fn ends_in_dash_and_quote(chars: [Char]) -> Bool {
 
 fn starts_with_speaker(rest: [Word]) -> Bool {
   [speaker, verb, ..] = rest else return false
-  speaker.mark is none
-    and not pronouns.has(speaker.text)
-    and speech_verbs.has(verb.text)
+  speaker.mark is none and not pronouns.has(speaker.text) and speech_verbs.has(verb.text)
 }
 
 fn starts_with_capital(word: Word) -> Bool {

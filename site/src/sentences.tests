@@ -246,6 +246,20 @@ test "an ellipsis goes on into I’m and I'll" {
   expect lengths_in("Well… It’s late.") == [1, 2]
 }
 
+test "after any punctuation, each contraction of I is read as I is" {
+  gap = each("… ", "…", "... ", " . . . ", "…” “", ". ", "? ", "!” ", "—” ", ", ", " (etc.)… ")
+  for ending in ["m", "d", "ll", "ve"] {
+    for word in ["I’{ending}", "I'{ending}"] {
+      expect cut("Well{gap}{word} go.") == cut("Well{gap}I go.").replace("I", word)
+    }
+  }
+}
+
+test "a word that only looks like one begins a sentence after an ellipsis" {
+  word = each("Ill", "Id", "I’s", "I-95", "It’ll", "We’ve", "I’mma")
+  expect cut("Well… {word} go.") == "Well…|{word} go."
+}
+
 test "a sentence's pattern leaves out the periods of abbreviations and decimals" {
   expect sentences_in("Dr. Lee, at 3.5 m; fell (hard)! Rope, etc.").map(it => it.pattern())
     == [[:comma, :semicolon, :bracket, :exclamation], [:comma, :stop]]
