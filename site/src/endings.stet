@@ -105,7 +105,7 @@ pub fn ends_sentence(all: [Word], at: Size, listed: Abbreviations) -> Bool {
   match word.mark {
     some(:stop) => not keeps_dots(word, listed)
     some(:ellipsis) =>
-      not keeps_dots(word, listed) and starts_with_capital(next) and next.text != "I"
+      not keeps_dots(word, listed) and starts_with_capital(next) and not is_always_capital(next)
     some(:question | :exclamation) =>
       not starts_in_lowercase(next) and not is_speech_tag(word, rest)
     else => false
@@ -142,6 +142,11 @@ fn ends_in_dash_and_quote(chars: [Char]) -> Bool {
 fn starts_with_speaker(rest: [Word]) -> Bool {
   [speaker, verb, ..] = rest else return false
   speaker.mark is none and not pronouns.has(speaker.text) and speech_verbs.has(verb.text)
+}
+
+// The capital of "I" or "I’m" is no sign that a sentence begins.
+fn is_always_capital(word: Word) -> Bool {
+  word.text is "I" | "I’m" | "I'm" | "I’d" | "I'd" | "I’ll" | "I'll" | "I’ve" | "I've"
 }
 
 fn starts_with_capital(word: Word) -> Bool {
