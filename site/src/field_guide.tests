@@ -20,7 +20,20 @@ test "an abbreviation that's added stops ending sentences, and one that's remove
   tab.reload()
   expect sentences(tab) == ["See Fig. Two.", "Ask Dr.", "Lee."]
   tab.click("Restore the usual list")
-  expect sentences(tab) == ["See Fig.", "Two.", "Ask Dr. Lee."]
+  expect sentences(tab) == ["See Fig. Two.", "Ask Dr. Lee."]
+}
+
+test "the usual list can be restored only while some of it is missing, and the writer's own stay" {
+  tab = open_with("See Fig. Two. Ask Dr. Lee.")
+  tab.click(role(:tab, "Field guide"))
+  tab.type("Add an abbreviation", "Fig.")
+  tab.press("enter")
+  expect not tab.is_visible("Restore the usual list")
+  tab.click("Remove: Dr.")
+  tab.click("Restore the usual list")
+  expect tab.count(css(".chip")) == 33 and not tab.is_visible("Restore the usual list")
+  expect (abbreviations.usual + ["Fig."]).all(entry => tab.is_visible("Remove: {entry}"))
+  expect sentences(tab) == ["See Fig. Two.", "Ask Dr. Lee."]
 }
 
 test "a repeat or mere punctuation isn't added to the list" {
