@@ -61,6 +61,18 @@ spec fn is_spelled_on(chars: [Char], at: Size) -> Bool {
     or before is '\'' | '’'
 }
 
+// Puts back the usual entries that were removed.
+pub fn restored(listed: [Text]) -> List<Text> {
+  claim every entry in listed { result.has(entry) }
+  claim every entry in usual {
+    result.any(other => unicode.lower(other) == unicode.lower(entry))
+  }
+
+  claim every entry in result { listed.has(entry) or usual.has(entry) }
+
+  usual
+}
+
 // Turns what someone typed into entries, without repeats. Sentences are cut between words, so an
 // entry has to be one word: "et al." is listed as "al.", and "z. B." as "z." and "B.".
 pub fn tidy(typed: [Text]) -> List<Text> {

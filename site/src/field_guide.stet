@@ -65,8 +65,8 @@ view AbbreviationList() {
     allows_custom={true}
     on.change={settings.set_listed(value.map(option => option.value))}
   />
-  if settings.listed != abbreviations.usual {
-    <button class="ghost small" on.click={settings.set_listed(abbreviations.usual)}>
+  if settings.lacks_usual {
+    <button class="ghost small" on.click={settings.restore_usual()}>
       "Restore the usual list"
     </button>
   }

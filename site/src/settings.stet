@@ -13,11 +13,16 @@ live saved_abbreviations = storage.slot("abbreviations", Listed { entries: abbre
 
 pub live similarity = @saved_similarity.value
 pub live listed = @saved_abbreviations.value.entries
+pub live lacks_usual = abbreviations.restored(@listed) != @listed
 
 pub fn set_slack(slack: Slack) { @saved_similarity.set(Similarity { ..@similarity, slack }) }
 
 pub fn set_pattern(pattern: PatternMatch) {
   @saved_similarity.set(Similarity { ..@similarity, pattern })
+}
+
+pub fn restore_usual() {
+  @saved_abbreviations.set(Listed { entries: abbreviations.restored(@listed) })
 }
 
 pub fn set_listed(typed: [Text]) {
