@@ -70,7 +70,8 @@ pub fn restored(listed: [Text]) -> List<Text> {
 
   claim every entry in result { listed.has(entry) or usual.has(entry) }
 
-  usual
+  known = Abbreviations(listed)
+  listed + usual.filter(entry => not known.has(entry))
 }
 
 // Turns what someone typed into entries, without repeats. Sentences are cut between words, so an
@@ -95,3 +96,4 @@ pub fn tidy(typed: [Text]) -> List<Text> {
 expect tidy(usual) == usual
 expect tidy([" Fig ", "fig.", "et al.", "z. B.", "", "..."]) == ["Fig.", "al.", "z.", "B."]
 expect Abbreviations(usual).has("DR.") and not Abbreviations(usual).has("No.")
+expect restored(usual[1..] + ["MR."]) == usual[1..] + ["MR."]
