@@ -32,6 +32,24 @@ pub fn paste_chapter(tab: BrowserTab, text: Str) {
   tab.click("Grow it")
 }
 
+pub fn rewrite_first(tab: BrowserTab, draft: Str) {
+  tab.press_in(css("#cave"), "enter")
+  tab.type("Sentence", draft)
+}
+
+// The dialog's list of earlier chapters, each as its opening words and its word count.
+pub fn earlier_rows(tab: BrowserTab) -> List<Text> {
+  tab.click("Paste a chapter")
+  rows = tab.texts(css(".earlier li"))
+  tab.press("escape")
+  rows
+}
+
+pub fn choose_earlier(tab: BrowserTab, opening: Str) {
+  tab.click("Paste a chapter")
+  tab.click(css(".earlier .opening", text: opening))
+}
+
 pub fn chapter(tab: BrowserTab) -> Text {
   tab.click("Copy the text")
   tab.copied() else panic("nothing was copied")
