@@ -1,6 +1,9 @@
-import test_tabs { css }
+import random
+import test_tabs { BrowserTab, css }
 
-import ./helpers { chapter, choose_earlier, earlier_rows, open_with, rewrite_first }
+import ./helpers {
+  chapter, choose_earlier, earlier_rows, open_still, open_with, paste_chapter, rewrite_first,
+}
 
 with test_tabs
 
@@ -17,4 +20,70 @@ test "a chapter that stray pastes replaced comes back after a reload, with its r
   tab.click("Undo")
   expect chapter(tab) == "rope"
   expect earlier_rows(tab) == ["stalactite 1 word", "It was very late. Nobody came. 6 words"]
+}
+
+type Way = dialog | paste | dropped_file | opened_file
+
+fn bring(tab: BrowserTab, way: Way, text: Str) {
+  if way is :dropped_file | :opened_file { tab.add_file("{text}txt", "text/plain", text.bytes) }
+  match way {
+    :dialog => paste_chapter(tab, text)
+    :paste => tab.paste(css("#cave"), text)
+    :dropped_file => tab.drop_files(css("#cave"), ["{text}txt"])
+    :opened_file => {
+      tab.click("Paste a chapter")
+      tab.type(css("input[type=file]"), "{text}txt")
+    }
+  }
+}
+
+const numbers: List<Text> = ["One.", "Two.", "Three.", "Four.", "Five.", "Six.", "Seven."]
+
+fn rows_of(texts: [Text]) -> List<Text> { texts.map(word => "{word} 1 word") }
+
+// The chapter and those that it replaced, as the ticket words them.
+type Model { now: Text, replaced: List<Text> = [] }
+
+fn Model.bring(edit self, text: Str) {
+  if text == @now { return }
+  previous = replace(edit @now, text)
+  @replaced.retain(other => other != previous and other != text)
+  if previous != sample { @replaced.insert(0, previous) }
+  if @replaced.size == 6 { _ = @replaced.pop() }
+}
+
+fn Model.shown(self) -> List<Text> { @replaced.filter(other => other != @now) }
+
+// Each move takes a real browser a moment, so these are a few long walks and not many short ones.
+test "whichever way chapters come in, and in whichever tab, the last five can be brought back" {
+  set_time_limit(240s)
+  var rng = random.new(each(1, 2)), model = Model { now: sample }
+  tabs = [open_still(), open_still()]
+  for _ in 0..30 {
+    (tab, word, shown) = (tabs[rng.below(2)], numbers[rng.below(numbers.size)], model.shown())
+    match rng.below(12) {
+      0 => tab.reload()
+      1 => {
+        tab.click("Paste a chapter")
+        tab.click("Use the sample")
+        model.bring(sample)
+      }
+      2 | 3 if model.now != sample => {
+        rewrite_first(tab, word)
+        model.now = word
+      }
+      4 | 5 if not shown.is_empty() => {
+        choice = shown[rng.below(shown.size)]
+        choose_earlier(tab, choice)
+        model.bring(choice)
+      }
+      else => {
+        bring(tab, Way.all[rng.below(Way.all.size)], word)
+        model.bring(word)
+      }
+    }
+
+    reader = tabs[rng.below(2)]
+    expect chapter(reader) == model.now and earlier_rows(reader) == rows_of(model.shown())
+  }
 }
