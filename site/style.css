@@ -40,6 +40,11 @@ h1, h2 { font-family: var(--font-prose) }
 /* In the usual corner, a toast would cover the editor. */
 .toasts { --toasts-inset: auto auto 4rem 0.75rem }
 
+/* Where there's no room beside the dialog, they keep off its buttons. */
+@media (width < 1500px) {
+  .app:has(dialog) .toasts { --toasts-inset: 0.5rem auto auto 0.75rem }
+}
+
 @media (width < 760px) {
   .app > header { gap: 0.1rem; padding-inline: 0.75rem }
   .app > header h1 { overflow: hidden; font-size: 1.2rem; text-overflow: ellipsis }

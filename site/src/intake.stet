@@ -6,6 +6,8 @@ import widgets/dialog
 import widgets/toasts
 
 import ./manuscript
+import ./report
+import ./shelf
 
 var is_open = false
 
@@ -61,6 +63,11 @@ fn bring_in(text: Str) -> Bool {
   is_in
 }
 
+fn bring_back(text: Text) {
+  manuscript.bring_back(text)
+  close()
+}
+
 pub view ChapterDialog() {
   if @is_open {
     <dialog.Dialog class="intake" aria-labelledby="intake-title" on.close={close()}>
@@ -86,11 +93,12 @@ pub view ChapterDialog() {
             <button type="button" class="ghost small" on.click={start_from_current()}>
               <Icon name={icons.pencil}/>"Edit the current text"
             </button>
-            <button type="button" class="ghost small" on.click={_ = bring_in(manuscript.sample)}>
+            <button type="button" class="ghost small" on.click={_ = bring_in(shelf.sample)}>
               <Icon name={icons.book_open}/>"Use the sample"
             </button>
           }
         </div>
+        if not manuscript.earlier.is_empty() { <EarlierChapters/> }
         <footer>
           <button type="button" on.click={close()}>"Close"</button>
           <button class="primary" disabled={@draft.is_blank()}>"Grow it"</button>
@@ -98,4 +106,21 @@ pub view ChapterDialog() {
       </form>
     </dialog.Dialog>
   }
+}
+
+view EarlierChapters() {
+  <section class="earlier" aria-labelledby="earlier-title">
+    <h3 id="earlier-title">"Bring back an earlier chapter"</h3>
+    <ul>
+      for text in manuscript.earlier {
+        <li>
+          <button type="button" class="plain" on.click={bring_back(text)}>
+            <span class="opening">{report.opening(text)}</span>
+            " "
+            <small>{report.length_of(text)}</small>
+          </button>
+        </li>
+      }
+    </ul>
+  </section>
 }

@@ -53,7 +53,7 @@ test "pasting onto the page replaces the chapter, and Undo and Redo go back and 
   expect chapter(tab) == "Second." and tab.is_disabled("Redo")
   tab.press("ctrl+z")
   tab.press("ctrl+z")
-  expect chapter(tab) == manuscript.sample and tab.is_disabled("Undo")
+  expect chapter(tab) == shelf.sample and tab.is_disabled("Undo")
 }
 
 test "text with no words is refused, and the dialog keeps it" {

@@ -1,31 +1,36 @@
 // The writer's chapter, and all that's worked out from it.
-import json { Json }
-import storage
 import extra/undo
 
 import ./abbreviations { Abbreviations }
 import ./cave as caves
+import ./keeping
 import ./rewriting { Rewrite }
 import ./runs as run_finder
 import ./settings
+import ./shelf
 import ./spans { Span }
 import ./words
 import ./wrapping
 
-pub const sample: Str = embed "sample.txt"
+// How a chapter came in: as which arrival, and from which place on the shelf if it was brought
+// back.
+type Origin { arrival: Int = 0, place: Size = 0 }
 
-data Chapter { text: Text }
-Chapter is Json
+type Version { text: Text, origin: Origin }
 
-live saved = storage.slot("chapter", Chapter { text: sample }, on.outside_change: forget_edits())
-var history = undo.History<Text>.new(max_steps: 100)
+var origin = Origin {}
+var history = undo.History<Version>.new(max_steps: 100)
 
 pub var rewrite: Rewrite? = none
 
 // How many chapters have come in. Each one grows from a bare ceiling.
 pub var arrivals = 0
 
-pub live text = @saved.value.text
+pub live text = keeping.chapter
+
+// A rewrite may pass through an earlier chapter's very text, so that one is hidden and not dropped.
+pub live earlier = keeping.shelved.filter(other => other != @text)
+
 live listed = Abbreviations(settings.listed)
 
 // Freezing it lets the rest of the page share it, where otherwise it would be copied for each
@@ -48,12 +53,20 @@ tested claim if @rewrite is some(current) { @text == Text.from_chars(current.cha
 // Replaces the chapter. Returns false, and leaves it alone, if the new one has no words.
 pub fn bring_in(text: Str) -> Bool {
   if not has_words(text) { return false }
-  finish_rewrite()
-  unwrapped = wrapping.unwrap(text, @listed)
-  if unwrapped != @text { @history.record(@text) }
-  save(unwrapped)
-  @arrivals += 1
+  replace_with(wrapping.unwrap(text, @listed))
   true
+}
+
+// Replaces the chapter with an earlier one, to the letter.
+pub fn bring_back(text: Text) { replace_with(text, place: keeping.shelved.find(text) else 0) }
+
+fn replace_with(text: Text, place: Size = 0) {
+  keeping.catch_up()
+  finish_rewrite()
+  @arrivals += 1
+  if text == @text { return }
+  @history.record(current_version())
+  turn_to(Version { text, origin: Origin { arrival: @arrivals, place } })
 }
 
 pub fn has_words(text: Str) -> Bool { text.char_list().any(c => words.is_letter_or_digit(c)) }
@@ -77,33 +90,48 @@ pub fn revert_draft() {
 }
 
 fn save_rewrite() {
-  if @rewrite is some(current) { save(Text.from_chars(current.chapter())) }
+  if @rewrite is some(current) {
+    turn_to(Version { text: Text.from_chars(current.chapter()), origin: @origin })
+  }
 }
 
 // All the typing in one sentence is one step to undo.
 pub fn finish_rewrite() {
   finished = @rewrite.take() else return
   if finished.is_changed() {
-    @history.record(Text.from_chars(finished.original_chapter()))
+    @history.record(Version { text: Text.from_chars(finished.original_chapter()), origin: @origin })
   }
 }
 
 // When another tab saves, Undo or the next keystroke here would erase its work.
-fn forget_edits() {
+pub fn forget_edits() {
   @history.clear()
   @rewrite = none
 }
 
 pub fn step_back() {
+  keeping.catch_up()
   finish_rewrite()
-  var version = copy @text
-  if @history.undo(edit version) { save(version) }
+  var version = current_version()
+  if @history.undo(edit version) { turn_to(version, shelve_at: @origin.place) }
 }
 
 pub fn step_forward() {
+  keeping.catch_up()
   finish_rewrite()
-  var version = copy @text
-  if @history.redo(edit version) { save(version) }
+  var version = current_version()
+  if @history.redo(edit version) { turn_to(version) }
 }
 
-fn save(text: Str) { @saved.set(Chapter { text }) }
+fn current_version() -> Version { Version { text: @text, origin: @origin } }
+
+// Every change to the text is made here, so that no chapter gives way to another and isn't shelved.
+fn turn_to(version: Version, shelve_at: Size = 0) {
+  if version.origin == @origin {
+    keeping.edit_chapter(version.text)
+  } else {
+    shelved = shelf.after_swap(keeping.shelved, @text, version.text, shelve_at)
+    keeping.replace_chapter(version.text, shelved)
+    @origin = version.origin
+  }
+}

@@ -4,6 +4,7 @@ import test_tabs { BrowserTab, css }
 import ./helpers {
   chapter, choose_earlier, earlier_rows, open_still, open_with, paste_chapter, rewrite_first,
 }
+import ./shelf { sample }
 
 with test_tabs
 
@@ -40,6 +41,71 @@ fn bring(tab: BrowserTab, way: Way, text: Str) {
 const numbers: List<Text> = ["One.", "Two.", "Three.", "Four.", "Five.", "Six.", "Seven."]
 
 fn rows_of(texts: [Text]) -> List<Text> { texts.map(word => "{word} 1 word") }
+
+test "five are kept, newest first and none twice, and they fit a phone" {
+  set_time_limit(120s)
+  tab = open_still()
+  for i, word in numbers { bring(tab, Way.all[i % Way.all.size], word) }
+  expect earlier_rows(tab) == rows_of(["Six.", "Five.", "Four.", "Three.", "Two."])
+  bring(tab, :paste, "Seven.")
+  expect earlier_rows(tab) == rows_of(["Six.", "Five.", "Four.", "Three.", "Two."])
+  bring(tab, :paste, "Four.")
+  expect earlier_rows(tab) == rows_of(["Seven.", "Six.", "Five.", "Three.", "Two."])
+  tab.resize(390, 800)
+  tab.click("Paste a chapter")
+  (buttons, toasts) = (tab.bounding_boxes(css("form button")), tab.bounding_boxes(css(".toast")))
+  for box in buttons {
+    expect box.x >= 0.0 and box.x + box.width <= 390.0 and box.y + box.height <= 800.0
+    expect not toasts.any(toast => toast.overlaps(box))
+  }
+
+  tab.click(css(".opening", text: "Two."))
+  expect chapter(tab) == "Two."
+}
+
+test "a chapter is listed by its opening words, and its words are counted as the cave's are" {
+  long = "  One—two, three.\n\n* * *\n\n{"Drip drop.\t".repeat(500)}"
+  tab = open_with(long)
+  bring(tab, :paste, "rope")
+  expect earlier_rows(tab)
+    == ["One—two, three. * * * Drip drop. Drip drop. Drip drop. Drip… 1,003 words"]
+  tab.click("Paste a chapter")
+  tab.click(css(".opening"))
+  expect chapter(tab) == long
+}
+
+test "the sample is kept once it's rewritten, and a chapter that was emptied isn't" {
+  tab = open_still()
+  rewrite_first(tab, "Mine.")
+  bring(tab, :paste, "One.")
+  rewrite_first(tab, "")
+  bring(tab, :paste, "Two.")
+  expect earlier_rows(tab) is [row] and row.starts_with("Mine. Cold came out.")
+}
+
+test "Undo and Redo keep a chapter that they replace, but not each wording of one" {
+  set_time_limit(120s)
+  tab = open_with("One.")
+  bring(tab, :paste, "Two.")
+  rewrite_first(tab, "Deux.")
+  bring(tab, :paste, "Three.")
+  for (button, now, rows) in [
+    ("Undo", "Deux.", ["Three.", "One."]), ("Undo", "Two.", ["Three.", "One."]),
+    ("Undo", "One.", ["Two.", "Three."]), ("Redo", "Two.", ["One.", "Three."]),
+    ("Redo", "Deux.", ["One.", "Three."]), ("Redo", "Three.", ["Deux.", "One."]),
+  ] {
+    tab.click(button)
+    expect chapter(tab) == now and earlier_rows(tab) == rows_of(rows.map(row => Text(row)))
+  }
+}
+
+test "a tab that slept through another's work keeps that work when it's pasted into" {
+  tab = open_with("One.")
+  tab.store(:local, "chapter", `{"text":"Three."}`, is_heard: false)
+  tab.store(:local, "shelf", `{"texts":["Two.","One."]}`, is_heard: false)
+  bring(tab, :paste, "Four.")
+  expect earlier_rows(tab) == rows_of(["Three.", "Two.", "One."])
+}
 
 // The chapter and those that it replaced, as the ticket words them.
 type Model { now: Text, replaced: List<Text> = [] }

@@ -4,6 +4,7 @@ import unicode
 import ./cave { Cave, Segment }
 import ./runs { Similarity }
 import ./spans { Span }
+import ./words as word_finder
 
 pub data Figure { key label: Text, value: Text }
 
@@ -22,6 +23,16 @@ pub fn figures(cave: Cave, found: [Span]) -> List<Figure> {
 }
 
 pub fn word_count(count: Int) -> Text { count.with_noun("word", "words") }
+
+pub fn length_of(chapter: Str) -> Text { word_count(word_finder.find(chapter.char_list()).size) }
+
+const opening_words = 12
+
+// A chapter's first words, on one line.
+pub fn opening(chapter: Str) -> Text {
+  all = unicode.words(chapter)
+  "{all.first_items(opening_words).join(" ")}{if all.size > opening_words { "…" } else { "" }}"
+}
 
 pub fn rule(similarity: Similarity) -> Text {
   lengths = if similarity.slack == 0 {
