@@ -5,6 +5,7 @@ import uploads
 import widgets/dialog
 import widgets/toasts
 
+import ./keeping
 import ./manuscript
 import ./report
 import ./shelf
@@ -122,5 +123,8 @@ view EarlierChapters() {
         </li>
       }
     </ul>
+    if not keeping.is_shelf_saved {
+      <small class="warning">"There’s no room to save them all, so some will go when you reload."</small>
+    }
   </section>
 }
