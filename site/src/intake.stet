@@ -124,7 +124,9 @@ view EarlierChapters() {
       }
     </ul>
     if not keeping.is_shelf_saved {
-      <small class="warning">"There’s no room to save them all, so some will go when you reload."</small>
+      <small class="warning">
+        "There’s no room to save them all, so some will go when you reload."
+      </small>
     }
   </section>
 }

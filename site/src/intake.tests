@@ -127,6 +127,15 @@ test "however the dialog closes, it keeps a copy of the text only if that was ch
   }
 }
 
+test "what's typed in the dialog is there after a reload" {
+  tab = open_still()
+  tab.click("Paste a chapter")
+  tab.type("Your chapter", "Half a tho")
+  tab.reload()
+  tab.click("Paste a chapter")
+  expect tab.value("Your chapter") == "Half a tho"
+}
+
 test "a dropped text file comes in, and any other file is refused" {
   tab = open_still()
   tab.add_file("one.txt", "text/plain", "From a file.".bytes)
