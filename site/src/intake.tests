@@ -1,4 +1,4 @@
-import test_tabs { css, open_tab, role, wait }
+import test_tabs { BrowserTab, css, open_tab, role, wait }
 
 import ./helpers { chapter, description, open_still, open_with, paste_chapter }
 import ./wrapping { long_line }
@@ -97,10 +97,16 @@ test "nor does it linger when a file is opened in its place" {
   expect chapter(tab) == "Next."
 }
 
-type Exit = escape | file | drop | other_tab
+fn field_after_reload(tab: BrowserTab) -> Text {
+  tab.reload()
+  tab.click("Paste a chapter")
+  tab.value("Your chapter")
+}
+
+type Exit = escape | file | drop | other_tab | earlier | reload
 
 test "however the dialog closes, it keeps a copy of the text only if that was changed" {
-  set_time_limit(120s)
+  set_time_limit(240s)
   tab = open_still()
   tab.add_file("one.txt", "text/plain", "From a file.".bytes)
   for exit in Exit.all {
@@ -113,6 +119,8 @@ test "however the dialog closes, it keeps a copy of the text only if that was ch
         :escape => tab.press("escape")
         :file => tab.type(css("input[type=file]"), "one.txt")
         :drop => tab.drop_files("Your chapter", ["one.txt"])
+        :earlier => tab.click(css(".earlier li:first-child button"))
+        :reload => tab.reload()
         :other_tab => {
           tab.store(:local, "chapter", `{"text":"Theirs."}`)
           tab.press("escape")
@@ -120,20 +128,40 @@ test "however the dialog closes, it keeps a copy of the text only if that was ch
       }
 
       tab.click("Paste a chapter")
-      expect tab.value("Your chapter") == typed
+      expect tab.value("Your chapter") == typed and field_after_reload(tab) == typed
       tab.type("Your chapter", "")
       tab.press("escape")
     }
   }
 }
 
-test "what's typed in the dialog is there after a reload" {
+test "what's typed in the dialog is there after a reload, until it's grown or cleared" {
   tab = open_still()
   tab.click("Paste a chapter")
   tab.type("Your chapter", "Half a tho")
-  tab.reload()
+  expect field_after_reload(tab) == "Half a tho"
+  if each(true, false) { tab.click("Grow it") } else { tab.type("Your chapter", "") }
+  expect field_after_reload(tab) == ""
+}
+
+test "it's kept even if the chapter comes to say the same" {
+  tab = open_still()
   tab.click("Paste a chapter")
-  expect tab.value("Your chapter") == "Half a tho"
+  tab.type("Your chapter", "Mine.")
+  tab.press("escape")
+  tab.paste(css("#cave"), "Mine.")
+  expect field_after_reload(tab) == "Mine."
+}
+
+test "two tabs share the dialog's text, and a copy that one drops isn't the other's typing" {
+  (first, second) = (open_with("Mine."), open_still())
+  first.click("Paste a chapter")
+  first.click("Edit the current text")
+  second.click("Paste a chapter")
+  second.type("Your chapter", "Typed.")
+  expect first.value("Your chapter") == "Typed."
+  first.press("escape")
+  expect field_after_reload(second) == "Typed."
 }
 
 test "a dropped text file comes in, and any other file is refused" {
