@@ -5,6 +5,7 @@ import uploads
 import widgets/dialog
 import widgets/toasts
 
+import ./drafting { Draft }
 import ./keeping
 import ./manuscript
 import ./report
@@ -12,24 +13,28 @@ import ./shelf
 
 var is_open = false
 
-// This outlasts the dialog, so that a stray click or Escape doesn't lose what was typed.
-var draft = ""
-
-// The chapter as it was when it was put in the dialog, until that closes.
-var copied = ""
-
-pub fn open() { @is_open = true }
-
 // An untouched copy of the chapter isn't kept, since it would be out of date by the next time.
+var untouched = Draft {}
+
+live draft = if keeping.draft.text.is_empty() { @untouched } else { keeping.draft }
+
+pub fn open() {
+  keeping.catch_up()
+  @is_open = true
+}
+
 fn close() {
-  if @draft == @copied or @draft == manuscript.text { @draft = "" }
-  @copied = ""
+  @untouched = Draft {}
   @is_open = false
 }
 
+fn set_draft(next: Draft) {
+  @untouched = if next.is_untouched_copy() { next } else { Draft {} }
+  keeping.set_draft(if next.is_untouched_copy() { Draft {} } else { next })
+}
+
 fn start_from_current() {
-  @draft = manuscript.text
-  @copied = manuscript.text
+  set_draft(Draft.copy_of(manuscript.text))
   Window.focus("chapter")
 }
 
@@ -72,14 +77,15 @@ fn bring_back(text: Text) {
 pub view ChapterDialog() {
   if @is_open {
     <dialog.Dialog class="intake" aria-labelledby="intake-title" on.close={close()}>
-      <form on.submit={if bring_in(@draft) { @draft = "" }}>
+      <form on.submit={if bring_in(@draft.text) { set_draft(Draft {}) }}>
         <h2 id="intake-title">"Grow a cave from your writing"</h2>
         <textarea
           id="chapter"
           autofocus
           aria-label="Your chapter"
           placeholder="Paste a chapter here. It stays in this browser, and isn’t sent anywhere."
-          value={edit @draft}
+          value={@draft.text}
+          on.input={set_draft(@draft.retyped(value))}
         ></textarea>
         <div class="row">
           <uploads.FileButton
@@ -90,7 +96,7 @@ pub view ChapterDialog() {
           >
             <Icon name={icons.file_text}/>"Open a text file"
           </uploads.FileButton>
-          if @draft.is_empty() {
+          if @draft.text.is_empty() {
             <button type="button" class="ghost small" on.click={start_from_current()}>
               <Icon name={icons.pencil}/>"Edit the current text"
             </button>
@@ -102,7 +108,7 @@ pub view ChapterDialog() {
         if not manuscript.earlier.is_empty() { <EarlierChapters/> }
         <footer>
           <button type="button" on.click={close()}>"Close"</button>
-          <button class="primary" disabled={@draft.is_blank()}>"Grow it"</button>
+          <button class="primary" disabled={@draft.text.is_blank()}>"Grow it"</button>
         </footer>
       </form>
     </dialog.Dialog>

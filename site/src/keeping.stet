@@ -2,6 +2,7 @@
 import json { Json }
 import storage
 
+import ./drafting { Draft }
 import ./manuscript
 import ./shelf { sample }
 
@@ -14,10 +15,12 @@ Shelf is Json
 live saved_chapter =
   storage.slot("chapter", Chapter { text: sample }, on.outside_change: manuscript.forget_edits())
 
-// This has a slot of its own, so that a keystroke doesn't write six chapters.
+// These have slots of their own, so that a keystroke only writes the text that it changes.
+live saved_draft = storage.slot("draft", Draft {})
 live saved_shelf = storage.slot("shelf", Shelf {}, shows_notice: false)
 
 pub live chapter = @saved_chapter.value.text
+pub live draft = @saved_draft.value
 pub live shelved = @saved_shelf.value.texts
 pub live is_shelf_saved = not @saved_shelf.has_failed
 
@@ -30,15 +33,30 @@ pub fn edit_chapter(text: Str) {
 pub fn replace_chapter(text: Str, shelved: [Text]) {
   @saved_chapter.set(Chapter { text })
   @saved_shelf.set(Shelf { texts: shelved })
-  if @saved_chapter.has_failed or @saved_shelf.has_failed { share_room() }
+  if is_any_unsaved() { share_room() }
 }
 
-// Saves the chapter first, and then the earlier ones, from the newest. A slot that fails to save
-// still has its value, so whatever doesn't fit is there until a reload.
+pub fn set_draft(draft: Draft) {
+  @saved_draft.set(draft)
+  if @saved_draft.has_failed or (draft.text.is_empty() and is_any_unsaved()) { share_room() }
+}
+
+fn is_any_unsaved() -> Bool {
+  @saved_chapter.has_failed or @saved_draft.has_failed or @saved_shelf.has_failed
+}
+
+// Saves the chapter first, then the draft, and then the earlier chapters, from the newest. A slot
+// that fails to save still has its value, so whatever doesn't fit is there until a reload.
 fn share_room() {
-  (current, earlier) = (copy @saved_chapter.value, copy @saved_shelf.value)
+  (current, typed, earlier) = (copy @saved_chapter.value, copy @draft, copy @saved_shelf.value)
   @saved_shelf.set(Shelf {})
   @saved_chapter.set(current)
+  if @saved_chapter.has_failed {
+    @saved_draft.set(Draft {})
+    @saved_chapter.set(current)
+  }
+
+  @saved_draft.set(typed)
 
   // If the chapter didn't fit, a reload opens the last that did, so that needs no second copy.
   reopened = json.try_decode<Chapter>(Storage.get(:local, "chapter") else "")
@@ -58,5 +76,6 @@ fn share_room() {
 // A tab that the browser has put to sleep misses what the others save.
 pub fn catch_up() {
   if not @saved_chapter.has_failed { @saved_chapter.read_again() }
+  if not @saved_draft.has_failed { @saved_draft.read_again() }
   if not @saved_shelf.has_failed { @saved_shelf.read_again() }
 }

@@ -61,6 +61,29 @@ test "a paste that's too big to save costs none of the others" {
   expect names(tab) == (if then == "nothing" { "CBA" } else { "DCBA" })
 }
 
+test "the dialog's text comes before the earlier chapters, and after the current one" {
+  set_time_limit(120s)
+  tab = open_cramped(3000)
+  paste_all(tab, [("A", 500), ("B", 500), ("C", 500)])
+  tab.click("Paste a chapter")
+  tab.paste("Your chapter", prose("T", 2000))
+  then = each("nothing", "clear", "grow", "paste")
+  if then == "clear" { tab.type("Your chapter", "") }
+  if then == "grow" { tab.click("Grow it") } else { tab.press("escape") }
+  if then == "paste" { paste_all(tab, [("D", 1500)]) }
+  expect tab.screen().contains(unsaved_notice) == (then == "paste")
+  tab.reload()
+  expect names(tab) == match then {
+    "nothing" => "CB"
+    "clear" => "CBA"
+    "grow" => "TCB"
+    else => "DCBA"
+  }
+
+  tab.click("Paste a chapter")
+  expect tab.value("Your chapter") == (if then == "nothing" { prose("T", 2000) } else { "" })
+}
+
 test "while nothing can be saved, what was saved stays" {
   tab = open_still()
   paste_all(tab, [("A", 10), ("B", 10)])
