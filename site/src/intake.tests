@@ -1,6 +1,8 @@
 import test_tabs { BrowserTab, css, open_tab, role, wait }
 
-import ./helpers { chapter, description, open_still, open_with, paste_chapter }
+import ./helpers {
+  chapter, description, earlier_rows, open_still, open_with, paste_chapter, rewrite_first,
+}
 import ./wrapping { long_line }
 
 with test_tabs
@@ -162,6 +164,29 @@ test "two tabs share the dialog's text, and a copy that one drops isn't the othe
   expect first.value("Your chapter") == "Typed."
   first.press("escape")
   expect field_after_reload(second) == "Typed."
+}
+
+const stale_warning =
+  "The chapter has changed since you copied it. Growing this takes out your later changes."
+
+fn change_a_copy(tab: BrowserTab, added: Str) {
+  tab.click("Paste a chapter")
+  tab.click("Edit the current text")
+  tab.paste("Your chapter", added)
+}
+
+test "the dialog warns that growing an old copy takes out a later rewrite" {
+  tab = open_with("It was late. Nobody came.")
+  changed = "It was late. Nobody came. We left."
+  change_a_copy(tab, " We left.")
+  expect not tab.is_visible(stale_warning)
+  expect field_after_reload(tab) == changed and not tab.is_visible(stale_warning)
+  tab.click("Close")
+  rewrite_first(tab, "It was very late.")
+  expect field_after_reload(tab) == changed and tab.is_visible(stale_warning)
+  tab.click("Grow it")
+  expect chapter(tab) == changed and earlier_rows(tab) == ["It was very late. Nobody came. 6 words"]
+  expect field_after_reload(tab) == "" and not tab.is_visible(stale_warning)
 }
 
 test "a dropped text file comes in, and any other file is refused" {
