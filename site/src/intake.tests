@@ -189,6 +189,40 @@ test "the dialog warns that growing an old copy takes out a later rewrite" {
   expect field_after_reload(tab) == "" and not tab.is_visible(stale_warning)
 }
 
+type Change = nothing | rewrite | reverted | paste | same_paste | undo | earlier | other_tab
+
+test "it warns just while the chapter differs from what was copied, however that came about" {
+  set_time_limit(240s)
+  tab = open_with("New.")
+  for change in Change.all {
+    paste_chapter(tab, "Mine.")
+    change_a_copy(tab, " More.")
+    tab.press("escape")
+    match change {
+      :nothing => {}
+      :rewrite | :reverted => rewrite_first(tab, "Mine!")
+      :paste => tab.paste(css("#cave"), "Other.")
+      :same_paste => tab.paste(css("#cave"), "Mine.")
+      :undo => tab.click("Undo")
+      :earlier => helpers.choose_earlier(tab, "New.")
+      :other_tab => tab.store(:local, "chapter", `{"text":"Theirs."}`)
+    }
+
+    if change == :reverted { tab.click("Revert") }
+    is_changed = change is not (:nothing | :reverted | :same_paste)
+    expect (chapter(tab) != "Mine.") == is_changed
+    tab.click("Paste a chapter")
+    tab.paste("Your chapter", " Still more.")
+    expect tab.is_visible(stale_warning) == is_changed
+
+    // What's typed into a cleared field is no copy.
+    tab.type("Your chapter", "")
+    tab.paste("Your chapter", "New.")
+    expect not tab.is_visible(stale_warning)
+    tab.click("Grow it")
+  }
+}
+
 test "a dropped text file comes in, and any other file is refused" {
   tab = open_still()
   tab.add_file("one.txt", "text/plain", "From a file.".bytes)
