@@ -13,3 +13,5 @@ pub fn Draft.retyped(self, text: Str) -> Draft {
 }
 
 pub fn Draft.is_untouched_copy(self) -> Bool { @copied == @text }
+
+pub fn Draft.is_behind(self, chapter: Str) -> Bool { @copied is some(copied) and copied != chapter }

@@ -106,6 +106,11 @@ pub view ChapterDialog() {
           }
         </div>
         if not manuscript.earlier.is_empty() { <EarlierChapters/> }
+        if @draft.is_behind(manuscript.text) {
+          <p class="alert warning" role="alert">
+            "The chapter has changed since you copied it. Growing this takes out your later changes."
+          </p>
+        }
         <footer>
           <button type="button" on.click={close()}>"Close"</button>
           <button class="primary" disabled={@draft.text.is_blank()}>"Grow it"</button>
