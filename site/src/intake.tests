@@ -35,6 +35,35 @@ test "paragraphs stay apart when the current text is grown again" {
   expect description(tab) == "A cave of 2 strands" and chapter(tab) == "It was 3 a.m.\nNobody came."
 }
 
+const packed = "We packed:\nrope\ntwo lamps\nthe old map"
+const packed_joined = "We packed:\nrope two lamps the old map"
+
+// The page says that it joined lines just while it offers to keep them.
+fn is_offered(tab: BrowserTab) -> Bool {
+  is_said = tab.screen().contains("Some of your lines were joined")
+  expect tab.is_visible("Keep my line breaks") == is_said
+  is_said
+}
+
+fn strand_lengths(tab: BrowserTab) -> List<Int> {
+  tab.click(role(:tab, "Text"))
+  sentences = tab.texts(css(".sentence"))
+  expect description(tab) == "A cave of {sentences.size} strands"
+  sentences.map(sentence => Int(sentence.words().list().size))
+}
+
+test "the page says when it has joined lines, and can keep them instead" {
+  tab = open_with(packed)
+  expect strand_lengths(tab) == [2, 6] and is_offered(tab)
+  tab.click("Keep my line breaks")
+  expect strand_lengths(tab) == [2, 1, 2, 3] and chapter(tab) == packed and not is_offered(tab)
+  paste_chapter(tab, "It was late.\nNobody came.")
+  expect not is_offered(tab)
+  expect earlier_rows(tab) == ["We packed: rope two lamps the old map 8 words"]
+  helpers.choose_earlier(tab, "We packed: rope two lamps the old map")
+  expect strand_lengths(tab) == [2, 1, 2, 3] and chapter(tab) == packed and not is_offered(tab)
+}
+
 test "the same chapter grows afresh when it's brought in again" {
   tab = open_tab("/")
   tab.set_frame_rate(5)
