@@ -53,7 +53,7 @@ tested claim if @rewrite is some(current) { @text == Text.from_chars(current.cha
 // Replaces the chapter. Returns false, and leaves it alone, if the new one has no words.
 pub fn bring_in(text: Str) -> Bool {
   if not has_words(text) { return false }
-  replace_with(wrapping.unwrap(text, @listed))
+  replace_with(wrapping.take_in(text, @listed).text)
   true
 }
 

@@ -13,6 +13,17 @@ part proofs/wrapping
 const narrowest = 30
 const widest = 120
 
+// Text as it comes in. If that took out a line break, `unjoined` is the text with all of them.
+pub data Arrival { text: Text, unjoined: Text? }
+
+pub fn take_in(text: Str, listed: Abbreviations) -> Arrival {
+  spec whole = text.replace("\r\n", "\n").replace("\r", "\n").replace("\u{2029}", "\n")
+  claim result.text == unwrap(text, listed)
+  claim if result.text == whole { result.unjoined is none } else { result.unjoined == whole }
+
+  Arrival { text: unwrap(text, listed), unjoined: none }
+}
+
 pub fn unwrap(text: Str, listed: Abbreviations) -> Text {
   // Text with a long line, or with none that begins with a small letter, keeps every line break.
   spec pasted = lines_of(text)

@@ -180,6 +180,17 @@ test "unless text is wrapped, it's kept as it is and each line with words is a s
   expect words_of(unwrapped(pasted)) == texts.flat_map(text => words_of(text))
 }
 
+test "the pasted lines are offered just when a line break was taken out" (lines: List<Line>) {
+  texts = lines.map(line => line.text())
+  pasted = texts.join(each("\n", "\r\n", "\r", "\u{2029}"))
+  arrival = take_in(pasted, Abbreviations(abbreviations.usual))
+  if arrival.text.bytes.count(byte => byte == '\n') < lines.size - 1 {
+    expect arrival.unjoined == texts.join("\n")
+  } else {
+    expect arrival.unjoined is none
+  }
+}
+
 test "a small letter after any indent is a sign of wrapping" (indent: Indent, opening: Opening) {
   expect strands("Ask Dr.\n{indent.text}{opening.text}").size
     == (if opening.is_small { 1 } else { 2 })
