@@ -74,6 +74,18 @@ fn bring_back(text: Text) {
   close()
 }
 
+task offer_line_breaks {
+  run while manuscript.can_keep_line_breaks
+  restart on manuscript.arrivals
+
+  notice = "Some of your lines were joined into paragraphs."
+  if await toasts.show_with_button(notice, "Keep my line breaks", duration: 0s) {
+    manuscript.keep_line_breaks()
+  } else {
+    manuscript.leave_lines_joined()
+  }
+}
+
 pub view ChapterDialog() {
   if @is_open {
     <dialog.Dialog class="intake" aria-labelledby="intake-title" on.close={close()}>

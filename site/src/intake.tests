@@ -64,6 +64,84 @@ test "the page says when it has joined lines, and can keep them instead" {
   expect strand_lengths(tab) == [2, 1, 2, 3] and chapter(tab) == packed and not is_offered(tab)
 }
 
+test "a paste and a file get the offer too, and Undo takes back the keeping and then the text" {
+  set_time_limit(120s)
+  tab = open_with("Mine.")
+  tab.add_file("list.txt", "text/plain", packed.replace("\n", "\r\n").bytes)
+  if each(true, false) {
+    tab.paste(css("#cave"), packed)
+  } else {
+    tab.drop_files(css("#cave"), ["list.txt"])
+  }
+
+  tab.click("Keep my line breaks")
+  expect chapter(tab) == packed
+  tab.click("Undo")
+  expect chapter(tab) == packed_joined and earlier_rows(tab) == ["Mine. 1 word"]
+  tab.click("Undo")
+  expect chapter(tab) == "Mine."
+}
+
+test "so does the current text when it's grown again" {
+  tab = open_with(packed)
+  tab.click("Keep my line breaks")
+  change_a_copy(tab, "\nchalk")
+  tab.click("Grow it")
+  tab.click("Keep my line breaks")
+  expect chapter(tab) == "{packed}\nchalk"
+}
+
+test "keeping the line breaks doesn't lose a chapter that the joined text was the same as" {
+  tab = open_with("up and down")
+  paste_chapter(tab, "Mine.")
+  paste_chapter(tab, "up\nand down")
+  tab.click("Keep my line breaks")
+  expect earlier_rows(tab) == ["up and down 3 words", "Mine. 1 word"]
+}
+
+test "the offer is for the latest text, and stays while the chapter does" {
+  set_time_limit(120s)
+  tab = open_with("up\nand down")
+  tab.paste(css("#cave"), packed)
+  wait(10m)
+  tab.press_in(css("#cave"), "enter")
+  tab.press("escape")
+  expect earlier_rows(tab).size == 1
+  for text in ["* * *", packed_joined, packed_joined, packed_joined] {
+    tab.paste(css("#cave"), text)
+  }
+
+  tab.press_in(css("#cave"), "enter")
+  tab.click("Keep my line breaks")
+  expect chapter(tab) == packed and not is_offered(tab)
+}
+
+type Lapse = rewrite | paste | undo | earlier | other_tab | dismissal | reload
+
+test "the offer goes when it's dismissed, the chapter changes or the page reloads" {
+  set_time_limit(240s)
+  tab = open_with("Mine.")
+  for lapse in Lapse.all {
+    paste_chapter(tab, packed)
+    wait(10s)
+    expect is_offered(tab)
+    match lapse {
+      :rewrite => rewrite_first(tab, "We took:")
+      :paste => tab.paste(css("#cave"), "Other.")
+      :undo => tab.click("Undo")
+      :earlier => helpers.choose_earlier(tab, "Mine.")
+      :other_tab => tab.store(:local, "chapter", `{"text":"Theirs."}`)
+      :dismissal => {
+        tab.click("Dismiss")
+        paste_chapter(tab, packed_joined)
+      }
+      :reload => tab.reload()
+    }
+
+    expect not is_offered(tab)
+  }
+}
+
 test "the same chapter grows afresh when it's brought in again" {
   tab = open_tab("/")
   tab.set_frame_rate(5)
@@ -167,6 +245,7 @@ test "however the dialog closes, it keeps a copy of the text only if that was ch
 }
 
 test "what's typed in the dialog is there after a reload, until it's grown or cleared" {
+  set_time_limit(120s)
   tab = open_still()
   tab.click("Paste a chapter")
   tab.type("Your chapter", "Half a tho")

@@ -26,6 +26,13 @@ pub var rewrite: Rewrite? = none
 // How many chapters have come in. Each one grows from a bare ceiling.
 pub var arrivals = 0
 
+// The chapter as it came, if its lines were joined and it hasn't changed since. `was_kept` is true
+// if the writer already had the joined text, as the current chapter or an earlier one.
+type Offer { unjoined: Text, was_kept: Bool }
+
+var offer: Offer? = none
+pub live can_keep_line_breaks = @offer is not none
+
 pub live text = keeping.chapter
 
 // A rewrite may pass through an earlier chapter's very text, so that one is hidden and not dropped.
@@ -53,9 +60,25 @@ tested claim if @rewrite is some(current) { @text == Text.from_chars(current.cha
 // Replaces the chapter. Returns false, and leaves it alone, if the new one has no words.
 pub fn bring_in(text: Str) -> Bool {
   if not has_words(text) { return false }
-  replace_with(wrapping.take_in(text, @listed).text)
+  arrival = wrapping.take_in(text, @listed)
+  was_kept = arrival.text == @text or keeping.shelved.has(arrival.text)
+  replace_with(arrival.text)
+  if arrival.unjoined is some(unjoined) { @offer = Offer { unjoined, was_kept } }
   true
 }
+
+// A text that only the joining made isn't shelved, since it could push out one of the writer's.
+pub fn keep_line_breaks() {
+  keeping.catch_up()
+  Offer { unjoined, was_kept } = @offer.take() else return
+  if was_kept { return replace_with(unjoined) }
+  finish_rewrite()
+  @arrivals += 1
+  @history.record(current_version())
+  turn_to(Version { text: unjoined, origin: @origin })
+}
+
+pub fn leave_lines_joined() { @offer = none }
 
 // Replaces the chapter with an earlier one, to the letter.
 pub fn bring_back(text: Text) { replace_with(text, place: keeping.shelved.find(text) else 0) }
@@ -103,10 +126,11 @@ pub fn finish_rewrite() {
   }
 }
 
-// When another tab saves, Undo or the next keystroke here would erase its work.
+// When another tab saves, Undo, the offer or the next keystroke here would erase its work.
 pub fn forget_edits() {
   @history.clear()
   @rewrite = none
+  @offer = none
 }
 
 pub fn step_back() {
@@ -127,6 +151,7 @@ fn current_version() -> Version { Version { text: @text, origin: @origin } }
 
 // Every change to the text is made here, so that no chapter gives way to another and isn't shelved.
 fn turn_to(version: Version, shelve_at: Size = 0) {
+  if version.text != @text { @offer = none }
   if version.origin == @origin {
     keeping.edit_chapter(version.text)
   } else {

@@ -21,10 +21,11 @@ pub fn take_in(text: Str, listed: Abbreviations) -> Arrival {
   claim result.text == unwrap(text, listed)
   claim if result.text == whole { result.unjoined is none } else { result.unjoined == whole }
 
-  Arrival { text: unwrap(text, listed), unjoined: none }
+  (unwrapped, unjoined) = (unwrap(text, listed), lines_of(text).join("\n"))
+  Arrival { text: unwrapped, unjoined: if unjoined == unwrapped { none } else { unjoined } }
 }
 
-pub fn unwrap(text: Str, listed: Abbreviations) -> Text {
+fn unwrap(text: Str, listed: Abbreviations) -> Text {
   // Text with a long line, or with none that begins with a small letter, keeps every line break.
   spec pasted = lines_of(text)
   claim if any line in pasted { line.char_count() > 120 } { result == pasted.join("\n") }
