@@ -49,4 +49,5 @@ h1, h2 { font-family: var(--font-prose) }
   .app > header { gap: 0.1rem; padding-inline: 0.75rem }
   .app > header h1 { overflow: hidden; font-size: 1.2rem; text-overflow: ellipsis }
   .tagline { display: none }
+  .app:has(.editor):not(:has(dialog)) .toasts { --toasts-inset: auto auto 55dvh 0.75rem }
 }

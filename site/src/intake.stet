@@ -78,7 +78,7 @@ task offer_line_breaks {
   run while manuscript.can_keep_line_breaks
   restart on manuscript.arrivals
 
-  notice = "Some of your lines were joined into paragraphs."
+  notice = "Some of your lines were joined."
   if await toasts.show_with_button(notice, "Keep my line breaks", duration: 0s) {
     manuscript.keep_line_breaks()
   } else {

@@ -116,6 +116,13 @@ test "the offer is for the latest text, and stays while the chapter does" {
   expect chapter(tab) == packed and not is_offered(tab)
 }
 
+test "on a phone, the offer doesn't cover the editor" {
+  tab = open_with(packed)
+  tab.resize(390, 800)
+  tab.press_in(css("#cave"), "enter")
+  expect not tab.bounding_box(css(".toast")).overlaps(tab.bounding_box(css(".editor")))
+}
+
 type Lapse = rewrite | paste | undo | earlier | other_tab | dismissal | reload
 
 test "the offer goes when it's dismissed, the chapter changes or the page reloads" {
