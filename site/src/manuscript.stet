@@ -60,6 +60,7 @@ tested claim if @rewrite is some(current) { @text == Text.from_chars(current.cha
 // Replaces the chapter. Returns false, and leaves it alone, if the new one has no words.
 pub fn bring_in(text: Str) -> Bool {
   if not has_words(text) { return false }
+  keeping.catch_up()
   arrival = wrapping.take_in(text, @listed)
   was_kept = arrival.text == @text or keeping.shelved.has(arrival.text)
   replace_with(arrival.text)
@@ -81,10 +82,12 @@ pub fn keep_line_breaks() {
 pub fn leave_lines_joined() { @offer = none }
 
 // Replaces the chapter with an earlier one, to the letter.
-pub fn bring_back(text: Text) { replace_with(text, place: keeping.shelved.find(text) else 0) }
+pub fn bring_back(text: Text) {
+  keeping.catch_up()
+  replace_with(text, place: keeping.shelved.find(text) else 0)
+}
 
 fn replace_with(text: Text, place: Size = 0) {
-  keeping.catch_up()
   finish_rewrite()
   @arrivals += 1
   if text == @text { return }
