@@ -114,6 +114,25 @@ def a_copied_file_is_opened(tab):
     tab.expect_chapter("From a file.", "pasting a file")
 
 
+def novels_fill_the_storage(tab):
+    """Each has 180,000 words, so there's room for the current one and four more."""
+    for number in range(1, 8):
+        novel = f"Novel {number}.\n" + "It fell. Then, for a long while, nothing at all fell there.\n" * 15000
+        tab.copy(novel, has_picture=False)
+        tab.paste()
+        tab.expect(f'localStorage.chapter.includes("Novel {number}.")', True, "pasting a novel")
+
+    tab.run("window.isStale = true")
+    tab.call("Page.reload")
+    tab.expect('!window.isStale && document.querySelector("#cave") != null', True, "reloading")
+    tab.run("document.querySelector('.app > header .primary').click()")
+    rows = [f"Novel {number}. It fell. Then, for a long while, nothing at all… 180,002 words" for number in [6, 5, 4, 3]]
+    tab.expect('[...document.querySelectorAll(".earlier li")].map(row => row.textContent)', rows, "the list")
+    tab.run("document.querySelector('.earlier li:last-child button').click()")
+    oldest = json.dumps(novel.replace("Novel 7", "Novel 3"))
+    tab.expect(f"JSON.parse(localStorage.chapter).text == {oldest}", True, "bringing one back")
+
+
 signal.signal(signal.SIGALRM, lambda *_: sys.exit("this took over two minutes"))
 signal.alarm(120)
 names = [os.environ.get("CHROME_PATH"), os.environ.get("CHROME"), "chromium", "chromium-browser", "google-chrome"]
@@ -127,3 +146,4 @@ with open_page(chromium) as tab:
     a_copied_file_is_opened(tab)
     text_goes_to_the_chapter_or_the_field(tab)
     text_with_a_picture_grows(tab)
+    novels_fill_the_storage(tab)
