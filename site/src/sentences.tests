@@ -260,6 +260,29 @@ test "a word that only looks like one begins a sentence after an ellipsis" {
   expect cut("Well… {word} go.") == "Well…|{word} go."
 }
 
+test "the guesses that README.md gives as limits go as it says" {
+  expect sentences_in("To the U.S. Then home.", listed: []).size == 1
+  for text in [
+    "A next-gen. Then go.",
+    "In 20 ms. Then go.",
+    "All done.12 Then go.",
+    "She left… I’m alone now.",
+  ] {
+    expect sentences_in(text).size == 1
+  }
+
+  for text in [
+    "“Stop!” Dr. Lee said.",
+    "“But—” Dr. Lee said.",
+    "“But—” Mara began.",
+    "“I think—” Mara paused “—that we should go.”",
+    "(J.K.) Rowling",
+    "Well… I’d’ve gone.",
+  ] {
+    expect sentences_in(text).size == 2
+  }
+}
+
 test "a sentence's pattern leaves out the periods of abbreviations and decimals" {
   expect sentences_in("Dr. Lee, at 3.5 m; fell (hard)! Rope, etc.").map(it => it.pattern())
     == [[:comma, :semicolon, :bracket, :exclamation], [:comma, :stop]]
