@@ -52,15 +52,8 @@ pub data Step { fate: Fate, before: Size, after: Size }
 
 // The steps go through all the tokens of both, in order, from one pair of edges to the other.
 pub fn align(before: [Token], after: [Token]) -> List<Step> {
-  var fates: List<Fate> = [:same], (from, start) = (1, 1)
-  for (i, j) in landmarks(before, after) + [(before.size - 1, after.size - 1)] {
-    fates.append(fates_between(before[from - 1..i + 1], after[start - 1..j + 1]))
-    fates.push(:same)
-    (from, start) = (i + 1, j + 1)
-  }
-
   var steps = List<Step>(), next = Step { fate: :same, before: 0, after: 0 }
-  for fate in fates {
+  for fate in [Fate.same] + fates_through(before, after, landmarks(before, after)) + [Fate.same] {
     steps.push(Step { ..next, fate })
     if fate != :added { next.before += 1 }
     if fate != :removed { next.after += 1 }
@@ -72,12 +65,12 @@ pub fn align(before: [Token], after: [Token]) -> List<Step> {
 // The sentences that each chapter has just once, as far as they're in the same order in both.
 fn landmarks(before: [Token], after: [Token]) -> List<(Size, Size)> {
   (ours, theirs) = (one_of_a_kind(before), one_of_a_kind(after))
-  var pairs = List<(Size, Size)>()
-  for change in diff.items(ours.map(i => before[i].text), theirs.map(j => after[j].text)) {
-    if change is :same(i, j) { pairs.push((ours[i], theirs[j])) }
-  }
+  shared(ours.map(i => before[i].text), theirs.map(j => after[j].text))
+    .map(((i, j)) => (ours[i], theirs[j]))
+}
 
-  pairs
+fn shared(was: [Text], now: [Text]) -> List<(Size, Size)> {
+  diff.items(was, now).filter_map(it => if it is :same(i, j) { some((i, j)) } else { none })
 }
 
 fn one_of_a_kind(tokens: [Token]) -> List<Size> {
@@ -93,16 +86,43 @@ fn one_of_a_kind(tokens: [Token]) -> List<Size> {
 // Weighing more pairs than this would slow the typing.
 const most_pairs_weighed = 250_000
 
-// Both lists begin and end with a token that's already paired.
+// Here and below, both lists begin and end with a token that's already paired, and has no fate.
+fn fates_through(before: [Token], after: [Token], pairs: [(Size, Size)]) -> List<Fate> {
+  var fates = List<Fate>(), from = 0, start = 0
+  for (i, j) in pairs {
+    fates.append(fates_between(before[from..i + 1], after[start..j + 1]))
+    fates.push(:same)
+    (from, start) = (i, j)
+  }
+
+  fates + fates_between(before[from..], after[start..])
+}
+
 fn fates_between(before: [Token], after: [Token]) -> List<Fate> {
   (was, now) = (texts_within(before), texts_within(after))
   if was == now { return List.filled(was.size, Fate.same) }
   if was.size * now.size <= most_pairs_weighed { return likeliest_fates(before, after) }
-  diff.items(was, now).map(change => match change {
-    :same(_, _) => Fate.same
-    :removed(_) => :removed
-    :added(_) => :added
-  })
+
+  // A long stretch is cut at the sentences that a plain diff pairs, or else line by line.
+  var pairs = shared(was, now)
+    .map(((i, j)) => (Size(i + 1), Size(j + 1)))
+    .filter(((i, _)) => before[i].kind == :sentence)
+  if pairs.is_empty() {
+    (ours, theirs) = (line_breaks_within(before), line_breaks_within(after))
+    pairs = List.filled_by(min(ours.size, theirs.size), line => (ours[line], theirs[line]))
+  }
+
+  if not pairs.is_empty() { return fates_through(before, after, pairs) }
+  List.filled(was.size, Fate.removed) + List.filled(now.size, Fate.added)
+}
+
+fn line_breaks_within(tokens: [Token]) -> List<Size> {
+  var found = List<Size>()
+  for at in 1..tokens.size - 1 {
+    if tokens[at].kind == :line_break { found.push(at) }
+  }
+
+  found
 }
 
 fn texts_within(tokens: [Token]) -> List<Text> { tokens[1..tokens.size - 1].map(it => it.text) }
