@@ -179,8 +179,10 @@ fn weight(before: [Token], i: Int, after: [Token], j: Int) -> Int {
     + (if before[i + 1].text == after[j + 1].text { same_neighbor } else { 0 })
 }
 
-// How much of the longer one is an opening or an ending that they share, as a percentage.
+// How much of the longer one is an opening or an ending that they share, as a percentage. A
+// sentence that runs on into the next, or is cut in two, goes with its first part.
 fn likeness(was: [u8], now: [u8]) -> Int {
   opening = was.common_prefix(now).size
+  if opening == min(was.size, now.size) { return 100 }
   100 * (opening + was[opening..].common_suffix(now[opening..]).size) / max(was.size, now.size)
 }

@@ -67,6 +67,12 @@ test "any other difference takes in the sentence on each side" {
     ("Go. Up.", "Go. Up./", "1 Go. [Up.>Up.¶]"),
     ("Go. Up.", "Go.  Up.", "1 - [Go. Up.>Go.  Up.]"),
     ("Go./Up.", " Go./Up.", "1 - [Go.> Go.]"),
+    ("Go./One/It was late.", "Go./One It was late.", "2 Go. [One¶It was late.>One It was late.]"),
+    (
+      "Go./Up and on and on.",
+      "Go./Up/and on/and on.",
+      "2 Go. [Up and on and on.>Up¶and on¶and on.]",
+    ),
     ("Go. Up. No.", "Go. Oh./Ah. No.", "1 Go. [Up.>Oh.¶Ah.]"),
   ] {
     expect briefly(original, chapter) == expected

@@ -7,8 +7,9 @@ pub data Place { was: Span, now: Span }
 
 // The places are in order, and outside them the two texts are the same to the letter.
 pub spec fn are_all(places: [Place], original: [Char], chapter: [Char]) -> Bool {
-  (every place in places { place.was.to <= original.size and place.now.to <= chapter.size })
-    and every i in 0..=places.size { is_same_before(places, i, original, chapter) }
+  (every place in places {
+    place.was.to <= original.size and place.now.to <= chapter.size
+  }) and every i in 0..=places.size { is_same_before(places, i, original, chapter) }
 }
 
 spec fn is_same_before(places: [Place], i: Int, original: [Char], chapter: [Char]) -> Bool {

@@ -16,7 +16,11 @@ data Group { steps: Span, is_paragraph: Bool = false }
 
 // The place of each change, in reading order. It has the spaces on either side too.
 pub fn guess(original: Reading, chapter: Reading) -> List<Place> {
-  before = Side { chars: original.chars, tokens: alignment.tokens_of(original.chars, original.cave) }
+  before = Side {
+    chars: original.chars,
+    tokens: alignment.tokens_of(original.chars, original.cave),
+  }
+
   after = Side { chars: chapter.chars, tokens: alignment.tokens_of(chapter.chars, chapter.cave) }
   steps = alignment.align(before.tokens, after.tokens)
   path = Path { before, after, steps }
@@ -40,9 +44,10 @@ fn Side.place(self, first: Size, next: Size?, previous: Span?) -> Span {
 }
 
 fn Path.groups(self) -> List<Group> {
-  var groups = List<Group>(), at: Size = 1
+  var groups = List<Group>(), at: Size = 1, last_pair = @steps[0]
   while at < @steps.size {
-    if @paragraph_at(at) is some(steps) {
+    if @steps[at].fate is :same | :rewritten { last_pair = @steps[at] }
+    if @paragraph_at(at, last_pair) is some(steps) {
       add(edit groups, Group { steps, is_paragraph: true })
       at = steps.to
       continue
@@ -85,7 +90,11 @@ fn Path.with_sentences(self, take first: Size, take last: Size) -> Group {
 
 fn Path.kind(self, at: Size) -> Kind {
   step = @steps[at]
-  if step.fate == :added { @after.tokens[step.after].kind } else { @before.tokens[step.before].kind }
+  if step.fate == :added {
+    @after.tokens[step.after].kind
+  } else {
+    @before.tokens[step.before].kind
+  }
 }
 
 // Whether the spaces have changed between two tokens that haven't.
@@ -101,7 +110,7 @@ fn Side.spaces_before(self, token: Size) -> [Char] {
 
 // A paragraph that was added or deleted whole, with the line breaks that came or went with it. It
 // needs one on each side where it would otherwise run into a line of the other chapter.
-fn Path.paragraph_at(self, from: Size) -> Span? {
+fn Path.paragraph_at(self, from: Size, last_pair: Step) -> Span? {
   step = @steps[from]
   (starts_line, ends_line) = match step.fate {
     :added => @before.bounds_at(step.before)
@@ -111,11 +120,23 @@ fn Path.paragraph_at(self, from: Size) -> Span? {
 
   first = @skip(from, step.fate, :line_break)
   end = try @end_of_line(first, step.fate)
+  if @is_part_of(@steps[first], last_pair) { return none }
   next = @skip(end, step.fate, :line_break)
   leaves_breaks = from < first and ends_line and @end_of_line(next, step.fate) is not none
   to = if leaves_breaks { end } else { next }
-  is_apart = (starts_line or ends_line) and (starts_line or from < first) and (ends_line or end < to)
+  is_apart =
+    (starts_line or ends_line) and (starts_line or from < first) and (ends_line or end < to)
   if is_apart { Span { from, to } } else { none }
+}
+
+// Whether a sentence only came or went because a line break was put in another, or taken out.
+fn Path.is_part_of(self, step: Step, pair: Step) -> Bool {
+  if pair.fate != :rewritten { return false }
+  if step.fate == :added {
+    @before.tokens[pair.before].text.contains(@after.tokens[step.after].text)
+  } else {
+    @after.tokens[pair.after].text.contains(@before.tokens[step.before].text)
+  }
 }
 
 // Where the sentences that come or go at `first` end, if they're all of a line.
