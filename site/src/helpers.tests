@@ -1,5 +1,5 @@
 // What the page tests share.
-import test_tabs { BrowserTab, TestColor, css, open_blank_tab }
+import test_tabs { BrowserTab, TestColor, css, open_blank_tab, role }
 
 // Five paragraphs, of which the first four are a run.
 pub const dialogue = """
@@ -65,4 +65,28 @@ pub fn label_at(tab: BrowserTab, x: F64, y: F64) -> List<Text> {
 
 pub fn is_amber(color: TestColor) -> Bool {
   color.r > 220 and color.r > color.g + 15 and color.g > color.b
+}
+
+pub const door = """
+  The door was shut. She took the lamp. She found the stairs. She climbed them slowly.
+  Nobody came. It was very late by then, and the wind had dropped.
+  """
+
+// Rewrites the one sentence that says `was`, and chooses Done.
+pub fn rewrite(tab: BrowserTab, was: Str, now: Str) {
+  tab.click(role(:tab, "Text"))
+  tab.click(css(".sentence", text: was))
+  tab.type("Sentence", now)
+  tab.click("Done")
+}
+
+pub fn open_changes(tab: BrowserTab) { tab.click(css("[role=tab]:has(.count)")) }
+
+// Each change's old and new text, with a ">" between them.
+pub fn listed_changes(tab: BrowserTab) -> List<Text> {
+  open_changes(tab)
+  (was, now) = (tab.texts(css(".was")), tab.texts(css(".now")))
+  expect tab.texts(css(".count")) == ["{was.size}"]
+    and tab.is_visible("No changes.") == was.is_empty()
+  List.filled_by(was.size, i => "{was[i]}>{now[i]}")
 }

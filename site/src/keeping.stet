@@ -2,15 +2,30 @@
 import json { Json }
 import storage
 
+import ./chapters { Chapter }
 import ./drafting { Draft }
 import ./manuscript
+import ./settings
 import ./shelf { sample }
 
-data Chapter { text: Text }
-Chapter is Json
-
-data Shelf { texts: List<Text> = [] }
+// `changed_from` has an item for each text, and is left out if no chapter has changes.
+data Shelf { texts: List<Text> = [], changed_from: List<Text?>? = none }
 Shelf is Json
+
+fn Shelf.of(chapters: [Chapter]) -> Shelf {
+  originals = chapters.map(it => it.changed_from)
+  Shelf {
+    texts: chapters.map(it => it.text),
+    changed_from: if originals.all(it => it is none) { none } else { originals },
+  }
+}
+
+fn Shelf.chapters(self) -> List<Chapter> {
+  List.filled_by(@texts.size, i => Chapter {
+    text: @texts[i],
+    changed_from: (@changed_from else []).get(i) else none,
+  })
+}
 
 live saved_chapter =
   storage.slot("chapter", Chapter { text: sample }, on.outside_change: manuscript.forget_edits())
@@ -19,20 +34,41 @@ live saved_chapter =
 live saved_draft = storage.slot("draft", Draft {})
 live saved_shelf = storage.slot("shelf", Shelf {}, shows_notice: false)
 
-pub live chapter = @saved_chapter.value.text
-pub live draft = @saved_draft.value
-pub live shelved = @saved_shelf.value.texts
-pub live is_shelf_saved = not @saved_shelf.has_failed
+// Those that had to be saved without their originals. They're whole here until a reload, or until
+// another tab saves something else in their place.
+var whole_chapter: Chapter? = none
+var whole_shelf = List<Chapter>()
 
-pub fn edit_chapter(text: Str) {
-  was_unsaved = @saved_chapter.has_failed
-  @saved_chapter.set(Chapter { text })
-  if was_unsaved or @saved_chapter.has_failed { share_room() }
+pub live chapter = if @whole_chapter is some(whole) and whole.bare() == @saved_chapter.value {
+  whole
+} else {
+  @saved_chapter.value
 }
 
-pub fn replace_chapter(text: Str, shelved: [Text]) {
-  @saved_chapter.set(Chapter { text })
-  @saved_shelf.set(Shelf { texts: shelved })
+live saved_chapters = @saved_shelf.value.chapters()
+
+pub live shelved =
+  @saved_chapters.map(saved => @whole_shelf.first_where(whole => whole.bare() == saved) else saved)
+
+pub live draft = @saved_draft.value
+pub live is_shelf_saved = not @saved_shelf.has_failed
+pub live is_original_dropped = @chapter != @saved_chapter.value
+pub live is_any_original_dropped = @is_original_dropped or @shelved != @saved_chapters
+
+pub fn edit_chapter(chapter: Chapter) {
+  (was_unsaved, was_dropped) = (@saved_chapter.has_failed, @is_original_dropped)
+  save_chapter(chapter)
+
+  // If the original had no room at the last keystroke, there's none to be found for it now.
+  if @saved_chapter.has_failed and was_dropped { save_without_original(chapter) }
+  frees_room = chapter.changed_from is none and @is_any_original_dropped
+  if was_unsaved or frees_room or @saved_chapter.has_failed { share_room() }
+}
+
+pub fn replace_chapter(chapter: Chapter, shelved: [Chapter]) {
+  save_chapter(chapter)
+  @whole_shelf = []
+  @saved_shelf.set(Shelf.of(shelved))
   if is_any_unsaved() { share_room() }
 }
 
@@ -41,36 +77,81 @@ pub fn set_draft(draft: Draft) {
   if @saved_draft.has_failed or (draft.text.is_empty() and is_any_unsaved()) { share_room() }
 }
 
-fn is_any_unsaved() -> Bool {
-  @saved_chapter.has_failed or @saved_draft.has_failed or @saved_shelf.has_failed
+fn save_chapter(chapter: Chapter) {
+  @whole_chapter = none
+  @saved_chapter.set(chapter)
 }
 
-// Saves the chapter first, then the draft, and then the earlier chapters, from the newest. A slot
-// that fails to save still has its value, so whatever doesn't fit is there until a reload.
-fn share_room() {
-  (current, typed, earlier) = (copy @saved_chapter.value, copy @draft, copy @saved_shelf.value)
+fn save_without_original(chapter: Chapter) {
+  @whole_chapter = chapter
+  @saved_chapter.set(chapter.bare())
+}
+
+fn is_any_unsaved() -> Bool {
+  @saved_chapter.has_failed
+    or @saved_draft.has_failed
+    or @saved_shelf.has_failed
+    or @is_any_original_dropped
+}
+
+// Saves the chapter first, then the draft, and then the earlier chapters, from the newest. After
+// the settings, their originals get what's left, in the same order. A slot that fails to save still
+// has its value, so whatever doesn't fit is there until a reload.
+pub fn share_room() {
+  (current, typed, earlier) = (copy @chapter, copy @draft, copy @shelved)
+  last_saved = json.try_decode<Chapter>(Storage.get(:local, "chapter") else "")
   @saved_shelf.set(Shelf {})
-  @saved_chapter.set(current)
+  save_without_original(current)
   if @saved_chapter.has_failed {
     @saved_draft.set(Draft {})
-    @saved_chapter.set(current)
+    save_without_original(current)
   }
-
-  @saved_draft.set(typed)
 
   // If the chapter didn't fit, a reload opens the last that did, so that needs no second copy.
-  reopened = json.try_decode<Chapter>(Storage.get(:local, "chapter") else "")
+  has_fitted = not @saved_chapter.has_failed
+  reopened = if has_fitted { some(current) } else { last_saved }
+  if not has_fitted and reopened is some(last) { save_without_original(last) }
+  @saved_draft.set(typed)
+  fitted = fit_texts(earlier.filter(other => reopened?.text != other.text))
+  settings.save_again()
 
-  // One that's too big mustn't take the older ones with it.
-  var fitted = Shelf {}
-  for text in earlier.texts {
-    if reopened?.text == text { continue }
-    fitted.texts.push(text)
-    @saved_shelf.set(fitted)
-    if @saved_shelf.has_failed { _ = fitted.texts.pop() }
+  if reopened is some(kept) {
+    save_chapter(kept)
+    if @saved_chapter.has_failed { save_without_original(kept) }
   }
 
-  @saved_shelf.set(earlier)
+  if not has_fitted { save_chapter(current) }
+  saved = fit_originals(fitted)
+  @whole_shelf = earlier
+  @saved_shelf.set(Shelf.of(earlier.map(other => {
+    if saved.has(other) or reopened == other { other } else { other.bare() }
+  })))
+}
+
+// Returns the chapters whose texts were saved. One that's too big mustn't take the older ones with
+// it.
+fn fit_texts(chapters: [Chapter]) -> List<Chapter> {
+  var fitted = List<Chapter>()
+  for other in chapters {
+    fitted.push(other)
+    @saved_shelf.set(Shelf.of(fitted.map(it => it.bare())))
+    if @saved_shelf.has_failed { _ = fitted.pop() }
+  }
+
+  fitted
+}
+
+// Returns the chapters as they were saved.
+fn fit_originals(chapters: [Chapter]) -> List<Chapter> {
+  var fitted = chapters.map(it => it.bare())
+  for i, other in chapters {
+    if other.changed_from is none { continue }
+    fitted[i] = other
+    @saved_shelf.set(Shelf.of(fitted))
+    if @saved_shelf.has_failed { fitted[i] = other.bare() }
+  }
+
+  fitted
 }
 
 // A tab that the browser has put to sleep misses what the others save.

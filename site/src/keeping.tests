@@ -1,6 +1,6 @@
-import test_tabs { BrowserTab, css }
+import test_tabs { BrowserTab, css, role }
 
-import ./helpers { earlier_rows, open_still, rewrite_first }
+import ./helpers { earlier_rows, listed_changes, open_still, rewrite_first }
 
 with test_tabs
 
@@ -104,4 +104,100 @@ test "a chapter and settings that were saved with no list of earlier ones still 
   expect tab.value("Difference in length") == "4"
   paste_all(tab, [("A", 10)])
   expect names(tab) == "AS"
+}
+
+test "chapters that were saved with no originals open with no changes" {
+  tab = open_still()
+  rewrite_first(tab, "Mine.")
+  tab.store(:local, "chapter", `{"text":"One."}`)
+  tab.store(:local, "shelf", `{"texts":["Two."]}`)
+  tab.reload()
+  expect listed_changes(tab) == []
+  rewrite_first(tab, "Un.")
+  expect listed_changes(tab) == ["One.>Un."]
+  helpers.choose_earlier(tab, "Two.")
+  expect listed_changes(tab) == []
+}
+
+// Pastes a chapter, and changes its first letter to a small one.
+fn paste_and_change(tab: BrowserTab, name: Str, size: Int) {
+  paste_all(tab, [(name, size)])
+  rewrite_first(tab, "")
+  tab.paste("Sentence", prose(name.lower_ascii(), size))
+  tab.click("Done")
+}
+
+// The first letter of each saved text, with that of its original after it if it has one.
+fn saved_names(tab: BrowserTab) -> Text {
+  current = json.decode<Chapter>(tab.stored(:local, "chapter") else "")
+  earlier = json.decode<Shelf>(tab.stored(:local, "shelf") else "").chapters()
+  ([current] + earlier)
+    .map(it => "{it.text.first_bytes(1)}{(it.changed_from else "").first_bytes(1)}")
+    .join(" ")
+}
+
+fn warning(tab: BrowserTab) -> Text {
+  helpers.open_changes(tab)
+  tab.texts(css(".leaf .alert")).join("")
+}
+
+test "originals go before any chapter, from the oldest to the current one's, and the page says so" {
+  set_time_limit(120s)
+  tab = open_cramped(4300)
+  paste_and_change(tab, "A", 1000)
+  paste_and_change(tab, "B", 1000)
+  expect saved_names(tab) == "bB aA" and warning(tab) == ""
+  paste_all(tab, [("C", 1000)])
+  expect saved_names(tab) == "C bB a" and warning(tab).contains("every original")
+  expect tab.has_text(css(".toasts"), warning(tab))
+  paste_and_change(tab, "C", 1000)
+  expect saved_names(tab) == "cC b a"
+  paste_and_change(tab, "D", 1000)
+  expect saved_names(tab) == "d c b a" and warning(tab).contains("this chapter’s original")
+  expect tab.has_text(css(".toasts"), warning(tab))
+  expect not tab.screen().contains(unsaved_notice)
+
+  // Until a reload, they're all still there.
+  expect listed_changes(tab) == ["{prose("D", 1000)}>{prose("d", 1000)}"]
+  tab.click("Paste a chapter")
+  tab.click(css(".earlier li:last-child button"))
+  expect listed_changes(tab) == ["{prose("A", 1000)}>{prose("a", 1000)}"]
+  tab.reload()
+  expect names(tab) == "adcb" and listed_changes(tab) == []
+}
+
+test "an original gives way to the dialog's text, and comes back when that's cleared" {
+  tab = open_cramped(3000)
+  paste_and_change(tab, "A", 1000)
+  tab.click("Paste a chapter")
+  tab.paste("Your chapter", prose("T", 1500))
+  expect saved_names(tab) == "a" and not tab.screen().contains(unsaved_notice)
+  expect (tab.stored(:local, "draft") else "").contains(prose("T", 1500))
+  tab.type("Your chapter", "")
+  expect saved_names(tab) == "aA"
+}
+
+test "an original gives way to a setting" {
+  tab = open_cramped(2150)
+  paste_and_change(tab, "A", 1000)
+  tab.click(role(:tab, "Field guide"))
+  tab.click("Remove: Dr.")
+  expect saved_names(tab) == "a" and tab.stored(:local, "abbreviations") is not none
+}
+
+test "a paste that's too big to save costs no original, and gets none by mistake" {
+  tab = open_cramped(4300)
+  paste_and_change(tab, "A", 1000)
+  paste_and_change(tab, "B", 1000)
+  paste_all(tab, [("X", 5000)])
+  expect listed_changes(tab) == [] and tab.screen().contains(unsaved_notice)
+  expect saved_names(tab) == "bB aA"
+}
+
+test "with no originals, the same texts are saved in the same room as ever" {
+  tab = open_cramped(2500)
+  paste_and_change(tab, "A", 1000)
+  paste_and_change(tab, "B", 1000)
+  expect tab.stored(:local, "chapter") == json.fill(`{"text":?}`, prose("b", 1000))
+  expect tab.stored(:local, "shelf") == json.fill(`{"texts":[?]}`, prose("a", 1000))
 }

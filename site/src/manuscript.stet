@@ -3,6 +3,9 @@ import extra/undo
 
 import ./abbreviations { Abbreviations }
 import ./cave as caves
+import ./changes as change_finder
+import ./chapters { Chapter }
+import ./grouping { Reading }
 import ./keeping
 import ./rewriting { Rewrite }
 import ./runs as run_finder
@@ -16,7 +19,7 @@ import ./wrapping
 // back.
 type Origin { arrival: Int = 0, place: Size = 0 }
 
-type Version { text: Text, origin: Origin }
+type Version { chapter: Chapter, origin: Origin }
 
 var origin = Origin {}
 var history = undo.History<Version>.new(max_steps: 100)
@@ -28,15 +31,16 @@ pub var arrivals = 0
 
 // The chapter as it came, if its lines were joined and it hasn't changed since. `was_kept` is true
 // if the writer already had the joined text, as the current chapter or an earlier one.
-type Offer { unjoined: Text, was_kept: Bool }
+type Offer { unjoined: Chapter, was_kept: Bool }
 
 var offer: Offer? = none
 pub live can_keep_line_breaks = @offer is not none
 
-pub live text = keeping.chapter
+pub live text = keeping.chapter.text
+live original = Text(keeping.chapter.original())
 
 // A rewrite may pass through an earlier chapter's very text, so that one is hidden and not dropped.
-pub live earlier = keeping.shelved.filter(other => other != @text)
+pub live earlier = keeping.shelved.map(other => other.text).filter(other => other != @text)
 
 live listed = Abbreviations(settings.listed)
 
@@ -44,6 +48,20 @@ live listed = Abbreviations(settings.listed)
 // frame.
 pub live cave = Frozen.of(caves.grow(@rewrite?.preview() else @text.char_list(), @listed))
 pub live runs = run_finder.find(@cave.rhythms(), settings.similarity)
+
+live original_reading = read(@original)
+
+// The cave has every character in the same place as the text, even while a sentence is half typed.
+pub live changes = if @text == @original {
+  []
+} else {
+  change_finder.list(@original_reading, Reading { chars: @text.char_list(), cave: @cave })
+}
+
+fn read(text: Str) -> Reading {
+  chars = text.char_list()
+  Reading { cave: Frozen.of(caves.grow(chars, @listed)), chars }
+}
 
 // The segments that are being rewritten, if any.
 pub live chosen = @rewrite?.segments(@cave) else Span { from: 0, to: 0 }
@@ -62,10 +80,23 @@ pub fn bring_in(text: Str) -> Bool {
   if not has_words(text) { return false }
   keeping.catch_up()
   arrival = wrapping.take_in(text, @listed)
-  was_kept = arrival.text == @text or keeping.shelved.has(arrival.text)
-  replace_with(arrival.text)
-  if arrival.unjoined is some(unjoined) { @offer = Offer { unjoined, was_kept } }
+  whole = arrival.unjoined else arrival.text
+  (joined_original, whole_original) = (kept_original(arrival.text), kept_original(whole))
+  replace_with(Chapter(arrival.text, joined_original else whole_original else arrival.text))
+  if arrival.unjoined is not none {
+    @offer = Offer {
+      unjoined: Chapter(whole, whole_original else whole),
+      was_kept: joined_original is not none,
+    }
+  }
+
   true
+}
+
+// The original of the current or the listed chapter that has this very text.
+fn kept_original(text: Str) -> Text? {
+  if text == @text { return @original }
+  Text((try keeping.shelved.first_where(other => other.text == text)).original())
 }
 
 // A text that only the joining made isn't shelved, since it could push out one of the writer's.
@@ -76,7 +107,7 @@ pub fn keep_line_breaks() {
   finish_rewrite()
   @arrivals += 1
   @history.record(current_version())
-  turn_to(Version { text: unjoined, origin: @origin })
+  turn_to(Version { chapter: unjoined, origin: @origin })
 }
 
 pub fn leave_lines_joined() { @offer = none }
@@ -84,15 +115,16 @@ pub fn leave_lines_joined() { @offer = none }
 // Replaces the chapter with an earlier one, to the letter.
 pub fn bring_back(text: Text) {
   keeping.catch_up()
-  replace_with(text, place: keeping.shelved.find(text) else 0)
+  place = keeping.shelved.find_where(other => other.text == text) else 0
+  replace_with(Chapter(text, kept_original(text) else text), place: place)
 }
 
-fn replace_with(text: Text, place: Size = 0) {
+fn replace_with(chapter: Chapter, place: Size = 0) {
   finish_rewrite()
   @arrivals += 1
-  if text == @text { return }
+  if chapter.text == @text { return }
   @history.record(current_version())
-  turn_to(Version { text, origin: Origin { arrival: @arrivals, place } })
+  turn_to(Version { chapter, origin: Origin { arrival: @arrivals, place } })
 }
 
 pub fn has_words(text: Str) -> Bool { text.char_list().any(c => words.is_letter_or_digit(c)) }
@@ -116,17 +148,13 @@ pub fn revert_draft() {
 }
 
 fn save_rewrite() {
-  if @rewrite is some(current) {
-    turn_to(Version { text: Text.from_chars(current.chapter()), origin: @origin })
-  }
+  if @rewrite is some(current) { turn_to(reworded(current.chapter())) }
 }
 
 // All the typing in one sentence is one step to undo.
 pub fn finish_rewrite() {
   finished = @rewrite.take() else return
-  if finished.is_changed() {
-    @history.record(Version { text: Text.from_chars(finished.original_chapter()), origin: @origin })
-  }
+  if finished.is_changed() { @history.record(reworded(finished.original_chapter())) }
 }
 
 // When another tab saves, Undo, the offer or the next keystroke here would erase its work.
@@ -150,16 +178,21 @@ pub fn step_forward() {
   if @history.redo(edit version) { turn_to(version) }
 }
 
-fn current_version() -> Version { Version { text: @text, origin: @origin } }
+fn current_version() -> Version { Version { chapter: keeping.chapter, origin: @origin } }
+
+// The same chapter in other words.
+fn reworded(chars: [Char]) -> Version {
+  Version { chapter: Chapter(Text.from_chars(chars), @original), origin: @origin }
+}
 
 // Every change to the text is made here, so that no chapter gives way to another and isn't shelved.
 fn turn_to(version: Version, shelve_at: Size = 0) {
-  if version.text != @text { @offer = none }
+  if version.chapter != keeping.chapter { @offer = none }
   if version.origin == @origin {
-    keeping.edit_chapter(version.text)
+    keeping.edit_chapter(version.chapter)
   } else {
-    shelved = shelf.after_swap(keeping.shelved, @text, version.text, shelve_at)
-    keeping.replace_chapter(version.text, shelved)
+    shelved = shelf.after_swap(keeping.shelved, keeping.chapter, version.chapter.text, shelve_at)
+    keeping.replace_chapter(version.chapter, shelved)
     @origin = version.origin
   }
 }

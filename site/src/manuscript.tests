@@ -2,7 +2,8 @@ import random
 import test_tabs { BrowserTab, css }
 
 import ./helpers {
-  chapter, choose_earlier, earlier_rows, open_still, open_with, paste_chapter, rewrite_first,
+  chapter, choose_earlier, door, earlier_rows, listed_changes, open_still, open_with, paste_chapter,
+  rewrite, rewrite_first,
 }
 import ./shelf { sample }
 
@@ -108,11 +109,23 @@ test "a tab that slept through another's work keeps that work when it's pasted i
 }
 
 // The chapter and those that it replaced, as the ticket words them.
-type Model { now: Text, replaced: List<Text> = [] }
+type Model {
+  now: Text,
+  original: Text,
+  replaced: List<Text> = [],
+  originals: Map<Text, Text> = Map(),
+}
 
 fn Model.bring(edit self, text: Str) {
   if text == @now { return }
   previous = replace(edit @now, text)
+  @originals[previous] = @original
+  @original = if @replaced.has(text) {
+    @originals.get(text) else panic("it was replaced")
+  } else {
+    text
+  }
+
   @replaced.retain(other => other != previous and other != text)
   if previous != sample { @replaced.insert(0, previous) }
   if @replaced.size == 6 { _ = @replaced.pop() }
@@ -123,7 +136,7 @@ fn Model.shown(self) -> List<Text> { @replaced.filter(other => other != @now) }
 // Each move takes a real browser a moment, so these are a few long walks and not many short ones.
 test "whichever way chapters come in, and in whichever tab, the last five can be brought back" {
   set_time_limit(240s)
-  var rng = random.new(each(1, 2)), model = Model { now: sample }
+  var rng = random.new(each(1, 2)), model = Model { now: sample, original: sample }
   tabs = [open_still(), open_still()]
   for _ in 0..30 {
     (tab, word, shown) = (tabs[rng.below(2)], numbers[rng.below(numbers.size)], model.shown())
@@ -151,5 +164,55 @@ test "whichever way chapters come in, and in whichever tab, the last five can be
 
     reader = tabs[rng.below(2)]
     expect chapter(reader) == model.now and earlier_rows(reader) == rows_of(model.shown())
+    expect listed_changes(reader).join("")
+      == (if model.now == model.original { "" } else { "{model.original}>{model.now}" })
+  }
+}
+
+test "a chapter keeps its original when it's brought back, or its very text is pasted" {
+  set_time_limit(120s)
+  tab = open_with(door)
+  rewrite(tab, "Nobody came.", "Nobody ever came.")
+  (edited, one) = (chapter(tab), [Text("Nobody came.>Nobody ever came.")])
+  bring(tab, :paste, "rope")
+  expect listed_changes(tab) == []
+  tab.reload()
+  tab.click("Paste a chapter")
+  tab.click(css(".earlier .opening"))
+  expect listed_changes(tab) == one
+  bring(tab, :paste, edited)
+  expect listed_changes(tab) == one
+  bring(tab, :paste, "We packed:\nrope\ntwo lamps\nthe old map")
+  expect listed_changes(tab) == []
+  tab.click("Keep my line breaks")
+  expect listed_changes(tab) == []
+  tab.click("Undo")
+  expect listed_changes(tab) == []
+  bring(tab, :dialog, edited)
+  expect listed_changes(tab) == one
+}
+
+test "a chapter's very text keeps its original even if it's joined on the way in" {
+  tab = open_with("We packed:\nrope\ntwo lamps")
+  tab.click("Keep my line breaks")
+  rewrite(tab, "We packed:", "We took:")
+  bring(tab, :paste, chapter(tab))
+  expect listed_changes(tab) == ["We packed:>We took:", "rope¶two lamps>rope two lamps"]
+  tab.click("Keep my line breaks")
+  expect listed_changes(tab) == ["We packed:>We took:"]
+}
+
+test "the original goes with its chapter through Undo and Redo" {
+  set_time_limit(120s)
+  tab = open_with("One.")
+  rewrite(tab, "One.", "Un.")
+  bring(tab, :paste, "Two.")
+  rewrite(tab, "Two.", "Deux.")
+  for (button, expected) in [
+    ("Undo", ""), ("Undo", "One.>Un."), ("Undo", ""), ("Redo", "One.>Un."), ("Redo", ""),
+    ("Redo", "Two.>Deux."),
+  ] {
+    tab.click(button)
+    expect listed_changes(tab).join("") == expected
   }
 }

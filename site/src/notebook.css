@@ -8,6 +8,7 @@
 
 .leaf { flex: 1; min-height: 0; margin: 0; padding: 1rem 1.1rem; overflow-y: auto }
 .leaves { flex: none; padding: 0 1.1rem }
+.count { min-width: 1.25rem; padding: 0 0.35rem; border-radius: 1rem; font-size: 0.75rem; font-variant-numeric: tabular-nums; line-height: 1.25rem; text-align: center; background: var(--accent) }
 .leaf-content { margin: 0; padding: 0 }
 
 @media (width < 760px), (height < 560px) {

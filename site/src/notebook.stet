@@ -1,6 +1,7 @@
 // The panel beside the cave.
 import widgets/tabs
 
+import ./change_list { ChangeList }
 import ./editor { Editor }
 import ./field_guide { FieldGuide }
 import ./manuscript
@@ -10,6 +11,7 @@ import ./run_list { RunList }
 
 table Leaf | title: Str {
   runs     | "Runs"
+  changes  | "Changes"
   text     | "Text"
   guide    | "Field guide"
 }
@@ -31,12 +33,18 @@ pub view Notebook() {
       selected={@leaf}
       on.select={@leaf = value}
     >
-      view label(leaf) { {leaf.title} }
+      view label(leaf) {
+        {leaf.title}
+        if leaf == :changes {
+          " " <span class="count">{manuscript.changes.size.with_commas()}</span>
+        }
+      }
     </tabs.Tabs>
     <div id="leaf" class="leaf" key={@leaf}>
       <tabs.Panel id="leaves" class="leaf-content">
         match @leaf {
           :runs => <RunList/>
+          :changes => <ChangeList/>
           :text => <Reader/>
           :guide => <FieldGuide/>
         }

@@ -3,6 +3,7 @@ import json { Json }
 import storage
 
 import ./abbreviations
+import ./keeping
 import ./runs { PatternMatch, Similarity, Slack }
 
 data Listed { entries: List<Text> }
@@ -15,16 +16,26 @@ pub live similarity = @saved_similarity.value
 pub live listed = @saved_abbreviations.value.entries
 pub live lacks_usual = abbreviations.restored(@listed) != @listed
 
-pub fn set_slack(slack: Slack) { @saved_similarity.set(Similarity { ..@similarity, slack }) }
+pub fn set_slack(slack: Slack) { save_similarity(Similarity { ..@similarity, slack }) }
 
-pub fn set_pattern(pattern: PatternMatch) {
-  @saved_similarity.set(Similarity { ..@similarity, pattern })
+pub fn set_pattern(pattern: PatternMatch) { save_similarity(Similarity { ..@similarity, pattern }) }
+
+pub fn restore_usual() { save_listed(abbreviations.restored(@listed)) }
+
+pub fn set_listed(typed: [Text]) { save_listed(abbreviations.tidy(typed)) }
+
+fn save_similarity(similarity: Similarity) {
+  @saved_similarity.set(similarity)
+  if @saved_similarity.has_failed { keeping.share_room() }
 }
 
-pub fn restore_usual() {
-  @saved_abbreviations.set(Listed { entries: abbreviations.restored(@listed) })
+fn save_listed(entries: [Text]) {
+  @saved_abbreviations.set(Listed { entries })
+  if @saved_abbreviations.has_failed { keeping.share_room() }
 }
 
-pub fn set_listed(typed: [Text]) {
-  @saved_abbreviations.set(Listed { entries: abbreviations.tidy(typed) })
+// For when there may be room that there wasn't.
+pub fn save_again() {
+  if @saved_similarity.has_failed { @saved_similarity.set(@similarity) }
+  if @saved_abbreviations.has_failed { @saved_abbreviations.set(Listed { entries: @listed }) }
 }

@@ -1,0 +1,18 @@
+// A chapter, and the original that its changes are counted from.
+import json { Json }
+
+// A chapter that has no `changed_from` is its own original, and takes no more room than its text.
+pub data Chapter { text: Text, changed_from: Text? = none }
+pub Chapter is Json
+
+pub fn Chapter.new(text: Str, original: Str) -> Chapter {
+  claim result.text == text and result.original() == original
+
+  Chapter { text, changed_from: if original == text { none } else { original } }
+}
+
+pub fn Chapter.original(self) -> Str {
+  if @changed_from is some(text) { text } else { @text }
+}
+
+pub fn Chapter.bare(self) -> Chapter { Chapter { text: @text } }
