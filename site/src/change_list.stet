@@ -1,10 +1,13 @@
 // Where the chapter differs from its original, for the writer to carry back.
+import icons { Icon }
 import widgets/toasts
 
 import ./changes { Change }
+import ./editor
 import ./keeping
 import ./manuscript
 import ./marking { Part }
+import ./report
 
 live lack_of_room = if keeping.is_original_dropped {
   "There’s no room to save this chapter’s original, so its list of changes will go when you reload."
@@ -19,25 +22,57 @@ task warn_of_dropped_originals {
   toasts.show(@lack_of_room, kind: :warning, duration: 15s)
 }
 
+action copy_changes() {
+  skip if running
+
+  if await Clipboard.write(changes.as_text(manuscript.changes)) {
+    toasts.show("Copied the changes.", kind: :success)
+  } else {
+    toasts.show("This browser wouldn’t copy them.", kind: :error)
+  }
+}
+
 pub view ChangeList() {
   if keeping.is_any_original_dropped { <p class="alert warning">{@lack_of_room}</p> }
+  <p class="glow">
+    "The glow was " <b>{manuscript.original_glow}</b> " in the original, and is "
+    <b>{report.glow(manuscript.cave, manuscript.runs)}</b> " now."
+  </p>
   if manuscript.changes.is_empty() {
     <p class="no-changes">
       <strong>"No changes."</strong>
       "The chapter is the same as its original. What you rewrite will be listed here."
     </p>
+  } else {
+    <div class="actions">
+      <button class="small" on.click={copy_changes()}>"Copy the changes"</button>
+      <button class="small" on.click={manuscript.carry_over()}>"I've carried these over"</button>
+    </div>
   }
-  for number, change in manuscript.changes key number row_height 150 {
-    <ChangeCard change={change}/>
+  for i, change in manuscript.changes key i row_height 150 {
+    <ChangeCard number={i + 1} change={change}/>
   }
 }
 
-view ChangeCard(change: Change) {
+view ChangeCard(number: Int, change: Change) {
   live marked = marking.compare(change.was, change.now)
 
+  fn open() {
+    editor.open(change.segments.from, count: change.segments.size())
+  }
+
   <div class="change-row">
-    <article class="change">
-      <header><h3>"Paragraph {change.paragraph}"</h3></header>
+    <article class="change" aria-current={manuscript.chosen.overlaps(change.segments)}>
+      <header>
+        <h3>"Paragraph {change.paragraph}"</h3>
+        <button
+          class="ghost small"
+          aria-label="Put back change {number}"
+          on.click={manuscript.put_back(change)}
+        >
+          <Icon name={icons.undo_2}/>"Put back"
+        </button>
+      </header>
       <dl>
         if change.after is some(sentence) {
           <dt>"After"</dt>
@@ -46,7 +81,15 @@ view ChangeCard(change: Change) {
         <dt>"Was"</dt>
         <dd class="was"><Wording parts={@marked.0} is_new={false}/></dd>
         <dt>"Now"</dt>
-        <dd class="now"><Wording parts={@marked.1} is_new={true}/></dd>
+        <dd class="now">
+          if change.segments.size() > 0 {
+            <button class="plain" on.click={open()}>
+              <Wording parts={@marked.1} is_new={true}/>
+            </button>
+          } else {
+            <Wording parts={@marked.1} is_new={true}/>
+          }
+        </dd>
       </dl>
     </article>
   </div>

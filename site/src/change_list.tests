@@ -1,6 +1,8 @@
 import test_tabs { BrowserTab, css, role }
 
-import ./helpers { door, listed_changes, open_with, rewrite }
+import ./helpers {
+  chapter, description, door, earlier_rows, listed_changes, open_still, open_with, rewrite,
+}
 
 with test_tabs
 
@@ -37,4 +39,162 @@ test "the list follows the typing" {
   tab.type("Sentence", "He left and")
   tab.click("Done")
   expect listed_changes(tab) == ["He left. Then it rained.>He left and Then it rained."]
+}
+
+fn copied_changes(tab: BrowserTab) -> Text {
+  helpers.open_changes(tab)
+  tab.click("Copy the changes")
+  tab.copied() else panic("nothing was copied")
+}
+
+test "the changes are copied as plain text" {
+  tab = open_with(door)
+  edit_the_door(tab)
+  expect copied_changes(tab) == """
+    Paragraph 1
+    After: The door was shut.
+    Was: She took the lamp. She found the stairs.
+    Now: She took the lamp and found the stairs.
+
+    Paragraph 2
+    After: She climbed them slowly.
+    Was: Nobody came.
+    Now: Nobody ever came.
+    """
+}
+
+fn glows(tab: BrowserTab) -> List<Text> {
+  helpers.open_changes(tab)
+  tab.texts(css(".glow b"))
+}
+
+test "the glow then and now are both by the present similarity and abbreviations" {
+  tab = open_with(door)
+  expect glows(tab) == ["83%", "83%"]
+  edit_the_door(tab)
+  expect glows(tab) == ["83%", "0%"]
+  tab.click(role(:tab, "Runs"))
+  tab.type("Difference in length", "6")
+  tab.click("Any")
+  expect glows(tab) == ["83%", "80%"]
+
+  // Now the original has five sentences, of 8, 4, 4, 2 and 11 words.
+  tab.click(role(:tab, "Field guide"))
+  tab.type("Add an abbreviation", "shut")
+  tab.press("enter")
+  expect glows(tab) == ["80%", "0%"]
+}
+
+test "putting back a change leaves the rest, and is one step to undo" {
+  tab = open_with(door)
+  edit_the_door(tab)
+  helpers.open_changes(tab)
+  tab.click("Put back change 1")
+  expect chapter(tab) == door.replace("Nobody", "Nobody ever") and earlier_rows(tab) == []
+  expect listed_changes(tab) == door_changes[1..]
+  tab.click(role(:tab, "Text"))
+  expect tab.count(css(".glowing")) == 5
+  tab.click("Undo")
+  expect listed_changes(tab) == door_changes
+  tab.click("Put back change 1")
+  rewrite(tab, "Nobody ever came.", "Nobody at all came.")
+  expect listed_changes(tab) == ["Nobody came.>Nobody at all came."]
+  rewrite(tab, "Nobody at all came.", "Nobody came.")
+  expect listed_changes(tab) == [] and chapter(tab) == door
+}
+
+test "a deleted sentence and an added one can be put back in either order" {
+  pasted = "It was late.\nNobody came.\nWe left. We slept."
+  tab = open_with(pasted)
+  rewrite(tab, "It was late.", "")
+  rewrite(tab, "We left.", "We left. It rained.")
+  expect description(tab) == "A cave of 2 strands"
+  expect listed_changes(tab) == ["It was late.>(nothing)", "(nothing)>It rained."]
+  expect copied_changes(tab) == """
+    Paragraph 1
+    Was: It was late.
+    Now: (nothing)
+
+    Paragraph 3
+    After: We left.
+    Was: (nothing)
+    Now: It rained.
+    """
+
+  tab.click("Put back change {each(1, 2)}")
+  tab.click("Put back change 1")
+  expect chapter(tab) == pasted
+}
+
+test "a change can be put back while another is half typed, and each is a step to undo" {
+  tab = open_with("One. Two. Three. Four.")
+  rewrite(tab, "Four.", "Quatre.")
+  helpers.open_changes(tab)
+  helpers.rewrite_first(tab, "Un, et")
+  tab.click("Put back change 2")
+  expect chapter(tab) == "Un, et Two. Three. Four." and tab.count(css(".editor")) == 0
+  tab.click("Undo")
+  expect chapter(tab) == "Un, et Two. Three. Quatre."
+  tab.click("Undo")
+  expect chapter(tab) == "One. Two. Three. Quatre."
+}
+
+test "carrying the changes over empties the list in every tab, until it's undone" {
+  (tab, other) = (open_with("He left. Then it rained. We slept."), open_still())
+  rewrite(tab, "He left.", "He left and")
+  one = listed_changes(other)
+  expect one == ["He left. Then it rained.>He left and Then it rained."]
+  helpers.open_changes(tab)
+  tab.click("I've carried these over")
+  expect listed_changes(tab) == [] and listed_changes(other) == [] and earlier_rows(tab) == []
+  expect chapter(tab) == "He left and Then it rained. We slept."
+  tab.click("Undo")
+  expect listed_changes(tab) == one and listed_changes(other) == one
+}
+
+test "a tab that slept through another's work neither puts it back nor takes it as carried over" {
+  tab = open_with("One. Two.")
+  rewrite(tab, "One.", "Un.")
+  helpers.open_changes(tab)
+  tab.store(:local, "chapter", `{"text":"Deux.","changed_from":"One. Two."}`, is_heard: false)
+  tab.click(each("Put back change 1", "I've carried these over"))
+  expect listed_changes(tab) == ["One. Two.>Deux."]
+}
+
+test "clicking the new text opens all of it in the editor" {
+  tab = open_with("One. Two. Three.")
+  rewrite(tab, "Two.", "Deux. Et demi.")
+  helpers.open_changes(tab)
+  tab.click(css(".now button"))
+  expect tab.value("Sentence") == "Deux. Et demi." and tab.is_focused("Sentence")
+  tab.type("Sentence", "Dos.")
+  expect chapter(tab) == "One. Dos. Three." and tab.texts(css(".now")) == ["Dos."]
+}
+
+test "changes among repeated lines are in their own paragraphs, and can be reached on a phone" {
+  tab = open_with("“No.”\n“Why not?”\n“No.”\n“Why not?”\n“No.”")
+  for (index, draft, paragraphs) in [(2, "“Never.”", 1), (3, "“But why?”", 2)] {
+    tab.click(role(:tab, "Text"))
+    tab.click(css("#sentence-{index}"))
+    tab.type("Sentence", draft)
+    tab.click("Done")
+    helpers.open_changes(tab)
+    expect tab.texts(css(".change h3"))
+      == ["Paragraph 3", "Paragraph 4"][..paragraphs].map(it => Text(it))
+    expect tab.texts(css(".after"))[0] == "“Why not?”"
+  }
+
+  tab.resize(390, 800)
+  expect listed_changes(tab) == ["“No.”>“Never.”", "“Why not?”>“But why?”"]
+  expect not tab.overflows_horizontally(css("html"))
+    and not tab.overflows_horizontally(css("#leaf"))
+  for box in tab.bounding_boxes(css("[role=tab], .leaf button")) {
+    expect box.x >= 0.0 and box.x + box.width <= 390.0
+  }
+
+  for label in ["Copy the changes", "“But why?”", "Put back change 2", "I've carried these over"] {
+    tab.click(label)
+  }
+
+  expect chapter(tab) == "“No.”\n“Why not?”\n“Never.”\n“Why not?”\n“No.”"
 }

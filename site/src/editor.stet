@@ -5,8 +5,8 @@ import ./manuscript
 import ./report
 import ./rewriting { Rewrite }
 
-pub fn open(segment: Int) {
-  manuscript.begin_rewrite(segment)
+pub fn open(segment: Int, count: Int = 1) {
+  manuscript.begin_rewrite(segment, count: count)
   Window.focus("draft")
 }
 

@@ -3,10 +3,12 @@ import extra/undo
 
 import ./abbreviations { Abbreviations }
 import ./cave as caves
-import ./changes as change_finder
+import ./changes as change_finder { Change }
 import ./chapters { Chapter }
+import ./differences
 import ./grouping { Reading }
 import ./keeping
+import ./report
 import ./rewriting { Rewrite }
 import ./runs as run_finder
 import ./settings
@@ -58,6 +60,11 @@ pub live changes = if @text == @original {
   change_finder.list(@original_reading, Reading { chars: @text.char_list(), cave: @cave })
 }
 
+// With no changes, there's no need to grow the chapter twice.
+live original_cave = if @text == @original { @cave } else { @original_reading.cave }
+pub live original_glow =
+  report.glow(@original_cave, run_finder.find(@original_cave.rhythms(), settings.similarity))
+
 fn read(text: Str) -> Reading {
   chars = text.char_list()
   Reading { cave: Frozen.of(caves.grow(chars, @listed)), chars }
@@ -104,10 +111,8 @@ pub fn keep_line_breaks() {
   keeping.catch_up()
   Offer { unjoined, was_kept } = @offer.take() else return
   if was_kept { return replace_with(unjoined) }
-  finish_rewrite()
   @arrivals += 1
-  @history.record(current_version())
-  turn_to(Version { chapter: unjoined, origin: @origin })
+  revise(unjoined)
 }
 
 pub fn leave_lines_joined() { @offer = none }
@@ -129,9 +134,31 @@ fn replace_with(chapter: Chapter, place: Size = 0) {
 
 pub fn has_words(text: Str) -> Bool { text.char_list().any(c => words.is_letter_or_digit(c)) }
 
-pub fn begin_rewrite(index: Int) {
-  segment = @cave.segments.get(index) else return
-  next = Rewrite(@text.char_list(), segment.place)
+pub fn put_back(change: Change) {
+  keeping.catch_up()
+  if not @changes.has(change) { return }
+  restored = differences.put_back(@original.char_list(), @text.char_list(), change.place)
+  revise(Chapter(Text.from_chars(restored), @original))
+}
+
+pub fn carry_over() {
+  seen = copy @text
+  keeping.catch_up()
+  if @text == seen and @text != @original { revise(Chapter { text: @text }) }
+}
+
+// One step to undo, which replaces no chapter.
+fn revise(chapter: Chapter) {
+  finish_rewrite()
+  @history.record(current_version())
+  turn_to(Version { chapter, origin: @origin })
+}
+
+// Starts on the segment at `index`, and as many after it as make up `count`.
+pub fn begin_rewrite(index: Int, count: Int = 1) {
+  first = @cave.segments.get(index) else return
+  last = @cave.segments.get(index + count - 1) else return
+  next = Rewrite(@text.char_list(), Span { from: first.place.from, to: last.place.to })
   finish_rewrite()
   @rewrite = next
 }

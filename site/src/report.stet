@@ -10,16 +10,18 @@ pub data Figure { key label: Text, value: Text }
 
 pub fn figures(cave: Cave, found: [Span]) -> List<Figure> {
   (words, sentences) = (cave.word_count(), cave.segments.size)
-  glowing = found.sum(run => Int(run.size()))
   [
     Figure { label: "Words", value: words.with_commas() },
     Figure { label: "Sentences", value: sentences.with_commas() },
     Figure { label: "Average", value: (F64(words) / F64(max(sentences, 1))).to_fixed(1) },
-    Figure {
-      label: "Glowing",
-      value: "{(100.0 * F64(glowing) / F64(max(sentences, 1))).to_fixed(0)}%",
-    },
+    Figure { label: "Glowing", value: glow(cave, found) },
   ]
+}
+
+// The share of the sentences that are in a run.
+pub fn glow(cave: Cave, found: [Span]) -> Text {
+  glowing = found.sum(run => Int(run.size()))
+  "{(100.0 * F64(glowing) / F64(max(cave.segments.size, 1))).to_fixed(0)}%"
 }
 
 pub fn word_count(count: Int) -> Text { count.with_noun("word", "words") }
