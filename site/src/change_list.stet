@@ -12,7 +12,7 @@ import ./report
 live lack_of_room = if keeping.is_original_dropped {
   "There’s no room to save this chapter’s original, so its list of changes will go when you reload."
 } else {
-  "There’s no room to save every original, so other chapters’ changes may not be listed after a reload."
+  "There’s no room to save every original, so some changes may not be listed after a reload."
 }
 
 task warn_of_dropped_originals {

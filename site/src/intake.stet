@@ -5,6 +5,7 @@ import uploads
 import widgets/dialog
 import widgets/toasts
 
+import ./chapters { Chapter }
 import ./drafting { Draft }
 import ./keeping
 import ./manuscript
@@ -34,7 +35,7 @@ fn set_draft(next: Draft) {
 }
 
 fn start_from_current() {
-  set_draft(Draft.copy_of(manuscript.text))
+  set_draft(Draft.copy_of(keeping.chapter))
   Window.focus("chapter")
 }
 
@@ -63,8 +64,8 @@ pub action open_files(files: List<File>) {
   }
 }
 
-fn bring_in(text: Str) -> Bool {
-  is_in = manuscript.bring_in(text)
+fn bring_in(text: Str, source: Chapter? = none) -> Bool {
+  is_in = manuscript.bring_in(text, source)
   if is_in { close() } else { toasts.show("There are no words in that.", kind: :warning) }
   is_in
 }
@@ -89,7 +90,7 @@ task offer_line_breaks {
 pub view ChapterDialog() {
   if @is_open {
     <dialog.Dialog class="intake" aria-labelledby="intake-title" on.close={close()}>
-      <form on.submit={if bring_in(@draft.text) { set_draft(Draft {}) }}>
+      <form on.submit={if bring_in(@draft.text, source: @draft.source()) { set_draft(Draft {}) }}>
         <h2 id="intake-title">"Grow a cave from your writing"</h2>
         <textarea
           id="chapter"

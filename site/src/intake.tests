@@ -1,7 +1,8 @@
 import test_tabs { BrowserTab, css, open_tab, role, wait }
 
 import ./helpers {
-  chapter, description, earlier_rows, open_still, open_with, paste_chapter, rewrite_first,
+  chapter, description, earlier_rows, listed_changes, open_still, open_with, paste_chapter, rewrite,
+  rewrite_first,
 }
 import ./wrapping { long_line }
 
@@ -336,6 +337,61 @@ test "it warns just while the chapter differs from what was copied, however that
     expect not tab.is_visible(stale_warning)
     tab.click("Grow it")
   }
+}
+
+test "a grown copy keeps its chapter's original, and a new paragraph break can be put back" {
+  tab = open_with("It was late. Nobody came. We left. We slept.")
+  rewrite(tab, "We slept.", "We lay awake.")
+  change_a_copy(tab, "")
+  tab.type("Your chapter", "It was late.\nNobody came. We left. We lay awake.")
+  tab.click("Grow it")
+  expect listed_changes(tab)
+    == ["It was late. Nobody came.>It was late.¶Nobody came.", "We slept.>We lay awake."]
+  expect tab.texts(css(".change h3")) == ["Paragraph 1", "Paragraph 1"]
+  tab.click("Put back change 1")
+  expect chapter(tab) == "It was late. Nobody came. We left. We lay awake."
+}
+
+type Meanwhile = reload | rewrite | paste | carry_over | undone | cleared
+
+test "a copy has the original of the chapter that it came from, whatever happens meanwhile" {
+  set_time_limit(240s)
+  tab = open_still()
+  for meanwhile in Meanwhile.all {
+    paste_chapter(tab, "One. Two. {meanwhile.name}.")
+    rewrite(tab, "One.", "Un.")
+    change_a_copy(tab, " More.")
+    tab.press("escape")
+    if meanwhile != :reload { rewrite(tab, "Two.", "Deux.") }
+    if meanwhile == :paste { tab.paste(css("#cave"), "Other.") }
+    if meanwhile is :carry_over | :undone {
+      helpers.open_changes(tab)
+      tab.click("I've carried these over")
+    }
+
+    if meanwhile == :undone { tab.click("Undo") }
+    typed = field_after_reload(tab)
+    if meanwhile == :cleared {
+      tab.type("Your chapter", "")
+      tab.paste("Your chapter", typed)
+    }
+
+    tab.click("Grow it")
+    expect listed_changes(tab).join(" ") == match meanwhile {
+      :carry_over => "Deux.>Two. (nothing)>More."
+      :cleared => ""
+      else => "One.>Un. (nothing)>More."
+    }
+  }
+}
+
+test "a copy keeps its original when its line breaks are kept" {
+  tab = open_with(packed)
+  tab.click("Keep my line breaks")
+  change_a_copy(tab, "\nchalk")
+  tab.click("Grow it")
+  tab.click("Keep my line breaks")
+  expect listed_changes(tab) == ["(nothing)>¶chalk"]
 }
 
 test "a dropped text file comes in, and any other file is refused" {

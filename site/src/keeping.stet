@@ -37,6 +37,7 @@ live saved_shelf = storage.slot("shelf", Shelf {}, shows_notice: false)
 // Those that had to be saved without their originals. They're whole here until a reload, or until
 // another tab saves something else in their place.
 var whole_chapter: Chapter? = none
+var whole_draft: Draft? = none
 var whole_shelf = List<Chapter>()
 
 pub live chapter = if @whole_chapter is some(whole) and whole.bare() == @saved_chapter.value {
@@ -50,17 +51,24 @@ live saved_chapters = @saved_shelf.value.chapters()
 pub live shelved =
   @saved_chapters.map(saved => @whole_shelf.first_where(whole => whole.bare() == saved) else saved)
 
-pub live draft = @saved_draft.value
+pub live draft = if @whole_draft is some(whole) and whole.bare() == @saved_draft.value {
+  whole
+} else {
+  @saved_draft.value
+}
+
 pub live is_shelf_saved = not @saved_shelf.has_failed
 pub live is_original_dropped = @chapter != @saved_chapter.value
-pub live is_any_original_dropped = @is_original_dropped or @shelved != @saved_chapters
+
+pub live is_any_original_dropped =
+  @is_original_dropped or @draft != @saved_draft.value or @shelved != @saved_chapters
 
 pub fn edit_chapter(chapter: Chapter) {
   (was_unsaved, was_dropped) = (@saved_chapter.has_failed, @is_original_dropped)
   save_chapter(chapter)
 
   // If the original had no room at the last keystroke, there's none to be found for it now.
-  if @saved_chapter.has_failed and was_dropped { save_without_original(chapter) }
+  if @saved_chapter.has_failed and was_dropped { save_bare_chapter(chapter) }
   frees_room = chapter.changed_from is none and @is_any_original_dropped
   if was_unsaved or frees_room or @saved_chapter.has_failed { share_room() }
 }
@@ -73,7 +81,9 @@ pub fn replace_chapter(chapter: Chapter, shelved: [Chapter]) {
 }
 
 pub fn set_draft(draft: Draft) {
-  @saved_draft.set(draft)
+  was_dropped = @draft != @saved_draft.value
+  save_draft(draft)
+  if @saved_draft.has_failed and was_dropped { save_bare_draft(draft) }
   if @saved_draft.has_failed or (draft.text.is_empty() and is_any_unsaved()) { share_room() }
 }
 
@@ -82,9 +92,19 @@ fn save_chapter(chapter: Chapter) {
   @saved_chapter.set(chapter)
 }
 
-fn save_without_original(chapter: Chapter) {
+fn save_bare_chapter(chapter: Chapter) {
   @whole_chapter = chapter
   @saved_chapter.set(chapter.bare())
+}
+
+fn save_draft(draft: Draft) {
+  @whole_draft = none
+  @saved_draft.set(draft)
+}
+
+fn save_bare_draft(draft: Draft) {
+  @whole_draft = draft
+  @saved_draft.set(draft.bare())
 }
 
 fn is_any_unsaved() -> Bool {
@@ -100,27 +120,31 @@ fn is_any_unsaved() -> Bool {
 pub fn share_room() {
   (current, typed, earlier) = (copy @chapter, copy @draft, copy @shelved)
   last_saved = json.try_decode<Chapter>(Storage.get(:local, "chapter") else "")
+  last_typed = json.try_decode<Draft>(Storage.get(:local, "draft") else "")
   @saved_shelf.set(Shelf {})
-  save_without_original(current)
+  if last_typed is some(last) { save_bare_draft(last) }
+  save_bare_chapter(current)
   if @saved_chapter.has_failed {
     @saved_draft.set(Draft {})
-    save_without_original(current)
+    save_bare_chapter(current)
   }
 
   // If the chapter didn't fit, a reload opens the last that did, so that needs no second copy.
   has_fitted = not @saved_chapter.has_failed
   reopened = if has_fitted { some(current) } else { last_saved }
-  if not has_fitted and reopened is some(last) { save_without_original(last) }
-  @saved_draft.set(typed)
+  if not has_fitted and reopened is some(last) { save_bare_chapter(last) }
+  save_bare_draft(typed)
   fitted = fit_texts(earlier.filter(other => reopened?.text != other.text))
   settings.save_again()
 
   if reopened is some(kept) {
     save_chapter(kept)
-    if @saved_chapter.has_failed { save_without_original(kept) }
+    if @saved_chapter.has_failed { save_bare_chapter(kept) }
   }
 
   if not has_fitted { save_chapter(current) }
+  save_draft(typed)
+  if @saved_draft.has_failed { save_bare_draft(typed) }
   saved = fit_originals(fitted)
   @whole_shelf = earlier
   @saved_shelf.set(Shelf.of(earlier.map(other => {

@@ -201,3 +201,17 @@ test "with no originals, the same texts are saved in the same room as ever" {
   expect tab.stored(:local, "chapter") == json.fill(`{"text":?}`, prose("b", 1000))
   expect tab.stored(:local, "shelf") == json.fill(`{"texts":[?]}`, prose("a", 1000))
 }
+
+test "a copy's original gives way to what's typed, and before the current chapter's" {
+  tab = open_cramped(4700)
+  paste_and_change(tab, "A", 1000)
+  tab.click("Paste a chapter")
+  tab.click("Edit the current text")
+  for added in [" More.", " Still more."] { tab.paste("Your chapter", added) }
+  expect saved_names(tab) == "aA" and not tab.screen().contains(unsaved_notice)
+  expect tab.has_text(css(".toasts"), "every original")
+  tab.reload()
+  tab.click("Paste a chapter")
+  tab.click("Grow it")
+  expect listed_changes(tab) == ["{prose("A", 1000)}>{prose("a", 1000)} More. Still more."]
+}

@@ -62,6 +62,7 @@ pub live changes = if @text == @original {
 
 // With no changes, there's no need to grow the chapter twice.
 live original_cave = if @text == @original { @cave } else { @original_reading.cave }
+
 pub live original_glow =
   report.glow(@original_cave, run_finder.find(@original_cave.rhythms(), settings.similarity))
 
@@ -82,19 +83,19 @@ pub live can_redo = @history.can_redo() and not @has_unrecorded_edit
 // The proofs about a rewrite are about its chapter, so that has to be the text that's saved.
 tested claim if @rewrite is some(current) { @text == Text.from_chars(current.chapter()) }
 
-// Replaces the chapter. Returns false, and leaves it alone, if the new one has no words.
-pub fn bring_in(text: Str) -> Bool {
+// Replaces the chapter. Returns false, and leaves it alone, if the new one has no words. `source`
+// is the chapter that the text began as a copy of.
+pub fn bring_in(text: Str, source: Chapter?) -> Bool {
   if not has_words(text) { return false }
   keeping.catch_up()
   arrival = wrapping.take_in(text, @listed)
   whole = arrival.unjoined else arrival.text
-  (joined_original, whole_original) = (kept_original(arrival.text), kept_original(whole))
-  replace_with(Chapter(arrival.text, joined_original else whole_original else arrival.text))
+  inherited = source.map(it => kept_original(it.text) else Text(it.original()))
+  (if_joined, if_whole) = (kept_original(arrival.text), kept_original(whole))
+  replace_with(Chapter(arrival.text, inherited else if_joined else if_whole else arrival.text))
   if arrival.unjoined is not none {
-    @offer = Offer {
-      unjoined: Chapter(whole, whole_original else whole),
-      was_kept: joined_original is not none,
-    }
+    unjoined = Chapter(whole, inherited else if_whole else whole)
+    @offer = Offer { unjoined, was_kept: if_joined is not none }
   }
 
   true
@@ -216,7 +217,10 @@ fn reworded(chars: [Char]) -> Version {
 fn turn_to(version: Version, shelve_at: Size = 0) {
   if version.chapter != keeping.chapter { @offer = none }
   if version.origin == @origin {
+    // A copy that's waiting in the dialog mustn't list what has been carried over since.
+    draft = keeping.draft.following(@original, version.chapter.original())
     keeping.edit_chapter(version.chapter)
+    if draft != keeping.draft { keeping.set_draft(draft) }
   } else {
     shelved = shelf.after_swap(keeping.shelved, keeping.chapter, version.chapter.text, shelve_at)
     keeping.replace_chapter(version.chapter, shelved)
