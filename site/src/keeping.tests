@@ -1,3 +1,4 @@
+import random
 import test_tabs { BrowserTab, css, role }
 
 import ./helpers { earlier_rows, listed_changes, open_still, rewrite_first }
@@ -127,11 +128,14 @@ fn paste_and_change(tab: BrowserTab, name: Str, size: Int) {
   tab.click("Done")
 }
 
+fn stored_chapters(tab: BrowserTab) -> List<Chapter> {
+  current = json.decode<Chapter>(tab.stored(:local, "chapter") else "")
+  [current] + json.decode<Shelf>(tab.stored(:local, "shelf") else "").chapters()
+}
+
 // The first letter of each saved text, with that of its original after it if it has one.
 fn saved_names(tab: BrowserTab) -> Text {
-  current = json.decode<Chapter>(tab.stored(:local, "chapter") else "")
-  earlier = json.decode<Shelf>(tab.stored(:local, "shelf") else "").chapters()
-  ([current] + earlier)
+  stored_chapters(tab)
     .map(it => "{it.text.first_bytes(1)}{(it.changed_from else "").first_bytes(1)}")
     .join(" ")
 }
@@ -214,4 +218,37 @@ test "a copy's original gives way to what's typed, and before the current chapte
   tab.click("Paste a chapter")
   tab.click("Grow it")
   expect listed_changes(tab) == ["{prose("A", 1000)}>{prose("a", 1000)} More. Still more."]
+}
+
+test "whatever is done, no text is left out for an original, and no original is another text's" {
+  set_time_limit(240s)
+  tab = open_cramped(5000)
+  var rng = random.new(each(1, 2)), typed = ""
+  for name in ["A", "B", "C", "D", "E", "F", "G", "H", "I", "J"] {
+    size = 300 + rng.below(1200)
+    if rng.below(4) == 0 {
+      paste_all(tab, [(name, size)])
+    } else {
+      paste_and_change(tab, name, size)
+    }
+
+    tab.click("Paste a chapter")
+    if rng.below(3) == 0 {
+      typed = if typed.is_empty() { prose("T", size) } else { "" }
+      if typed.is_empty() { tab.type("Your chapter", "") } else { tab.paste("Your chapter", typed) }
+    }
+
+    listed = tab.texts(css(".earlier .opening"))
+    tab.press("escape")
+    saved = stored_chapters(tab)
+    expect saved[0].text == helpers.chapter(tab)
+    expect json.decode<Draft>(tab.stored(:local, "draft") else "\{}").text == typed
+    expect saved.all(it => it.changed_from is none or it.original().lower_ascii() == it.text)
+
+    // A text that was left out wouldn't have fitted even if there were no originals.
+    used = typed.size + saved.sum(it => it.text.size)
+    for text in listed {
+      expect saved.any(it => it.text == text) or used + text.size > 4980
+    }
+  }
 }
