@@ -2,7 +2,6 @@ import test_tabs { css, open_blank_tab }
 import extra/gestures { Placement }
 
 import ./camera { Room }
-import ./growth
 import ./layout { Ring }
 import ./runs { Similarity }
 import ./scene { Passage, Screen, cave_from }
@@ -26,16 +25,9 @@ fn Look.placement(self, room: Room) -> Placement {
 }
 
 fn see(cave: Cave, look: Look) -> Sight {
-  (hung, bars, frame) = (layout.hang(cave), chart.of(cave), look.screen.frame())
-  viewpoint = Viewpoint {
-    frame,
-    cave: look.placement(camera.room_of(hung, frame)),
-    plot: bars.plot(frame, look.placement(bars.room(frame))),
-    straightness: look.straightness.share,
-  }
-
+  (viewpoint, pieces) =
+    scene.view_of(cave, look.screen.frame(), look.straightness.share, room => look.placement(room))
   found = runs.find(cave.rhythms(), Similarity {})
-  pieces = scene.pieces(hung, bars, growth.complete(cave), viewpoint)
   Sight { viewpoint, found, pieces, badges: place(cave, found, pieces, viewpoint) }
 }
 

@@ -1,7 +1,7 @@
 // Which part of the cave is in view. A Placement says where its top left corner is on the screen.
 import extra/gestures { Motion, Placement }
 
-import ./layout { Layout, Point }
+import ./layout { Layout, Point, Stretch }
 
 // These are in screen pixels.
 pub const ceiling_height = 72.0
@@ -9,6 +9,8 @@ pub const floor_height = 84.0
 pub const side_margin = 24.0
 
 pub data Frame { width: F64, height: F64 }
+
+fn Frame.headroom(self) -> F64 { max(@height - ceiling_height - floor_height, 40.0) }
 
 // Something to look round: its size in its own units, and the scales that it can be seen at.
 // `left` is the margin on that side, in pixels. What's in it may stray past either side by
@@ -26,7 +28,7 @@ pub data Room {
 
 // The first view of a cave shows all of it, unless that would be too small to make out.
 pub fn room_of(layout: Layout, frame: Frame) -> Room {
-  fits_depth = max(frame.height - ceiling_height - floor_height, 40.0) / max(layout.depth, 1.0)
+  fits_depth = frame.headroom() / max(layout.depth, 1.0)
   fits_width = max(frame.width - 2.0 * side_margin, 40.0) / max(layout.width, 1.0)
   first = min(fits_depth, max(fits_width, 4.0)).clamp(2.0, 18.0)
 
@@ -42,6 +44,22 @@ pub fn room_of(layout: Layout, frame: Frame) -> Room {
     least,
     first,
     most: 24.0,
+  }
+}
+
+// How many pixels further a strand may sway when it's drawn out. The margin has room for this.
+const most_extra_sway = 6.0
+
+// Zooming out past the first view would leave a wide cave as a fringe. So the words lengthen as
+// the lanes close up, until the longest strand reaches the floor.
+pub fn stretch_at(layout: Layout, frame: Frame, scale: F64) -> Stretch {
+  fits = frame.headroom() / F64(max(layout.most_words, 1))
+  length = min(fits / scale, (room_of(layout, frame).first / scale).powi(3))
+  if length <= 1.0 { return Stretch {} }
+  Stretch {
+    length,
+    sway: min(length.sqrt(), 1.0 + most_extra_sway / (scale * max(layout.stray, 1.0))),
+    girth: length.pow(0.36),
   }
 }
 

@@ -11,7 +11,7 @@ pub var cave = Frozen.of(Cave {})
 pub var grown = List<F64>()
 var arrivals_seen = 0
 
-pub live layout = layouts.hang(@cave)
+pub live layout = Frozen.of(layouts.hang(@cave))
 pub live chart = charts.of(@cave)
 pub live is_growing = not growth.is_complete(@grown, @cave)
 

@@ -21,49 +21,71 @@ pub fn Ring.toward(self, other: Ring, share: F64) -> Ring {
   }
 }
 
+// From far off, the strands are drawn out while their lanes stay as they are. Each word is then
+// `length` long, goes `sway` times as far to the side, and is `girth` times as thick.
+pub data Stretch { length: F64 = 1.0, sway: F64 = 1.0, girth: F64 = 1.0 }
+
 // `rings` has a list for each segment, with a ring at its root and one after each of its words.
 // `width` is that of the lanes, and a long strand can stray past either end of them by `overhang`.
-pub data Layout { rings: List<List<Ring>>, width: F64, depth: F64, overhang: F64 = 0.0 }
+// `stray` is the furthest that any gets from the middle of its lane, and `most_words` is the
+// longest.
+pub data Layout {
+  rings: List<List<Ring>>,
+  width: F64,
+  depth: F64,
+  overhang: F64 = 0.0,
+  stray: F64 = 0.0,
+  most_words: Int = 0,
+}
 
-pub fn hang(cave: Cave) -> Layout {
+pub fn hang(cave: Cave, stretch: Stretch = Stretch {}) -> Layout {
   width = F64(cave.strands.size) * lane_width
-  var rings = List<List<Ring>>(), depth = 0.0, overhang = 0.0
+  var rings = List<List<Ring>>(), depth = 0.0, overhang = 0.0, stray = 0.0, most_words = 0
   for number, strand in cave.strands {
     var tip = Point { x: lane_middle(number) }, words_above = 0
     segments = cave.segments_of(strand)
     total = segments.sum(segment => Int(segment.length()))
     for segment in segments {
-      hung = hang_segment(segment, tip, words_above, total)
+      hung = hang_segment(segment, tip, words_above, total, stretch)
       tip = hung[segment.length()].center
       words_above += segment.length()
       for ring in hung {
         overhang = max(overhang, max(-ring.center.x, ring.center.x - width) + ring.radius)
+        stray = max(stray, (ring.center.x - lane_middle(number)).abs())
       }
 
       rings.push(hung)
     }
 
     depth = max(depth, tip.y)
+    most_words = max(most_words, total)
   }
 
-  Layout { rings, width, depth, overhang }
+  Layout { rings, width, depth, overhang, stray, most_words }
 }
 
 pub fn lane_middle(strand: Int) -> F64 { (F64(strand) + 0.5) * lane_width }
 
-fn hang_segment(segment: Segment, root: Point, words_above: Int, total: Int) -> List<Ring> {
+fn hang_segment(
+  segment: Segment,
+  root: Point,
+  words_above: Int,
+  total: Int,
+  stretch: Stretch,
+) -> List<Ring> {
   var center = root
   var rings = [
     Ring {
       center,
-      radius: girth(words_above, total) * (if words_above == 0 { 1.0 } else { joint_pinch }),
+      radius: girth(words_above, total) * stretch.girth
+        * (if words_above == 0 { 1.0 } else { joint_pinch }),
     },
   ].list()
   for i, step in segment.steps {
-    angle = F64(step.heading).to_radians()
-    center += Point { x: angle.sin(), y: angle.cos() }
+    across = F64(step.heading).to_radians().sin() * stretch.sway
+    center += Point { x: across, y: (stretch.length.powi(2) - across.powi(2)).sqrt() }
     pinch = if i + 1 == segment.length() { joint_pinch } else { 1.0 }
-    rings.push(Ring { center, radius: girth(words_above + i + 1, total) * pinch })
+    rings.push(Ring { center, radius: girth(words_above + i + 1, total) * stretch.girth * pinch })
   }
 
   rings

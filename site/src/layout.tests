@@ -34,18 +34,16 @@ table Pause | text: Str {
   paragraph | ".\n"
 }
 
-// Each stretch is some words and a pause, so sentences can be long.
-type Stretch { words: Int where 1 <= it <= 40, pause: Pause }
+// Each phrase is some words and a pause, so sentences can be long.
+type Phrase { words: Int where 1 <= it <= 40, pause: Pause }
 
-fn prose(stretches: [Stretch]) -> Text {
-  stretches.map(stretch => "{" Drip".repeat(stretch.words)}{stretch.pause.text}").join("")
+fn prose(phrases: [Phrase]) -> Text {
+  phrases.map(phrase => "{" Drip".repeat(phrase.words)}{phrase.pause.text}").join("")
 }
 
-test "in any chapter, each word is one unit of its strand, and leads down" (
-  stretches: List<Stretch>,
-) {
-  layout = hang(cave_of(prose(stretches)))
-  expect layout.rings.sum(rings => rings.size - 1) == stretches.sum(stretch => Int(stretch.words))
+test "in any chapter, each word is one unit of its strand, and leads down" (phrases: List<Phrase>) {
+  layout = hang(cave_of(prose(phrases)))
+  expect layout.rings.sum(rings => rings.size - 1) == phrases.sum(phrase => Int(phrase.words))
   for rings in layout.rings {
     for i in 1..rings.size {
       (above, below) = (rings[i - 1].center, rings[i].center)
@@ -55,12 +53,13 @@ test "in any chapter, each word is one unit of its strand, and leads down" (
 }
 
 test "any paragraphs are drawn the same, whatever comes before and after them" (
-  before: List<Stretch>,
-  own: List<Stretch>,
-  after: List<Stretch>,
+  before: List<Phrase>,
+  own: List<Phrase>,
+  after: List<Phrase>,
 ) {
-  (earlier, alone) = (cave_of(prose(before)), hang(cave_of(prose(own))).rings)
-  among = hang(cave_of("{prose(before)}\n{prose(own)}\n{prose(after)}")).rings
+  stretch = each(Stretch {}, Stretch { length: 40.0, sway: 6.0, girth: 4.0 })
+  (earlier, alone) = (cave_of(prose(before)), hang(cave_of(prose(own)), stretch: stretch).rings)
+  among = hang(cave_of("{prose(before)}\n{prose(own)}\n{prose(after)}"), stretch: stretch).rings
   shift = Point { x: F64(earlier.strands.size) * lane_width }
   for segment, rings in alone {
     moved = among[earlier.segments.size + segment]

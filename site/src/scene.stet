@@ -3,7 +3,7 @@ import extra/gestures { Placement }
 
 import ./camera { Frame }
 import ./chart { Chart, Plot }
-import ./layout { Layout, Point, Ring }
+import ./layout { Layout, Point, Ring, Stretch }
 
 // How far a crystal or a glow may reach from its segment's root, in words.
 const reach = 24.0
@@ -20,16 +20,25 @@ pub fn Piece.growing_tip(self) -> Point? {
 }
 
 // `straightness` goes from 0 for the cave to 1 for the chart.
-pub data Viewpoint { frame: Frame, cave: Placement, plot: Plot, straightness: F64 }
+pub data Viewpoint {
+  frame: Frame,
+  cave: Placement,
+  plot: Plot,
+  straightness: F64,
+  stretch: Stretch = Stretch {},
+}
 
-// The pixels to a word in the cave, or to a bar in the chart.
+// The pixels to a word across a strand, by which its crystals and its glow are sized.
+pub fn Viewpoint.breadth(self) -> F64 { @cave.scale * @stretch.girth }
+
+// The pixels to a word across the lanes, or to a bar in the chart.
 pub fn Viewpoint.scale(self) -> F64 {
   @cave.scale + (@plot.placement.scale - @cave.scale) * @straightness
 }
 
 pub fn pieces(layout: Layout, chart: Chart, grown: [F64], viewpoint: Viewpoint) -> List<Piece> {
   var found = List<Piece>()
-  margin = max(reach * viewpoint.cave.scale, viewpoint.plot.placement.scale)
+  margin = max(reach * viewpoint.breadth(), viewpoint.plot.placement.scale)
   for segment, rings in layout.rings {
     middle = chart.middles[segment]
     root = viewpoint.place(rings[0], middle, 0).center
@@ -68,21 +77,23 @@ fn project(ring: Ring, placement: Placement) -> Ring {
   }
 }
 
-// The segment that's under a point or nearly so, since a thin one is hard to hit.
+// The segment that's under a point or nearly so, since a thin one is hard to hit. Threads may lie
+// over one another, so it's the one whose middle is nearest.
 pub fn segment_at(pieces: [Piece], point: Point) -> Size? {
-  nearest = try pieces
-    .filter(piece => piece.whole_words > 0)
-    .min_by(piece => gap_to(piece, point).ordered_bits())
-  if gap_to(nearest, point) <= aiming_slack { nearest.segment } else { none }
+  pieces
+    .filter(piece => piece.whole_words > 0 and gaps_to(piece, point).to_edge <= aiming_slack)
+    .min_by(piece => gaps_to(piece, point).to_middle.ordered_bits())
+    .map(piece => piece.segment)
 }
 
-// How far a point is outside a piece, which is negative if it's inside.
-fn gap_to(piece: Piece, point: Point) -> F64 {
+data Gaps { to_edge: F64, to_middle: F64 }
+
+fn gaps_to(piece: Piece, point: Point) -> Gaps {
   (top, bottom) = (piece.rings[0], piece.rings[piece.rings.size - 1])
   level = point.y.clamp(top.center.y, bottom.center.y)
   below = piece.rings.partition_point(ring => ring.center.y < level).clamp(1, piece.rings.size - 1)
   (upper, lower) = (piece.rings[below - 1], piece.rings[below])
   ring = upper.toward(lower, (level - upper.center.y) / max(lower.center.y - upper.center.y, 0.001))
-  across = (point.x - ring.center.x).abs() - ring.radius
-  if level == point.y { across } else { max(across, 0.0) + (point.y - level).abs() }
+  (across, beyond) = ((point.x - ring.center.x).abs(), (point.y - level).abs())
+  Gaps { to_edge: max(across - ring.radius, 0.0) + beyond, to_middle: across + beyond }
 }

@@ -37,17 +37,26 @@ fn show_all(room: Room) -> Placement {
   room.after(room.at_progress(room.home(), 0.5), Motion { x: 100.0, y: 72.0, scale: 0.0 })
 }
 
-fn expect_all_in_frame(cave: Cave) {
+// What the page shows from a place in each room.
+pub fn view_of(
+  cave: Cave,
+  frame: Frame,
+  straightness: F64,
+  place_in: fn(Room) -> Placement,
+) -> (Viewpoint, List<Piece>) {
   (hung, bars) = (layout.hang(cave), chart.of(cave))
+  placement = place_in(camera.room_of(hung, frame))
+  stretch = camera.stretch_at(hung, frame, placement.scale)
+  plot = bars.plot(frame, place_in(bars.room(frame)))
+  viewpoint = Viewpoint { frame, cave: placement, plot, straightness, stretch }
+  (viewpoint, pieces(layout.hang(cave, stretch: stretch), bars, growth.complete(cave), viewpoint))
+}
+
+fn expect_all_in_frame(cave: Cave) {
   for screen in Screen.all {
     frame = screen.frame()
     for straightness in [0.0, 1.0] {
-      shown = pieces(hung, bars, growth.complete(cave), Viewpoint {
-        frame,
-        cave: show_all(camera.room_of(hung, frame)),
-        plot: bars.plot(frame, show_all(bars.room(frame))),
-        straightness,
-      })
+      (_, shown) = view_of(cave, frame, straightness, show_all)
 
       // The chart's axis hides what's behind it, and so does the footer.
       (left, bottom) = (straightness * (chart.axis_width - 4.0), frame.height - 72.0)
@@ -91,5 +100,50 @@ test "at any zoom, each part of each strand can be brought into the frame" (
     view = room.showing(start, point)
     expect 0.0 <= view.x + point.x * view.scale <= frame.width
     expect 0.0 <= view.y + point.y * view.scale <= frame.height
+  }
+}
+
+fn zoomed(room: Room, zoom: u8) -> Placement {
+  room.confine(Placement { scale: room.least * (room.most / room.least).pow(F64(zoom) / 255.0) })
+}
+
+test "at any zoom, every word is as long as every other, and leads down" (
+  passages: Passages,
+  screen: Screen,
+  zoom: u8,
+) {
+  cave = cave_from(passages.map(((passage, size)) => (passage, 4 * Int(size))))
+  (viewpoint, shown) = view_of(cave, screen.frame(), 0.0, room => zoomed(room, zoom))
+  length = viewpoint.cave.scale * viewpoint.stretch.length
+  for piece in shown {
+    for i in 1..piece.rings.size {
+      (above, below) = (piece.rings[i - 1].center, piece.rings[i].center)
+      expect above.distance_to(below).is_near(length, 0.000001) and below.y > above.y
+    }
+  }
+}
+
+test "the first view isn't drawn out, and zooming out from it changes a word's length smoothly" (
+  passages: Passages,
+  screen: Screen,
+) {
+  hung = layout.hang(cave_from(passages.map(((passage, size)) => (passage, 4 * Int(size)))))
+  first = camera.room_of(hung, screen.frame()).first
+  expect camera.stretch_at(hung, screen.frame(), first) == Stretch {}
+  lengths = List.filled_by(300, i => {
+    scale = first * 0.98.powi(i)
+    scale * camera.stretch_at(hung, screen.frame(), scale).length
+  })
+
+  expect every i in 1..300 { (lengths[i] / lengths[i - 1]).is_near(1.0, 0.05) }
+}
+
+test "Show all draws a wide cave down to the floor, and each piece can still be picked" {
+  cave = cave_from([(each(Passage.talk, :prose, :drips), 1500)])
+  frame = each(Screen.desktop, :phone).frame()
+  (_, shown) = view_of(cave, frame, 0.0, show_all)
+  expect shown.any(piece => piece.rings.any(ring => ring.center.y > frame.height - 90.0))
+  for piece in shown {
+    expect segment_at(shown, piece.rings[0].toward(piece.rings[1], 0.4).center) == piece.segment
   }
 }

@@ -28,14 +28,24 @@ live lens = if @is_chart { @chart_lens } else { @cave_lens }
 live placement = @lens.placement(@room)
 live goal = @lens.goal(@room)
 
+live cave_placement = @cave_lens.placement(@cave_room)
+live stretch = camera.stretch_at(exhibit.layout, @frame, @cave_placement.scale)
+
+live drawn = if @stretch == layout.Stretch {} {
+  exhibit.layout
+} else {
+  Frozen.of(layout.hang(exhibit.cave, stretch: @stretch))
+}
+
 pub live viewpoint = Viewpoint {
   frame: @frame,
-  cave: @cave_lens.placement(@cave_room),
+  cave: @cave_placement,
+  stretch: @stretch,
   plot: exhibit.chart.plot(@frame, @chart_lens.placement(@chart_room)),
   straightness: (1.0 - (@straightened * math.pi).cos()) / 2.0,
 }
 
-pub live pieces = scene.pieces(exhibit.layout, exhibit.chart, exhibit.grown, @viewpoint)
+pub live pieces = scene.pieces(@drawn, exhibit.chart, exhibit.grown, @viewpoint)
 pub live progress = @room.progress(@placement)
 
 // How far along the room each run begins, from 0 to 1.

@@ -22,8 +22,12 @@ const least_for_chart_numbers = 9.0
 // Below this scale, a segment's body can be too thin to see.
 const least_for_bodies = 1.0
 
-// Below this one, facets and crystals can't be made out, and a whole chapter of them is slow.
-const least_for_detail = 0.4
+// Below this one, facets can't be made out, and a whole chapter of them is slow.
+const least_for_facets = 0.4
+
+// Crystals still sparkle on the threads, at this size, until those crowd together.
+const least_for_crystals = 0.1
+const smallest_crystal = 1.5
 
 // The segments that stand out.
 pub data Accents { runs: List<Span>, chosen: Span, pointed: Size? }
@@ -48,9 +52,9 @@ pub fn paint(
   }
 
   if viewpoint.scale() < least_for_bodies { paint_threads(pen, cave, pieces, glowing, straight) }
-  faded(pen, detail(viewpoint), () => {
+  faded(pen, detail(viewpoint, least_for_crystals), () => {
     for piece in pieces {
-      paint_trimmings(pen, cave.segments[piece.segment], piece, viewpoint.cave.scale)
+      paint_trimmings(pen, cave.segments[piece.segment], piece, viewpoint)
     }
   })
 
@@ -74,9 +78,9 @@ fn faded(pen: CanvasRenderingContext2D, opacity: F64, paint_layer: fn()) {
   pen.global_alpha = 1
 }
 
-// How strongly the facets and crystals show.
-fn detail(viewpoint: Viewpoint) -> F64 {
-  if viewpoint.cave.scale < least_for_detail { 0.0 } else { 1.0 - viewpoint.straightness }
+// How strongly the facets or the crystals show.
+fn detail(viewpoint: Viewpoint, least_scale: F64) -> F64 {
+  if viewpoint.cave.scale < least_scale { 0.0 } else { 1.0 - viewpoint.straightness }
 }
 
 fn glows(piece: Piece, accents: Accents) -> Bool {
@@ -93,7 +97,8 @@ fn paint_setting(
   backdrop.paint_walls(pen, viewpoint.frame, viewpoint.cave)
   roots = pieces.filter(piece => cave.is_root(piece.segment)).map(piece => piece.rings[0])
   backdrop.paint_ceiling(pen, viewpoint.frame, viewpoint.cave, roots)
-  glow.paint_halo(pen, glowing, (11.0 * viewpoint.cave.scale).clamp(4.0, 130.0))
+  reach = 11.0 * viewpoint.breadth() * viewpoint.stretch.girth.sqrt()
+  glow.paint_halo(pen, glowing, reach.clamp(4.0, 130.0))
 }
 
 fn paint_piece(
@@ -112,7 +117,11 @@ fn paint_piece(
 
   tint = minerals.tint_of(segment.length(), glows(piece, accents))
   minerals.paint_body(pen, piece.rings, tint)
-  faded(pen, detail(viewpoint), () => minerals.paint_facets(pen, piece.rings, tint))
+  faded(
+    pen,
+    detail(viewpoint, least_for_facets),
+    () => minerals.paint_facets(pen, piece.rings, tint),
+  )
   if piece.growing_tip() is some(tip) { minerals.paint_spark(pen, tip) }
 }
 
@@ -136,12 +145,19 @@ fn paint_threads(
   }
 }
 
-fn paint_trimmings(pen: CanvasRenderingContext2D, segment: Segment, piece: Piece, scale: F64) {
+fn paint_trimmings(
+  pen: CanvasRenderingContext2D,
+  segment: Segment,
+  piece: Piece,
+  viewpoint: Viewpoint,
+) {
+  scale = viewpoint.breadth()
+  size = if viewpoint.stretch.length > 1.0 { max(scale, smallest_crystal) } else { scale }
   for i, step in segment.steps[..piece.whole_words] {
     mark = step.crystal else continue
 
     // A crystal grows on the outside of its bend.
-    crystals.paint(pen, mark, piece.rings[i + 1], if step.heading < 0 { -1.0 } else { 1.0 }, scale)
+    crystals.paint(pen, mark, piece.rings[i + 1], if step.heading < 0 { -1.0 } else { 1.0 }, size)
   }
 
   if scale >= least_for_words {
