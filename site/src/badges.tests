@@ -7,16 +7,22 @@ import ./runs { Similarity }
 import ./scene { Passage, Screen, cave_from }
 
 // `zoom` goes from Show all at 0 to the closest view at 255, and the others from edge to edge.
-data Look { screen: Screen, zoom: u8 = 0, across: u8 = 0, down: u8 = 0, straightness: Stage }
+pub data Look { screen: Screen, zoom: u8 = 0, across: u8 = 0, down: u8 = 0, straightness: Stage }
 
-table Stage | share: F64 {
-  cave      | 0.0
-  early     | 0.2
-  late      | 0.7
-  chart     | 1.0
+pub table Stage | share: F64 {
+  cave          | 0.0
+  early         | 0.2
+  late          | 0.7
+  chart         | 1.0
 }
 
-data Sight { viewpoint: Viewpoint, found: List<Span>, pieces: List<Piece>, badges: List<Badge> }
+pub data Sight {
+  viewpoint: Viewpoint,
+  found: List<Span>,
+  pieces: List<Piece>,
+  numbered: List<Sign>,
+  badges: List<Badge>,
+}
 
 fn Look.placement(self, room: Room) -> Placement {
   scale = room.least * (room.most / room.least).pow(F64(@zoom) / 255.0)
@@ -24,11 +30,18 @@ fn Look.placement(self, room: Room) -> Placement {
   room.at_progress(Placement { y, scale }, F64(@across) / 255.0)
 }
 
-fn see(cave: Cave, look: Look) -> Sight {
+pub fn see(cave: Cave, look: Look) -> Sight {
   (viewpoint, pieces) =
     scene.view_of(cave, look.screen.frame(), look.straightness.share, room => look.placement(room))
   found = runs.find(cave.rhythms(), Similarity {})
-  Sight { viewpoint, found, pieces, badges: place(cave, found, pieces, viewpoint) }
+  numbered = signs.place(cave, pieces, viewpoint)
+  Sight {
+    viewpoint,
+    found,
+    pieces,
+    numbered,
+    badges: place(cave, found, pieces, viewpoint, numbered),
+  }
 }
 
 fn Sight.numbers(self) -> List<Int> { @badges.map(badge => badge.number).sorted() }
@@ -43,9 +56,9 @@ fn Sight.is_in_the_open(self, point: Point) -> Bool {
   70.0 < point.x < frame.width - 70.0 and 30.0 < point.y < frame.height - 80.0
 }
 
-type Passages = List<(Passage, u8)> where it.size <= 4
+pub type Passages = List<(Passage, u8)> where it.size <= 4
 
-fn chapter_of(passages: Passages) -> Cave {
+pub fn chapter_of(passages: Passages) -> Cave {
   cave_from(passages.map(((passage, size)) => (passage, 4 * Int(size))))
 }
 
@@ -101,6 +114,12 @@ test "a run in view has its number, unless other runs or their numbers crowd it"
       })
     }
   }
+}
+
+test "a short run keeps its number when the ceiling is nearly out of view" {
+  cave = cave_from([(:prose, 20), (:one_sentence, 588)])
+  expect see(cave, Look { screen: :desktop, zoom: 5, down: 14, straightness: :cave }).numbers()
+    == [1]
 }
 
 test "a number never hides the whole of a run" (passages: Passages, look: Look) {

@@ -9,7 +9,7 @@ import ./layout { Point, Ring }
 // In screen pixels.
 pub const axis_width = 46.0
 
-const paragraph_gap = 0.6
+pub const paragraph_gap = 0.6
 const bar_width = 0.8
 const most_gridlines = 9
 

@@ -2,7 +2,7 @@
 import extra/gestures { Placement }
 
 import ./camera { Frame }
-import ./chart { Chart, Plot }
+import ./chart { Chart, Plot, axis_width }
 import ./layout { Layout, Point, Ring, Stretch }
 
 // How far a crystal or a glow may reach from its segment's root, in words.
@@ -10,6 +10,10 @@ const reach = 24.0
 
 // In pixels.
 const aiming_slack = 12.0
+
+// The page's controls lie over the foot of the canvas, and over its top right corner.
+pub const footer_height = 56.0
+pub const corner_size = 44.0
 
 // `rings` is the part of the segment that has grown, and `to_come` is the rest.
 pub data Piece { segment: Size, rings: List<Ring>, to_come: List<Ring>, whole_words: Size }
@@ -34,6 +38,14 @@ pub fn Viewpoint.breadth(self) -> F64 { @cave.scale * @stretch.girth }
 // The pixels to a word across the lanes, or to a bar in the chart.
 pub fn Viewpoint.scale(self) -> F64 {
   @cave.scale + (@plot.placement.scale - @cave.scale) * @straightness
+}
+
+// Bars slide under the chart's axis.
+pub fn Viewpoint.left_edge(self) -> F64 { @straightness * (axis_width - 4.0) }
+
+pub fn Viewpoint.shows(self, ring: Ring) -> Bool {
+  @left_edge() - ring.radius < ring.center.x < @frame.width + ring.radius
+    and 0.0 <= ring.center.y < @frame.height - footer_height
 }
 
 pub fn pieces(layout: Layout, chart: Chart, grown: [F64], viewpoint: Viewpoint) -> List<Piece> {

@@ -2,14 +2,25 @@
 import browser
 
 import ../endings { Word }
-import ../layout { Point, Ring }
+import ../layout { Ring }
+import ../signs { Sign }
 
-pub fn paint_paragraph_number(pen: CanvasRenderingContext2D, number: Int, root: Point) {
+// A number has a tick that points to its strand, or else a plate, if it lies over the cave.
+pub fn paint_paragraph_number(pen: CanvasRenderingContext2D, sign: Sign) {
+  (x, y, half) = (sign.center.x, sign.center.y, signs.height / 2.0)
+  if sign.anchor.y - y < signs.lift - 0.5 {
+    pen.fill_style = "rgb(10 15 30 / 0.85)"
+    pen.fill_rect(x - sign.width / 2.0 - 2.0, y - half - 1.0, sign.width + 4.0, signs.height + 1.0)
+  } else {
+    pen.fill_style = "rgb(180 192 224 / 0.55)"
+    pen.fill_rect(sign.anchor.x - 0.5, y + half, 1, 6)
+  }
+
   pen.font = "11px system-ui, sans-serif"
   pen.text_align = :center
   pen.text_baseline = :middle
-  pen.fill_style = "#b4c0e0"
-  pen.fill_text("{number}", root.x, root.y - 26.0)
+  pen.fill_style = "#d5dcf0"
+  pen.fill_text("{sign.number}", x, y, max_width: sign.width)
 }
 
 // Close up, each word is written beside the band that it grew. `unit` is the pixels to a word.

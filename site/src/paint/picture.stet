@@ -6,6 +6,7 @@ import ../badges
 import ../cave { Cave, Segment }
 import ../runs
 import ../scene { Piece, Viewpoint }
+import ../signs
 import ../spans { Span }
 import ./backdrop
 import ./crystals
@@ -14,10 +15,8 @@ import ./graph
 import ./lettering
 import ./minerals
 
-// The scales at which there's room for some lettering, in pixels to a word or to a bar.
-const least_for_numbers = 1.8
+// The scale at which there's room for the words, in pixels to a word.
 const least_for_words = 16.0
-const least_for_chart_numbers = 9.0
 
 // Below this scale, a segment's body can be too thin to see.
 const least_for_bodies = 1.0
@@ -58,7 +57,6 @@ pub fn paint(
     }
   })
 
-  paint_paragraph_numbers(pen, cave, pieces, viewpoint)
   faded(pen, straight.powi(4), () => {
     for piece in pieces {
       graph.paint_figure(pen, cave.segments[piece.segment], piece, plot)
@@ -68,7 +66,11 @@ pub fn paint(
   })
 
   // These come last, so that nothing is painted over them.
-  for badge in badges.place(cave, accents.runs, pieces, viewpoint) { glow.paint_number(pen, badge) }
+  numbered = signs.place(cave, pieces, viewpoint)
+  for sign in numbered { lettering.paint_paragraph_number(pen, sign) }
+  for badge in badges.place(cave, accents.runs, pieces, viewpoint, numbered) {
+    glow.paint_number(pen, badge)
+  }
 }
 
 fn faded(pen: CanvasRenderingContext2D, opacity: F64, paint_layer: fn()) {
@@ -162,27 +164,5 @@ fn paint_trimmings(
 
   if scale >= least_for_words {
     lettering.paint_words(pen, segment.sentence.words[..piece.whole_words], piece.rings, scale)
-  }
-}
-
-fn paint_paragraph_numbers(
-  pen: CanvasRenderingContext2D,
-  cave: Cave,
-  pieces: [Piece],
-  viewpoint: Viewpoint,
-) {
-  has_room = if viewpoint.straightness < 0.5 {
-    viewpoint.cave.scale >= least_for_numbers
-  } else {
-    viewpoint.plot.placement.scale >= least_for_chart_numbers
-  }
-
-  for piece in pieces {
-    if not (has_room and cave.is_root(piece.segment)) { continue }
-    lettering.paint_paragraph_number(
-      pen,
-      cave.segments[piece.segment].strand + 1,
-      piece.rings[0].center,
-    )
   }
 }
