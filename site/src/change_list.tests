@@ -22,6 +22,9 @@ test "the changes are listed after a reload, with their places and the words tha
   expect listed_changes(tab) == []
   edit_the_door(tab)
   tab.reload()
+  tab.click(role(:tab, "Text"))
+  expect tab.texts(css(".changed"))
+    == ["She took the lamp and found the stairs.", "Nobody ever came."]
   expect listed_changes(tab) == door_changes
   expect tab.texts(css(".change h3")) == ["Paragraph 1", "Paragraph 2"]
   expect tab.texts(css(".after")) == ["The door was shut.", "She climbed them slowly."]

@@ -85,6 +85,15 @@ fn with_break_first(chars: [Char]) -> List<Char> {
 
 fn shown(chars: [Char]) -> Text { Text.from_chars(chars).replace("\n", "¶") }
 
+pub fn segments_of(changes: [Change]) -> Set<Int> {
+  var found = Set<Int>()
+  for change in changes {
+    for segment in change.segments.from..change.segments.to { found.add(segment) }
+  }
+
+  found
+}
+
 pub const nothing = "(nothing)"
 
 pub fn as_text(changes: [Change]) -> Text {

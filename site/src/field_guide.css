@@ -9,6 +9,10 @@ button { margin-top: 0.5rem }
 .colors li { padding-top: 0.25rem; border-top: 0.7rem solid }
 .colors .in-run { border-color: var(--glow) }
 
+.chalk { display: grid; grid-template-columns: auto 1fr; gap: 0.7rem }
+.chalk canvas { border-radius: 0.5rem; background: #141c33 }
+.chalk p { margin: 0 }
+
 .crystals { grid-template-columns: repeat(4, 1fr); gap: 0.4rem }
 .crystals li { display: grid; justify-items: center; align-content: start; padding: 0.2rem 0.2rem 0.45rem; border-radius: 0.5rem; line-height: 1.2; background: #141c33 }
 canvas { width: 60px; height: 50px }

@@ -5,6 +5,7 @@ import widgets/combobox { MultiSelect, Option }
 import ./abbreviations
 import ./layout { Point, Ring }
 import ./marks { Mark }
+import ./paint/chalk
 import ./paint/crystals
 import ./paint/minerals
 import ./settings
@@ -26,6 +27,14 @@ pub view FieldGuide() {
     }
     <li class="in-run">"In a run"</li>
   </ul>
+  <h2>"Chalk"</h2>
+  <div class="chalk">
+    <canvas width="120" height="100" aria-hidden="true" on.mount={paint_chalked(element)}></canvas>
+    <p>
+      "A sentence that you’ve changed has a dashed white line round it and a white pointer, whether or not it glows. "
+      "In Text, the dashed line is under it. One that you’ve deleted is only listed in Changes."
+    </p>
+  </div>
   <h2>"Crystals"</h2>
   <p>
     "Punctuation grows a crystal and bends the strand. The longer the pause, the sharper the bend."
@@ -50,6 +59,18 @@ fn paint_specimen(canvas: HTMLCanvasElement, mark: Mark) {
   pen = canvas.get_context("2d") else return
   x = if mark is :stop | :exclamation { 60.0 } else { 40.0 }
   crystals.paint(pen, mark, Ring { center: Point { x, y: 54.0 }, radius: 10.0 }, 1.0, 13.5)
+}
+
+fn paint_chalked(canvas: HTMLCanvasElement) {
+  pen = canvas.get_context("2d") else return
+  rings = [(34.0, 7.0), (38.0, 25.0), (33.0, 43.0)].map(((x, y)) => Ring {
+    center: Point { x, y },
+    radius: 5.0,
+  })
+
+  pen.scale(2, 2)
+  minerals.paint_body(pen, rings, minerals.tint_of(20, false))
+  chalk.paint_mark(pen, rings, false)
 }
 
 view AbbreviationList() {

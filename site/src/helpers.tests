@@ -67,6 +67,8 @@ pub fn is_amber(color: TestColor) -> Bool {
   color.r > 220 and color.r > color.g + 15 and color.g > color.b
 }
 
+pub fn is_chalk(color: TestColor) -> Bool { color.r >= 250 and color.g >= 250 and color.b >= 250 }
+
 pub const door = """
   The door was shut. She took the lamp. She found the stairs. She climbed them slowly.
   Nobody came. It was very late by then, and the wind had dropped.

@@ -60,6 +60,9 @@ pub live changes = if @text == @original {
   change_finder.list(@original_reading, Reading { chars: @text.char_list(), cave: @cave })
 }
 
+// The segments that are in a change.
+pub live changed = change_finder.segments_of(@changes)
+
 // With no changes, there's no need to grow the chapter twice.
 live original_cave = if @text == @original { @cave } else { @original_reading.cave }
 

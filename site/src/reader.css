@@ -3,4 +3,5 @@
 .sentence { border-radius: 0.2rem; cursor: pointer; scroll-margin: 2rem; box-decoration-break: clone }
 .sentence:hover { background: rgb(255 255 255 / 0.1) }
 .glowing { color: #ffd493; text-shadow: 0 0 0.7rem rgb(255 150 40 / 0.6) }
+.changed { text-decoration: underline dashed #fff 1.5px; text-underline-offset: 0.25em }
 .sentence.chosen { background: rgb(95 208 214 / 0.22); box-shadow: 0 1px 0 var(--primary) }

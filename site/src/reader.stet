@@ -29,6 +29,7 @@ view Paragraph(number: Int, strand: Strand) {
         id="sentence-{index}"
         class="sentence"
         class.glowing={runs.holding(manuscript.runs, index) is not none}
+        class.changed={manuscript.changed.has(index)}
         class.chosen={manuscript.chosen.has(index)}
         role="button"
         tabindex="0"

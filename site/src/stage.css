@@ -16,6 +16,7 @@ footer { position: absolute; inset: auto 0 0; display: flex; align-items: center
 .walkway { position: relative; display: grid; flex: 1; min-width: 0; pointer-events: auto }
 .walkway input { position: relative; width: 100%; min-width: 0; margin: 0 }
 .ember { position: absolute; top: calc(50% - 0.45rem); width: 0.25rem; height: 0.9rem; border-radius: 1rem; background: var(--glow); box-shadow: 0 0 0.5rem 1px #ff9628 }
+.chalk { position: absolute; top: calc(50% - 0.95rem); margin-left: -0.15rem; border: 0.28rem solid transparent; border-top: 0.45rem solid #fff; border-bottom: 0 }
 .hint { margin: 0; font-size: 0.85rem; color: #aebbd6; text-shadow: 0 0 0.4rem #000 }
 footer button { flex: none; pointer-events: auto }
 

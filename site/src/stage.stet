@@ -26,6 +26,7 @@ live pointed = if @pointer is some(point) { scene.segment_at(viewing.pieces, poi
 
 live accents = picture.Accents {
   runs: manuscript.runs,
+  changed: manuscript.changed,
   chosen: manuscript.chosen,
   pointed: @pointed,
 }
@@ -163,11 +164,15 @@ view Footer() {
   </footer>
 }
 
-// The slider has an ember for each run, so that those out of view can be found.
+// The slider has an ember for each run and a tick for each change, so that those out of view can be
+// found.
 view Walkway(progress: F64) {
   <div class="walkway">
     for i, place in viewing.run_places key i {
       <span class="ember" style.left="{(100.0 * place).round()}%"></span>
+    }
+    for i, place in viewing.change_places key i {
+      <span class="chalk" style.left="{(100.0 * place).round()}%"></span>
     }
     <input
       type="range"

@@ -127,3 +127,33 @@ test "an exclamation grows its red crystal at the tip, and a full stop doesn't" 
   paste_chapter(tab, "We went down the rope.")
   expect not has_red_crystal(tab)
 }
+
+// Whether there's a chalk pointer to the left of the strand, at this depth.
+fn has_pointer(tab: BrowserTab, words: F64) -> Bool {
+  List
+      .filled_by(
+        20,
+        i => tab.color_at(css("#cave"), middle(tab) - 20.0 - 2.0 * F64(i), depth_of(words)),
+      )
+      .count(color => helpers.is_chalk(color))
+    >= 3
+}
+
+test "just a changed sentence is chalked, and it can still glow" {
+  tab = open_with(drone)
+  helpers.rewrite(tab, "We got wet.", "We got cold.")
+  expect [1.5, 4.4, 7.4].map(words => has_pointer(tab, words)) == [false, true, false]
+  expect glows_at(tab, 4.5) and tab.texts(css(".changed.glowing")) == ["We got cold."]
+  tab.click("Undo")
+  expect not has_pointer(tab, 4.4) and tab.count(css(".changed")) == 0
+}
+
+test "the walkway shows where each change is, even a deletion" {
+  tab = open_with("Hush. Then, for a long while, nothing at all fell.\n".repeat(40))
+  tab.type("Walk through the chapter", "1000")
+  tab.press_in(css("#cave"), "enter")
+  number = tab.texts(css(".editor h2"))[0].words().list()[1].to_int() else panic("no number")
+  tab.type("Sentence", each("", "Oh."))
+  (walkway, mark) = (tab.bounding_box(css(".walkway")), tab.bounding_box(css(".walkway .chalk")))
+  expect ((mark.x - walkway.x) / walkway.width).is_near(F64(number) / 80.0, 0.015)
+}

@@ -52,6 +52,13 @@ pub live progress = @room.progress(@placement)
 pub live run_places =
   manuscript.runs.filter_map(run => middle_of(run.from).map(it => @room.share(it.x)))
 
+// A deleted sentence counts as being where the next one is, or the last.
+pub live change_places = manuscript.changes.filter_map(change => {
+  (middle_of(change.segments.from) else middle_of(max(change.segments.from - 1, 0))).map(
+    it => @room.share(it.x)
+  )
+})
+
 pub live can_zoom_in = @goal.scale < @room.most
 pub live can_zoom_out = @goal.scale > @room.least
 

@@ -1,6 +1,7 @@
-import test_tabs { BrowserTab, css, open_tab, wait }
+import test_tabs { BrowserTab, TestColor, css, open_tab, wait }
 
 import ./helpers { description, dialogue, is_amber, label_at, open_with, paste_chapter }
+import ./shelf
 
 with test_tabs
 
@@ -161,4 +162,49 @@ test "after Show all, the run numbers are separate discs, in the cave and in the
   tab.click("Straighten")
   tab.click("Show all")
   expect 8 <= widest_number(tab, tab.bounding_box(css("#cave")).height - 94.0, 8) <= 20
+}
+
+fn colors_along(tab: BrowserTab, y: F64, from: F64, count: Int) -> List<TestColor> {
+  List.filled_by(count, i => tab.color_at(css("#cave"), from + F64(i), y))
+}
+
+// Whether a paragraph's number is written above this point, with bare rock on either side.
+fn has_number(tab: BrowserTab, x: F64) -> Bool {
+  lit = colors_along(tab, 46.0, x - 16.0, 33).map(color => color.g > 130)
+  lit.has(true) and not lit[..4].has(true) and not lit[29..].has(true)
+}
+
+test "in the whole of a long chapter, one change can be seen and opened, among paragraph numbers" {
+  set_time_limit(120s)
+  rewritten = "“I did ask, every year, and you never once came.”"
+  tab = open_with(
+    "“You came.”\n“You asked.”\n“I did.”\n“I know.”\n{shelf.sample.lines()[0]}\n".repeat(60)
+  )
+  tab.click("Show all")
+  lane = (tab.bounding_box(css("#cave")).width - 48.0) / 300.0
+  own = 24.0 + 152.5 * lane
+  tab.point_at(css("#cave"), own, 73.0)
+  tab.pointer_down()
+  tab.pointer_up()
+  expect tab.value("Sentence") == "“I did.”"
+  tab.type("Sentence", rewritten)
+  tab.click("Done")
+  expect helpers.listed_changes(tab) == ["“I did.”>{rewritten}"]
+  expect tab.texts(css(".change h3")) == ["Paragraph 153"] and tab.is_disabled("Zoom out")
+
+  // The fifth paragraph's 63 words reach the floor, so the middle of these 10 is 47 pixels down.
+  expect label_at(tab, 24.0 + 299.5 * lane, 650.0).first() == "27 words"
+  expect colors_along(tab, 119.0, own - 20.0, 16).count(color => helpers.is_chalk(color)) >= 5
+  expect not colors_along(tab, 119.0, own + 10.0, 16).any(color => helpers.is_chalk(color))
+  expect [20, 100, 160, 220, 280].all(number => has_number(tab, 24.0 + (F64(number) - 0.5) * lane))
+
+  // Each five paragraphs take the room of ten bars, and the last has no gap after it.
+  tab.click("Straighten")
+  tab.click("Show all")
+  bar = (tab.bounding_box(css("#cave")).width - 70.0) / 599.4
+  expect helpers.is_chalk(tab.color_at(css("#cave"), 46.0 + 303.7 * bar, 64.0))
+  expect not helpers.is_chalk(tab.color_at(css("#cave"), 46.0 + 313.7 * bar, 64.0))
+  expect [20, 100, 160, 220, 280].all(
+    number => has_number(tab, 46.0 + (2.0 * F64(number) - 3.1) * bar)
+  )
 }

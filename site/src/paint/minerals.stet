@@ -54,7 +54,7 @@ pub fn paint_rim(pen: CanvasRenderingContext2D, rings: [Ring], color: Str) {
   }
 }
 
-fn outline(pen: CanvasRenderingContext2D, rings: [Ring]) {
+pub fn outline(pen: CanvasRenderingContext2D, rings: [Ring]) {
   pen.begin_path()
   for ring in rings { pen.line_to(ring.center.x - ring.radius, ring.center.y) }
   for ring in reverse rings { pen.line_to(ring.center.x + ring.radius, ring.center.y) }

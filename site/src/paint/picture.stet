@@ -9,6 +9,7 @@ import ../scene { Piece, Viewpoint }
 import ../signs
 import ../spans { Span }
 import ./backdrop
+import ./chalk
 import ./crystals
 import ./glow
 import ./graph
@@ -29,7 +30,7 @@ const least_for_crystals = 0.1
 const smallest_crystal = 1.5
 
 // The segments that stand out.
-pub data Accents { runs: List<Span>, chosen: Span, pointed: Size? }
+pub data Accents { runs: List<Span>, changed: Set<Int>, chosen: Span, pointed: Size? }
 
 pub fn paint(
   pen: CanvasRenderingContext2D,
@@ -56,6 +57,12 @@ pub fn paint(
       paint_trimmings(pen, cave.segments[piece.segment], piece, viewpoint)
     }
   })
+
+  for piece in pieces {
+    if piece.whole_words > 0 and accents.changed.has(piece.segment) {
+      chalk.paint_mark(pen, piece.rings, straight >= 0.5)
+    }
+  }
 
   faded(pen, straight.powi(4), () => {
     for piece in pieces {
