@@ -8,17 +8,19 @@ pub const height = 14.0
 const digit_width = 7.0
 const gap = 6.0
 
-// How far a number is above its strand's root.
+// How far a number is above the ceiling.
 pub const lift = 26.0
 
 // Where there isn't room for every number, they're about this far apart.
 const least_spacing = 45.0
 const most_spacing = 120.0
 
-// `anchor` is the first point of the paragraph that's in view.
-pub data Sign { number: Int, center: Point, width: F64, anchor: Point }
+// `anchor` is how far across the paragraph first comes into view. Near an edge, `center` is nudged
+// inside.
+pub data Sign { number: Int, center: Point, width: F64, anchor: F64 }
 
-// How far apart the two are from side to side, whether or not they're level.
+pub fn Sign.is_on_rock(self) -> Bool { @center.y > height }
+
 fn Sign.gap_to(self, other: Sign) -> F64 {
   (@center.x - other.center.x).abs() - (@width + other.width) / 2.0
 }
@@ -90,7 +92,7 @@ fn candidates(cave: Cave, pieces: [Piece], viewpoint: Viewpoint) -> List<Sign> {
     if is_seen[strand] { continue }
     at = piece.rings.find_where(ring => viewpoint.shows(ring)) else continue
     is_seen[strand] = true
-    sign = sign_by(piece.rings[at].center, strand + 1, viewpoint)
+    sign = sign_by(piece.rings[at].center.x, strand + 1, viewpoint)
     if at == 0 and cave.is_root(piece.segment) { at_roots.push(sign) } else { others.push(sign) }
   }
 
@@ -101,17 +103,18 @@ fn candidates(cave: Cave, pieces: [Piece], viewpoint: Viewpoint) -> List<Sign> {
       is_nearest = (x >= 0.0 or strand + 1 == cave.strands.size)
         and (x <= viewpoint.frame.width or strand == 0)
       if is_seen[strand] or not is_nearest { continue }
-      others.push(sign_by(Point { x, y: viewpoint.cave.y }, strand + 1, viewpoint))
+      others.push(sign_by(x, strand + 1, viewpoint))
     }
   }
 
   at_roots + others
 }
 
-// Near an edge it's nudged inside, so it stays at the top once the ceiling is out of view.
-fn sign_by(anchor: Point, number: Int, viewpoint: Viewpoint) -> Sign {
-  (width, y) = (width_of(number), max(anchor.y - lift, height))
+// The numbers are in one row, which stays at the top of the frame once the ceiling has left it.
+fn sign_by(anchor: F64, number: Int, viewpoint: Viewpoint) -> Sign {
+  ceiling = viewpoint.cave.y + (viewpoint.plot.level(0.0) - viewpoint.cave.y) * viewpoint.straightness
+  (width, y) = (width_of(number), max(ceiling - lift, height))
   right = viewpoint.frame.width - (if y < scene.corner_size { scene.corner_size } else { 2.0 })
-  x = min(max(anchor.x, viewpoint.left_edge() + 2.0 + width / 2.0), right - width / 2.0)
+  x = min(max(anchor, viewpoint.left_edge() + 2.0 + width / 2.0), right - width / 2.0)
   Sign { number, center: Point { x, y }, width, anchor }
 }

@@ -44,7 +44,7 @@ test "at any zoom, each paragraph in view has its own number or one nearby" (
       if sign.number == number {
         own.any(ring => (ring.center.x - sign.center.x).abs() <= ring.radius + 60.0)
       } else {
-        own.any(ring => (ring.center.x - sign.anchor.x).abs() <= 180.0)
+        own.any(ring => (ring.center.x - sign.anchor).abs() <= 180.0)
       }
     })
   }

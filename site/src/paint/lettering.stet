@@ -8,12 +8,12 @@ import ../signs { Sign }
 // A number has a tick that points to its strand, or else a plate, if it lies over the cave.
 pub fn paint_paragraph_number(pen: CanvasRenderingContext2D, sign: Sign) {
   (x, y, half) = (sign.center.x, sign.center.y, signs.height / 2.0)
-  if sign.anchor.y - y < signs.lift - 0.5 {
+  if not sign.is_on_rock() {
     pen.fill_style = "rgb(10 15 30 / 0.85)"
     pen.fill_rect(x - sign.width / 2.0 - 2.0, y - half - 1.0, sign.width + 4.0, signs.height + 1.0)
   } else {
     pen.fill_style = "rgb(180 192 224 / 0.55)"
-    pen.fill_rect(sign.anchor.x - 0.5, y + half, 1, 6)
+    pen.fill_rect(sign.anchor - 0.5, y + half, 1, 6)
   }
 
   pen.font = "11px system-ui, sans-serif"
