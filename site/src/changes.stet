@@ -67,7 +67,10 @@ fn is_strand(cave: Cave, segments: Span) -> Bool {
 // The spaces round a change aren't shown, unless they're all that differs.
 fn trimmed(was: [Char], now: [Char]) -> (List<Char>, List<Char>) {
   (bare_was, bare_now) = (bare(was), bare(now))
-  if bare_was == bare_now { (was, now) } else { (bare_was, bare_now) }
+  if bare_was != bare_now { return (bare_was, bare_now) }
+  start = was.common_prefix(now).find_where(is_visible) else 0
+  end = was[start..].common_suffix(now[start..]).reversed().find_where(is_visible) else 0
+  (was[start..was.size - end], now[start..now.size - end])
 }
 
 fn bare(chars: [Char]) -> [Char] {

@@ -66,6 +66,8 @@ test "any other difference takes in the sentence on each side" {
     ("Go. Up. No.", "Go./Up./No.", "1 - [Go. Up. No.>Go.¶Up.¶No.]"),
     ("Go. Up.", "Go. Up./", "1 Go. [Up.>Up.¶]"),
     ("Go. Up.", "Go.  Up.", "1 - [Go. Up.>Go.  Up.]"),
+    ("Go. Up.", " Go. Up. ", "1 - [Go. Up.> Go. Up. ]"),
+    ("Go. No. Up.", " Go. No. Up. ", "1 - [Go.> Go.] 1 No. [Up.>Up. ]"),
     ("Go./Up.", " Go./Up.", "1 - [Go.> Go.]"),
     ("Go./One/It was late.", "Go./One It was late.", "2 Go. [One¶It was late.>One It was late.]"),
     (
