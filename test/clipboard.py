@@ -133,6 +133,21 @@ def novels_fill_the_storage(tab):
     tab.expect(f"JSON.parse(localStorage.chapter).text == {oldest}", True, "bringing one back")
 
 
+def a_novels_original_costs_no_novel(tab):
+    """The storage is too full for another copy, so the change is only listed until a reload."""
+    shelf = tab.run("localStorage.shelf.length")
+    tab.run("cave.focus()")
+    tab.call("Input.dispatchKeyEvent", type="keyDown", key="Enter")
+    tab.expect("document.activeElement.value", "Novel 3.", "opening the editor")
+    tab.run("draft.select()")
+    tab.call("Input.insertText", text="Book 3.")
+    tab.run("document.querySelector('[role=tab]:has(.count)').click()")
+    tab.expect('[...document.querySelectorAll(".was, .now")].map(it => it.textContent)', ["Novel 3.", "Book 3."], "the change")
+    tab.expect('document.querySelector(".leaf .alert").textContent.includes("no room")', True, "the warning")
+    tab.expect('JSON.parse(localStorage.chapter).text.startsWith("Book 3.")', True, "saving the rewrite")
+    tab.expect("localStorage.shelf.length", shelf, "the earlier novels")
+
+
 signal.signal(signal.SIGALRM, lambda *_: sys.exit("this took over two minutes"))
 signal.alarm(120)
 names = [os.environ.get("CHROME_PATH"), os.environ.get("CHROME"), "chromium", "chromium-browser", "google-chrome"]
@@ -147,3 +162,4 @@ with open_page(chromium) as tab:
     text_goes_to_the_chapter_or_the_field(tab)
     text_with_a_picture_grows(tab)
     novels_fill_the_storage(tab)
+    a_novels_original_costs_no_novel(tab)

@@ -146,7 +146,7 @@ pub fn share_room() {
   save_draft(typed)
   if @saved_draft.has_failed { save_bare_draft(typed) }
   saved = fit_originals(fitted)
-  @whole_shelf = earlier
+  @whole_shelf = earlier.filter(other => not saved.has(other))
   @saved_shelf.set(Shelf.of(earlier.map(other => {
     if saved.has(other) or reopened == other { other } else { other.bare() }
   })))
