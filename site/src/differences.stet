@@ -37,7 +37,6 @@ pub fn find(original: [Char], chapter: [Char], guesses: [Place]) -> List<Place> 
   cuts.push((original.size, chapter.size))
   var found = List<Place>(), was: Size = 0, now: Size = 0
   for (was_to, now_to) in cuts {
-    invariant was <= original.size and now <= chapter.size
     invariant are_all(found, original[..was], chapter[..now])
 
     if original[was..was_to] != chapter[now..now_to] {

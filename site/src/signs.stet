@@ -112,7 +112,8 @@ fn candidates(cave: Cave, pieces: [Piece], viewpoint: Viewpoint) -> List<Sign> {
 
 // The numbers are in one row, which stays at the top of the frame once the ceiling has left it.
 fn sign_by(anchor: F64, number: Int, viewpoint: Viewpoint) -> Sign {
-  ceiling = viewpoint.cave.y + (viewpoint.plot.level(0.0) - viewpoint.cave.y) * viewpoint.straightness
+  ceiling =
+    viewpoint.cave.y + (viewpoint.plot.level(0.0) - viewpoint.cave.y) * viewpoint.straightness
   (width, y) = (width_of(number), max(ceiling - lift, height))
   right = viewpoint.frame.width - (if y < scene.corner_size { scene.corner_size } else { 2.0 })
   x = min(max(anchor, viewpoint.left_edge() + 2.0 + width / 2.0), right - width / 2.0)
