@@ -199,7 +199,9 @@ pub fn Cave.word_count(self) -> Int { @segments.sum(segment => Int(segment.lengt
 pub fn Cave.rhythms(self) -> List<Rhythm> {
   claim result.size == @segments.size
   claim every i, rhythm in result {
-    rhythm.length == @segments[i].steps.size and rhythm.pattern == @segments[i].sentence.pattern()
+    rhythm.length == @segments[i].steps.size
+      and rhythm.pattern == @segments[i].sentence.pattern()
+      and not rhythm.is_skipped
   }
 
   @segments.map(segment => Rhythm { length: segment.length(), pattern: segment.sentence.pattern() })

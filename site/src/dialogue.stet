@@ -1,7 +1,48 @@
-// Telling dialogue from narration, by its quotation marks.
+// Telling dialogue from narration, by its quotation marks, and keeping it out of the runs.
 import unicode
 
-import ./cave { Segment }
+import ./cave { Cave, Segment }
+import ./runs { Similarity }
+import ./spans { Span }
+
+// The runs that glow in a chapter. `cave` has every character in the same place as `text`.
+pub fn runs_in(text: Str, cave: Cave, similarity: Similarity, skips_dialogue: Bool) -> List<Span> {
+  spec is_dialogue = find(text.char_list(), cave.segments)
+  spec heard = cave.rhythms()
+
+  // With the switch off, dialogue is like any other prose.
+  claim if not skips_dialogue { result == runs.find(heard, similarity) }
+
+  // With it on, no dialogue glows.
+  claim if skips_dialogue {
+    every run in result {
+      every i in run.from..run.to { not is_dialogue[i] }
+    }
+  }
+
+  // Either way, a run has four or more sentences that are alike, and next to each other in the
+  // chapter.
+  claim every run in result {
+    run.from + 4 <= run.to <= heard.size and runs.is_monotonous(heard, run.from, run.to, similarity)
+  }
+
+  // Narration that drones still glows.
+  claim every from in 0..heard.size {
+    every to in from + 4..=heard.size {
+      if runs.is_monotonous(heard, from, to, similarity)
+          and every i in from..to { not is_dialogue[i] } {
+        runs.is_met(result, from, to - from)
+      }
+    }
+  }
+
+  var rhythms = cave.rhythms()
+  if skips_dialogue {
+    for i, is_spoken in find(text.char_list(), cave.segments) { rhythms[i].is_skipped = is_spoken }
+  }
+
+  runs.find(rhythms, similarity)
+}
 
 // The mark that closes the speech which this one opens.
 table closing_mark(opening: Char) -> Char? {
@@ -54,7 +95,7 @@ spec fn ends_speech(chars: [Char], start: Int, at: Int) -> Bool {
 }
 
 // For each of a chapter's segments, whether it's dialogue.
-pub fn find(chars: [Char], segments: [Segment]) -> List<Bool> {
+fn find(chars: [Char], segments: [Segment]) -> List<Bool> {
   claim result.size == segments.size
   claim every i, segment in segments { result[i] == find_speech(chars)[first_word_at(segment)] }
 

@@ -86,3 +86,24 @@ test "dialogue is what a plain reading of each paragraph finds" (scraps: List<Sc
     ends_in_speech(chars[from..from + segment.sentence.words[0].span.from + 1])
   })
 }
+
+// The runs with the switch off, and then on.
+fn glowing(text: Str) -> List<List<(Int, Int)>> {
+  [false, true].map(skips => {
+    runs_in(text, cave_of(text), Similarity {}, skips).map(run => (Int(run.from), Int(run.to)))
+  })
+}
+
+test "dialogue breaks a run, and what's left on each side glows if it has four sentences" {
+  (two, four, spoken) = ("It fell. ".repeat(2), "It fell. ".repeat(4), "“It fell.” ")
+  expect glowing("{two}{spoken}{two}") == [[(0, 5)], []]
+  expect glowing("{four}{spoken}{four}") == [[(0, 9)], [(0, 4), (5, 9)]]
+  expect glowing("{spoken}{four}{spoken}") == [[(0, 6)], [(1, 5)]]
+  expect glowing("") == [[], []]
+}
+
+test "narration gets back a sentence that a longer run of dialogue had taken" {
+  expect glowing(
+    "“Go. Go. Go. Go.” It fell down. It fell down the well. It lay at the end. It was wet all over."
+  ) == [[(0, 5)], [(4, 8)]]
+}

@@ -7,8 +7,9 @@ import ./spans { Span }
 pub const shortest_run = 4
 pub const max_slack = 6
 
-// All that matters about a sentence here: its number of words, and its punctuation in order.
-pub data Rhythm { length: Size, pattern: List<Mark> }
+// All that matters about a sentence here: its number of words, its punctuation in order, and
+// whether it's to be kept out of every run.
+pub data Rhythm { length: Size, pattern: List<Mark>, is_skipped: Bool = false }
 
 pub table PatternMatch | label: Str | meaning: Str {
   same                 | "Same"     | "the same punctuation"
@@ -69,9 +70,11 @@ fn are_one_mark_apart(a: [Mark], b: [Mark]) -> Bool {
 }
 
 // Every pair is compared, and not just neighbors, so lengths that creep upward don't make a run.
-spec fn is_monotonous(rhythms: [Rhythm], from: Int, to: Int, similarity: Similarity) -> Bool {
+// A skipped sentence breaks the monotony, as an unlike one does.
+pub spec fn is_monotonous(rhythms: [Rhythm], from: Int, to: Int, similarity: Similarity) -> Bool {
   every later in from..to {
-    every earlier in from..later { are_alike(rhythms[earlier], rhythms[later], similarity) }
+    not rhythms[later].is_skipped
+      and every earlier in from..later { are_alike(rhythms[earlier], rhythms[later], similarity) }
   }
 }
 
@@ -90,8 +93,8 @@ pub fn find(rhythms: [Rhythm], similarity: Similarity) -> List<Span> {
   // The runs are numbered in reading order, so none is listed twice.
   claim every i in 1..result.size { result[i - 1].to <= result[i].from }
 
-  // No monotony goes unseen: four or more alike sentences always meet a run that's at least as
-  // long.
+  // No monotony goes unseen: four or more alike sentences, if none is skipped, always meet a run
+  // that's at least as long.
   claim every from in 0..rhythms.size {
     every to in from + 4..=rhythms.size {
       if is_monotonous(rhythms, from, to, similarity) { is_met(result, from, to - from) }
@@ -127,7 +130,7 @@ spec fn are_apart(found: [Span]) -> Bool {
 }
 
 // Some run of at least `size` sentences shares one with the `size` that start at `from`.
-spec fn is_met(found: [Span], from: Int, size: Int) -> Bool {
+pub spec fn is_met(found: [Span], from: Int, size: Int) -> Bool {
   any run in found {
     run.to - run.from >= size and run.from < from + size and from < run.to
   }
@@ -148,7 +151,8 @@ fn add_runs(edit found: List<Span>, reaches: [Size], size: Size) {
   }
 }
 
-// For each sentence, where the longest stretch of alike sentences that starts with it ends.
+// For each sentence, where the longest stretch of alike sentences that starts with it ends. A
+// skipped sentence's is empty.
 fn reaches_of(rhythms: [Rhythm], similarity: Similarity) -> List<Size> {
   claim result.size == rhythms.size
   claim every from, reach in result { is_reach(rhythms, from, reach, similarity) }
@@ -163,7 +167,12 @@ fn reaches_of(rhythms: [Rhythm], similarity: Similarity) -> List<Size> {
       is_reach(rhythms, later, reaches[later], similarity)
     }
 
-    reach = first_unlike(rhythms, from, reach, similarity)
+    reach = if rhythms[from].is_skipped {
+      from
+    } else {
+      first_unlike(rhythms, from, reach, similarity)
+    }
+
     reaches[from] = reach
   }
 
@@ -171,7 +180,7 @@ fn reaches_of(rhythms: [Rhythm], similarity: Similarity) -> List<Size> {
 }
 
 spec fn is_reach(rhythms: [Rhythm], from: Int, reach: Int, similarity: Similarity) -> Bool {
-  from < reach <= rhythms.size
+  from <= reach <= rhythms.size
     and is_monotonous(rhythms, from, reach, similarity)
     and (reach == rhythms.size or not is_monotonous(rhythms, from, reach + 1, similarity))
 }

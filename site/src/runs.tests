@@ -87,3 +87,20 @@ test "where runs would overlap, the longer is chosen, and then the earlier" (
 }
 
 expect runs_of([5, 6, 6, 6, 7], 1) == [(0, 4)]
+
+test "the runs are those of each stretch between skipped sentences, taken alone" (
+  groups: List<(List<Length>, Length)>,
+) {
+  var rhythms = List<Rhythm>(), expected = List<(Int, Int)>()
+  for (kept, skipped) in groups {
+    lengths = kept.map(length => Size(length))
+    for (from, to) in runs_of(lengths, 1) {
+      expected.push((rhythms.size + from, rhythms.size + to))
+    }
+
+    rhythms.append(lengths.map(length => Rhythm { length, pattern: [:stop] }))
+    rhythms.push(Rhythm { length: skipped, pattern: [:stop], is_skipped: true })
+  }
+
+  expect find(rhythms, Similarity { slack: 1 }).map(run => (Int(run.from), Int(run.to))) == expected
+}
