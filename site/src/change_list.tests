@@ -88,6 +88,18 @@ test "the glow then and now are both by the present similarity and abbreviations
   expect glows(tab) == ["80%", "0%"]
 }
 
+test "the glow then and now both follow the switch, and the changes don't" {
+  tab = open_still()
+  helpers.flip_switch(tab)
+  helpers.paste_chapter(tab, helpers.dialogue + helpers.lamp)
+  (was, now) = ("She found the stairs.", "After a long search in the dark she found the stairs.")
+  helpers.rewrite(tab, was, now)
+  expect listed_changes(tab) == ["{was}>{now}"] and glows(tab) == ["44%", "0%"]
+  helpers.flip_switch(tab)
+  expect listed_changes(tab) == ["{was}>{now}"] and glows(tab) == ["89%", "44%"]
+  expect chapter(tab) == helpers.dialogue + helpers.lamp.replace(was, now)
+}
+
 test "putting back a change leaves the rest, and is one step to undo" {
   tab = open_with(door)
   edit_the_door(tab)

@@ -32,6 +32,15 @@ pub fn paste_chapter(tab: BrowserTab, text: Str) {
   tab.click("Grow it")
 }
 
+pub const lamp =
+  "She took the lamp. She found the stairs. She climbed them slowly. She shut the door."
+
+// Turns "Skip dialogue" on, or off again.
+pub fn flip_switch(tab: BrowserTab) {
+  tab.click(role(:tab, "Runs"))
+  tab.click("Skip dialogue")
+}
+
 pub fn rewrite_first(tab: BrowserTab, draft: Str) {
   tab.press_in(css("#cave"), "enter")
   tab.type("Sentence", draft)

@@ -150,6 +150,8 @@ pub fn share_room() {
   @saved_shelf.set(Shelf.of(earlier.map(other => {
     if saved.has(other) or reopened == other { other } else { other.bare() }
   })))
+
+  settings.save_switch_again()
 }
 
 // Returns the chapters whose texts were saved. One that's too big mustn't take the older ones with

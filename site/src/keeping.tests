@@ -189,6 +189,36 @@ test "an original gives way to a setting" {
   expect saved_names(tab) == "a" and tab.stored(:local, "abbreviations") is not none
 }
 
+test "no original gives way to the switch for dialogue" {
+  set_time_limit(120s)
+  tab = open_cramped(2050)
+  paste_and_change(tab, "A", 1000)
+  tab.click(role(:tab, "Runs"))
+
+  // Each round takes less room than the switch needs, until it no longer fits.
+  for round in 0..30 {
+    tab.store(:local, "skips_dialogue", none)
+    tab.store(:local, "{round}", "x".repeat(15))
+    tab.click("Skip dialogue")
+    if tab.stored(:local, "skips_dialogue") is none { break }
+  }
+
+  expect tab.is_checked("Skip dialogue") and tab.screen().contains(unsaved_notice)
+  tab.reload()
+  expect listed_changes(tab) == ["{prose("A", 1000)}>{prose("a", 1000)}"]
+}
+
+test "a switch that couldn't be saved is saved with the chapter, once there's room" {
+  tab = open_still()
+  tab.set_storage_full(true)
+  helpers.flip_switch(tab)
+  rewrite_first(tab, "One.")
+  tab.set_storage_full(false)
+  tab.type("Sentence", "Two.")
+  tab.reload()
+  expect tab.is_checked("Skip dialogue")
+}
+
 test "a paste that's too big to save costs no original, and gets none by mistake" {
   tab = open_cramped(4300)
   paste_and_change(tab, "A", 1000)

@@ -5,12 +5,12 @@ import ./abbreviations { Abbreviations }
 import ./cave as caves
 import ./changes as change_finder { Change }
 import ./chapters { Chapter }
+import ./dialogue
 import ./differences
 import ./grouping { Reading }
 import ./keeping
 import ./report
 import ./rewriting { Rewrite }
-import ./runs as run_finder
 import ./settings
 import ./shelf
 import ./spans { Span }
@@ -49,7 +49,7 @@ live listed = Abbreviations(settings.listed)
 // Freezing it lets the rest of the page share it, where otherwise it would be copied for each
 // frame.
 pub live cave = Frozen.of(caves.grow(@rewrite?.preview() else @text.char_list(), @listed))
-pub live runs = run_finder.find(@cave.rhythms(), settings.similarity)
+pub live runs = dialogue.runs_in(@text, @cave, settings.similarity, settings.skips_dialogue)
 
 live original_reading = read(@original)
 
@@ -66,8 +66,10 @@ pub live changed = change_finder.segments_of(@changes)
 // With no changes, there's no need to grow the chapter twice.
 live original_cave = if @text == @original { @cave } else { @original_reading.cave }
 
-pub live original_glow =
-  report.glow(@original_cave, run_finder.find(@original_cave.rhythms(), settings.similarity))
+pub live original_glow = report.glow(
+  @original_cave,
+  dialogue.runs_in(@original, @original_cave, settings.similarity, settings.skips_dialogue),
+)
 
 fn read(text: Str) -> Reading {
   chars = text.char_list()

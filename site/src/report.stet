@@ -36,7 +36,7 @@ pub fn opening(chapter: Str) -> Text {
   "{all.first_items(opening_words).join(" ")}{if all.size > opening_words { "…" } else { "" }}"
 }
 
-pub fn rule(similarity: Similarity) -> Text {
+pub fn rule(similarity: Similarity, skips_dialogue: Bool) -> Text {
   lengths = if similarity.slack == 0 {
     "all of one length"
   } else {
@@ -44,6 +44,17 @@ pub fn rule(similarity: Similarity) -> Text {
   }
 
   "Four or more sentences in a row glow if they’re {lengths}, with {similarity.pattern.meaning}."
+    + (if skips_dialogue { " Dialogue is skipped." } else { "" })
+}
+
+pub fn why_nothing_glows(skips_dialogue: Bool) -> Text {
+  reason = if skips_dialogue {
+    "Dialogue is skipped, and no four sentences of narration in a row are that much alike."
+  } else {
+    "No four sentences in a row are that much alike."
+  }
+
+  "{reason} Loosen the match to hear fainter echoes."
 }
 
 // As in "5 sentences of 7–9 words".

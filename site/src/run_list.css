@@ -1,7 +1,8 @@
 .controls { display: grid; grid-template-columns: minmax(0, 1fr) auto; gap: 0.6rem 1.25rem; font-size: 0.85rem }
 .controls label, .choice { display: grid; gap: 0.35rem; align-content: start; font-size: inherit; font-weight: 500 }
-.controls input { width: 100%; height: 2rem; margin: 0; accent-color: var(--glow) }
+.controls [type="range"] { width: 100%; height: 2rem; margin: 0; accent-color: var(--glow) }
 .controls b { color: var(--glow) }
+.controls .skip { display: flex; grid-column: 1 / -1; justify-self: start; align-items: center; gap: 0.55rem }
 .rule { grid-column: 1 / -1; margin: 0; color: var(--muted-foreground) }
 
 .no-runs { margin: 2.5rem 1rem; color: var(--muted-foreground); text-align: center }

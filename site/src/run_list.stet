@@ -13,7 +13,7 @@ pub view RunList() {
   if manuscript.runs.is_empty() {
     <p class="no-runs">
       <strong>"Nothing glows."</strong>
-      "No four sentences in a row are that much alike. Loosen the match to hear fainter echoes."
+      {report.why_nothing_glows(settings.skips_dialogue)}
     </p>
   }
   for number, run in manuscript.runs key number { <RunCard number={number} run={run}/> }
@@ -48,7 +48,16 @@ view Controls() {
         }
       </div>
     </div>
-    <p class="rule">{report.rule(settings.similarity)}</p>
+    <label class="skip">
+      <input
+        type="checkbox"
+        role="switch"
+        checked={settings.skips_dialogue}
+        on.change={settings.set_skips_dialogue(checked)}
+      />
+      "Skip dialogue"
+    </label>
+    <p class="rule">{report.rule(settings.similarity, settings.skips_dialogue)}</p>
   </div>
 }
 

@@ -1,6 +1,6 @@
-import test_tabs { css }
+import test_tabs { BrowserTab, css, role }
 
-import ./helpers { open_still, open_with }
+import ./helpers { dialogue, flip_switch, lamp, open_still, open_with, paste_chapter }
 
 with test_tabs
 
@@ -55,4 +55,114 @@ test "a very long run lists only its start" {
 test "an opening word is only remarked on if more than half of a run shares it" {
   tab = open_with("We went down. We got wet. It was cold. All was dark.")
   expect tab.count(css(".run")) == 1 and tab.texts(css(".remark")) == []
+}
+
+// Each run's number and place.
+fn listed_runs(tab: BrowserTab) -> List<Text> {
+  (numbers, places) = (tab.texts(css(".run-number")), tab.texts(css(".run small")))
+  List.filled_by(numbers.size, i => "{numbers[i]}: {places[i]}")
+}
+
+fn glow(tab: BrowserTab) -> Text { tab.texts(css(".figures dd"))[3] }
+
+test "skipping dialogue leaves the narration's run, and all the counts, and is kept" {
+  tab = open_with(dialogue + lamp)
+  both: List<Text> = ["1: Paragraphs 1–4", "2: Paragraph 6"]
+  expect not tab.is_checked("Skip dialogue") and listed_runs(tab) == both and glow(tab) == "89%"
+  flip_switch(tab)
+  for _ in 0..2 {
+    expect tab.is_checked("Skip dialogue") and listed_runs(tab) == ["1: Paragraph 6"]
+    expect tab.texts(css(".figures dd")) == ["38", "9", "4.2", "44%"]
+    expect helpers.description(tab) == "A cave of 6 strands"
+    tab.reload()
+  }
+
+  tab.click(role(:tab, "Text"))
+  expect tab.texts(css(".glowing")).join(" ") == lamp
+  flip_switch(tab)
+  expect listed_runs(tab) == both and glow(tab) == "89%"
+  tab.reload()
+  expect not tab.is_checked("Skip dialogue") and listed_runs(tab) == both
+}
+
+test "when only dialogue would glow, the page says that it's skipped" {
+  set_time_limit(120s)
+  tab = open_with(
+    each(
+      "“We took the lamp. We found the stairs. We climbed them slowly. We shut the door.”",
+      "\"You came,\" he said.\n\"You asked.\"\n\"I ask every year.\"\n\"Not like that.\"",
+      "‘We didn’t take it. We didn’t find it. We didn’t climb it. We didn’t shut it.’",
+      "“He called it ‘home’. She called it ‘work’. They called it ‘luck’. We called it ‘rain’.”",
+    )
+  )
+  expect tab.count(css(".run")) == 1 and tab.count(css(".run li")) == 4
+  expect not tab.screen().contains("skipped")
+  flip_switch(tab)
+  expect tab.is_visible("Nothing glows.") and listed_runs(tab) == [] and glow(tab) == "0%"
+  expect tab.has_text(css(".no-runs"), "Dialogue is skipped, and no four sentences of narration")
+  expect tab.texts(css(".rule"))[0].ends_with("one mark at most. Dialogue is skipped.")
+}
+
+test "with the switch off, the message for when nothing glows doesn't speak of dialogue" {
+  tab = open_with("“Go.”")
+  expect tab.texts(css(".no-runs"))[0].ends_with(
+    "No four sentences in a row are that much alike. Loosen the match to hear fainter echoes."
+  )
+  expect not tab.screen().contains("skipped")
+}
+
+test "narration that quotes a word isn't skipped" {
+  tab = open_still()
+  flip_switch(tab)
+  paste_chapter(
+    tab,
+    "He called it “home”. She called it “work”. They called it “luck”. We called it “rain”.",
+  )
+  expect tab.texts(css(".run h3")) == ["4 sentences of 4 words"] and glow(tab) == "100%"
+}
+
+test "narration glows after speech that's closed, or whose paragraph has ended" {
+  tab = open_still()
+  flip_switch(tab)
+  speech = each(
+    "“Go up and see what is making all that noise on the roof,” he said. ",
+    "“We waited there for most of the night and nobody came to the door at all.\n",
+  )
+  paste_chapter(tab, speech + lamp)
+  expect tab.texts(css(".run .words")).join(" ") == lamp and glow(tab) == "80%"
+}
+
+test "the switch is shared between tabs, and can be reached on a phone" {
+  first = open_with(dialogue + lamp)
+  second = open_still()
+  flip_switch(first)
+  expect second.is_checked("Skip dialogue") and listed_runs(second) == ["1: Paragraph 6"]
+  second.resize(390, 800)
+  box = second.bounding_box(css(".skip"))
+  expect box.x >= 0.0 and box.x + box.width <= 390.0 and box.y + box.height <= 800.0
+  expect not second.overflows_horizontally(css("html"))
+  expect not second.overflows_horizontally(css("#leaf"))
+  flip_switch(second)
+  expect not first.is_checked("Skip dialogue") and listed_runs(first).size == 2
+}
+
+test "dialogue can be rewritten while it's skipped, and the glow follows the marks as they're typed" {
+  tab = open_with(dialogue + lamp)
+  flip_switch(tab)
+  tab.click(role(:tab, "Text"))
+  tab.click(css(".sentence", text: "“I did.”"))
+  tab.type("Sentence", "“I do.”")
+  expect tab.texts(css(".editor [role=status]")) == ["2 words"]
+  tab.click(css(".sentence", text: "She took the lamp."))
+  expect tab.texts(css(".editor [role=status]")) == ["4 words, glowing in run 1"]
+  tab.type("Sentence", "She took “the lamp.")
+  expect glow(tab) == "0%"
+  tab.type("Sentence", "She took “the lamp.”")
+  expect glow(tab) == "44%"
+
+  // Another tab's switch doesn't end the rewrite here.
+  flip_switch(open_still())
+  expect glow(tab) == "89%" and tab.value("Sentence") == "She took “the lamp.”"
+  expect helpers.chapter(tab)
+    == dialogue.replace("did", "do") + lamp.replace("the lamp.", "“the lamp.”")
 }

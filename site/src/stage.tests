@@ -38,6 +38,23 @@ test "just the run is painted amber, until a click and a rewrite put it out" {
   expect label_at(tab, middle(tab), depth_of(12.0)) == ["7 words", "We saw what we had come for."]
 }
 
+test "skipped dialogue isn't painted amber, and no piece moves or regrows" {
+  tab = open_tab("/")
+  tab.set_frame_rate(10)
+  paste_chapter(tab, "“Go down. Get wet. See it. Come up.” {helpers.lamp}")
+  tab.type("Difference in length", "0")
+  wait(3s)
+  depths = [1.0, 7.0, 10.0, 22.0]
+  labels = depths.map(words => label_at(tab, middle(tab), depth_of(words)))
+  expect labels.all(label => label.size == 2)
+  tab.hover("Skip dialogue")
+  expect depths.map(words => glows_at(tab, words)) == [true, true, true, true]
+  helpers.flip_switch(tab)
+  expect tab.attribute(css("#cave"), "aria-busy") == "false"
+  expect depths.map(words => glows_at(tab, words)) == [false, false, true, true]
+  expect depths.map(words => label_at(tab, middle(tab), depth_of(words))) == labels
+}
+
 test "a rewritten piece regrows, while those round it stand" {
   tab = open_tab("/")
   tab.set_frame_rate(10)

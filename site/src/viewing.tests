@@ -37,6 +37,15 @@ test "straightened, each sentence is a bar as long as its word count, and a run 
   expect label_at(tab, bar_x(tab, 1.5), level(tab, 2.0)) == ["4 words", "We got very wet."]
 }
 
+test "a bar of skipped dialogue is as long as ever, but isn't amber" {
+  tab = open_with("“{uneven}")
+  tab.click("Straighten")
+  expect is_amber(tab.color_at(css("#cave"), bar_x(tab, 1.5), level(tab, 0.5)))
+  helpers.flip_switch(tab)
+  expect not is_amber(tab.color_at(css("#cave"), bar_x(tab, 1.5), level(tab, 0.5)))
+  expect is_painted(tab, 1.5, 3.9) and not is_painted(tab, 1.5, 4.1)
+}
+
 test "a bar can be rewritten, and the cave has the change" {
   tab = open_with(uneven)
   tab.click("Straighten")
