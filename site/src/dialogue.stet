@@ -56,13 +56,28 @@ table closing_mark(opening: Char) -> Char? {
 fn find_speech(chars: [Char]) -> List<Bool> {
   claim is_speech_of(result, chars)
 
-  var speech = List<Bool>(), awaited: Char? = none
+  var speech = List<Bool>(), opened: Size? = none
   for at, c in chars {
-    speech.push(awaited is not none)
-    if awaited is none {
-      awaited = closing_mark(c)
-    } else if c == '\n' or (awaited == c and not is_apostrophe(chars, at)) {
-      awaited = none
+    invariant speech.size == at and every done in 0..at {
+      speech[done] == any start in 0..done { not speech[start] and lasts(chars, start, done) }
+    }
+
+    // Just one mark's speech can be open at a time.
+    invariant if opened is some(start) {
+      start < at and not speech[start] and lasts(chars, start, at)
+    }
+
+    invariant every start in 0..at {
+      if not speech[start] and lasts(chars, start, at) { opened == start }
+    }
+
+    speech.push(opened is not none)
+    if opened is some(start) {
+      if c == '\n' or (closing_mark(chars[start]) == c and not is_apostrophe(chars, at)) {
+        opened = none
+      }
+    } else if closing_mark(c) is not none {
+      opened = at
     }
   }
 
