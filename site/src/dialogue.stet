@@ -62,13 +62,9 @@ fn find_speech(chars: [Char]) -> List<Bool> {
       speech[done] == any start in 0..done { not speech[start] and lasts(chars, start, done) }
     }
 
-    // Just one mark's speech can be open at a time.
+    // `opened` is the mark whose speech has lasted this far.
     invariant if opened is some(start) {
       start < at and not speech[start] and lasts(chars, start, at)
-    }
-
-    invariant every start in 0..at {
-      if not speech[start] and lasts(chars, start, at) { opened == start }
     }
 
     speech.push(opened is not none)
