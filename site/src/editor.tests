@@ -1,7 +1,7 @@
 import random
 import test_tabs { BrowserTab, css, role }
 
-import ./helpers { chapter, open_still, open_with, paste_chapter }
+import ./helpers { chapter, late, open_still, open_with, paste_chapter, press_keys }
 
 with test_tabs
 
@@ -245,4 +245,33 @@ test "the mark that holds a half-typed sentence apart is never saved" {
   tab.click(css("#sentence-0"))
   expect tab.value("Sentence") == "Ask Dr. Two."
   expect chapter(tab) == "Ask Dr. Two."
+}
+
+fn delete_the_first() -> BrowserTab {
+  tab = open_with(late)
+  open_sentence(tab, "It was late.")
+  press_keys(tab, "ctrl+a backspace")
+  tab
+}
+
+test "Ctrl+Z brings back a deleted sentence, but not a second time after Revert" {
+  tab = delete_the_first()
+  if each(false, true) { tab.click("Revert") }
+  tab.press("ctrl+z")
+  expect tab.is_focused("Sentence") and chapter(tab) == late
+}
+
+test "Ctrl+Z doesn't put a deleted sentence into the one that's opened next" {
+  set_time_limit(120s)
+  tab = delete_the_first()
+  if each(true, false) { tab.click("Next sentence") } else { open_sentence(tab, "We left.") }
+  for key in ["ctrl+z", "ctrl+z", "ctrl+shift+z", "ctrl+shift+z"] {
+    tab.press(key)
+    expect tab.is_focused("Sentence")
+      and tab.texts(css(".sentence")) == ["Nobody came.", "We left."]
+  }
+
+  expect chapter(tab) == "Nobody came. We left."
+  tab.click("Undo")
+  expect chapter(tab) == late
 }

@@ -32,6 +32,13 @@ pub fn paste_chapter(tab: BrowserTab, text: Str) {
   tab.click("Grow it")
 }
 
+pub const late = "It was late. Nobody came. We left."
+
+// Presses each of the keys in turn, as in "ctrl+a backspace".
+pub fn press_keys(tab: BrowserTab, keys: Str) {
+  for key in keys.words() { tab.press(key) }
+}
+
 pub const lamp =
   "She took the lamp. She found the stairs. She climbed them slowly. She shut the door."
 

@@ -1,8 +1,8 @@
 import test_tabs { BrowserTab, css, open_tab, role, wait }
 
 import ./helpers {
-  chapter, description, earlier_rows, listed_changes, open_still, open_with, paste_chapter, rewrite,
-  rewrite_first,
+  chapter, description, earlier_rows, late, listed_changes, open_still, open_with, paste_chapter,
+  press_keys, rewrite, rewrite_first,
 }
 import ./wrapping { long_line }
 
@@ -192,6 +192,16 @@ test "the whole text can be edited, and pasting into its field replaces nothing"
   tab.paste("Your chapter", " More.")
   tab.click("Close")
   expect chapter(tab) == "Mine."
+}
+
+test "Ctrl+Z doesn't put what was deleted earlier into a copy of the text" {
+  tab = open_with(late)
+  tab.click("Paste a chapter")
+  tab.type("Your chapter", "Junk.")
+  press_keys(tab, "ctrl+a backspace")
+  tab.click("Edit the current text")
+  tab.press("ctrl+z")
+  expect tab.value("Your chapter") == late
 }
 
 test "a copy of the text that was only looked at doesn't linger in the dialog" {
