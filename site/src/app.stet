@@ -6,6 +6,7 @@ import widgets/shortcuts
 import widgets/toasts
 import widgets/tooltips
 
+import ./fields
 import ./intake
 import ./manuscript
 import ./notebook { Notebook }
@@ -41,6 +42,7 @@ view Page() {
   <div
     class="dark"
     on.keydown={if @listener.press(event, commands) is some(command) { run(command) }}
+    on.beforeinput={fields.confine_undo(event)}
     on.paste={intake.paste(event)}
   >
     <uploads.DropZone class="whole-page" on.files={intake.open_files(value)}>

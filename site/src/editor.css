@@ -3,4 +3,4 @@ header, footer { display: flex; align-items: center; gap: 0.3rem }
 h2, p { flex: 1; margin: 0 }
 h2 { font: 600 0.85rem var(--font-sans) }
 p { font-size: 0.85rem; color: var(--muted-foreground) }
-textarea { width: 100%; min-height: 4.4rem; max-height: 24dvh; font: 1.1rem/1.45 var(--font-prose); resize: none }
+.draft { width: 100%; min-height: 4.4rem; max-height: 24dvh; font: 1.1rem/1.45 var(--font-prose); resize: none }

@@ -1,6 +1,7 @@
 // Where a sentence is rewritten. The cave follows every keystroke.
 import icons { Icon }
 
+import ./fields { TextArea }
 import ./manuscript
 import ./report
 import ./rewriting { Rewrite }
@@ -40,13 +41,16 @@ pub view Editor(rewrite: Rewrite) {
         <Icon name={icons.chevron_right}/>
       </button>
     </header>
-    <textarea
+    // The key tells apart two sentences that have the same text.
+    <TextArea
+      key={rewrite.start()}
       id="draft"
+      class="draft"
       aria-label="Sentence"
-      value={rewrite.draft}
+      text={rewrite.draft}
       on.input={manuscript.set_draft(value)}
       on.keydown.enter.prevent={close()}
-    ></textarea>
+    />
     <footer>
       <p role="status">
         if manuscript.draft_runs_on {

@@ -3,6 +3,7 @@ import browser
 import widgets/combobox { MultiSelect, Option }
 
 import ./abbreviations
+import ./fields { FieldWidget }
 import ./layout { Point, Ring }
 import ./marks { Mark }
 import ./paint/chalk
@@ -78,14 +79,16 @@ view AbbreviationList() {
 
   <h2>"Abbreviations"</h2>
   <p>"The period in one of these never ends a sentence, and nor does a decimal point."</p>
-  <MultiSelect
-    aria-label="Add an abbreviation"
-    placeholder="Add one…"
-    chosen={@chosen}
-    options={[]}
-    allows_custom={true}
-    on.change={settings.set_listed(value.map(option => option.value))}
-  />
+  <FieldWidget>
+    <MultiSelect
+      aria-label="Add an abbreviation"
+      placeholder="Add one…"
+      chosen={@chosen}
+      options={[]}
+      allows_custom={true}
+      on.change={settings.set_listed(value.map(option => option.value))}
+    />
+  </FieldWidget>
   if settings.lacks_usual {
     <button class="ghost small" on.click={settings.restore_usual()}>
       "Restore the usual list"

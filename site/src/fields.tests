@@ -19,7 +19,11 @@ table Filling | field: Str {
   copy_of_all | dialog
   other_tab   | dialog
   entered     | abbreviation
+  comma       | abbreviation
+  pasted_list | abbreviation
   corrected   | abbreviation
+  chip        | abbreviation
+  escape      | abbreviation
   same_again  | abbreviation
 }
 
@@ -56,7 +60,14 @@ fn fill(tab: BrowserTab, filling: Filling) {
     :copy_of_all => tab.click("Edit the current text")
     :other_tab => tab.store(:local, "draft", `{"text":"Theirs."}`)
     :entered => press_keys(tab, "f enter")
+    :comma => press_keys(tab, "f ,")
+    :pasted_list => {
+      tab.press("f")
+      tab.paste(abbreviation, "ig, tab")
+    }
     :corrected => tab.press("backspace")
+    :chip => tab.click("Dr.")
+    :escape => press_keys(tab, "backspace j ctrl+a backspace k escape")
     :same_again => press_keys(tab, "f . enter backspace")
   }
 }
@@ -96,13 +107,16 @@ test "undo and redo leave a field alone from elsewhere, and still work on coming
   tab = open_fields()
   tab.click(editor)
   press_keys(tab, "ctrl+a backspace")
-  other = each(dialog, abbreviation)
+  (other, leaving) = each(
+    (dialog, "tab ctrl+z ctrl+z escape"),
+    (abbreviation, "tab ctrl+y"),
+    (abbreviation, "ctrl+a backspace"),
+    (abbreviation, ""),
+  )
   if other == dialog { tab.click("Paste a chapter") } else { tab.click(other) }
   expect_only_typing_undone(tab, other, "a b")
-
-  // Outside a field, the page's own Undo has these keys, except in the dialog.
-  tab.press("tab")
-  press_keys(tab, if other == dialog { "ctrl+z ctrl+z escape" } else { "ctrl+y" })
+  press_keys(tab, leaving)
+  tab.click(editor)
   expect tab.value(editor) == "" and helpers.chapter(tab) == "One. x! Four."
   tab.press_in(editor, "ctrl+z")
   expect tab.value(editor) == "Two." and helpers.chapter(tab) == "One. Two. x! Four."

@@ -1,7 +1,7 @@
 .intake { width: min(46rem, 100vw - 2rem); max-width: none }
 h2 { font-weight: 400; font-size: 1.5rem }
-textarea { field-sizing: fixed; height: min(46dvh, 26rem); max-height: none; font: 1.05rem/1.55 var(--font-prose) }
-form:has(.earlier) textarea { height: clamp(6rem, 100dvh - 36rem, 22rem) }
+.chapter { field-sizing: fixed; height: min(46dvh, 26rem); max-height: none; font: 1.05rem/1.55 var(--font-prose) }
+form:has(.earlier) .chapter { height: clamp(6rem, 100dvh - 36rem, 22rem) }
 
 .earlier { min-width: 0 }
 h3 { margin: 0 0 0.25rem; font: 500 0.85rem var(--font-sans); color: var(--muted-foreground) }

@@ -7,6 +7,7 @@ import widgets/toasts
 
 import ./chapters { Chapter }
 import ./drafting { Draft }
+import ./fields { TextArea }
 import ./keeping
 import ./manuscript
 import ./report
@@ -92,14 +93,15 @@ pub view ChapterDialog() {
     <dialog.Dialog class="intake" aria-labelledby="intake-title" on.close={close()}>
       <form on.submit={if bring_in(@draft.text, source: @draft.source()) { set_draft(Draft {}) }}>
         <h2 id="intake-title">"Grow a cave from your writing"</h2>
-        <textarea
+        <TextArea
           id="chapter"
+          class="chapter"
           autofocus
           aria-label="Your chapter"
           placeholder="Paste a chapter here. It stays in this browser, and isn’t sent anywhere."
-          value={@draft.text}
+          text={@draft.text}
           on.input={set_draft(@draft.retyped(value))}
-        ></textarea>
+        />
         <div class="row">
           <uploads.FileButton
             class="ghost small"

@@ -49,6 +49,9 @@ pub fn Rewrite.revert(edit self) {
   @draft = Text.from_chars(@original)
 }
 
+// Where the sentence began, among the chapter's characters.
+pub fn Rewrite.start(self) -> Size { @before.size }
+
 pub fn Rewrite.is_changed(self) -> Bool { @draft.char_list() != @original }
 
 pub fn Rewrite.original_chapter(self) -> List<Char> { @before + @original + @after }
