@@ -48,6 +48,27 @@ class Tab:
     def paste(self):
         self.call("Input.dispatchKeyEvent", type="keyDown", commands=["paste"])
 
+    def press(self, key, code, ctrl=False):
+        for kind in ["keyDown", "keyUp"]:
+            self.call("Input.dispatchKeyEvent", type=kind, key=key, windowsVirtualKeyCode=code, modifiers=2 * ctrl)
+
+    def point_in(self, selector, across=0.5, down=0.5):
+        """Waits for the element, and gives the point that's these shares of the way over it."""
+        element = f"document.querySelector({json.dumps(selector)})"
+        self.expect(f"{element} != null", True, f"looking for {selector}")
+        box = self.run(f"{element}.getBoundingClientRect().toJSON()")
+        return box["x"] + across * box["width"], box["y"] + down * box["height"]
+
+    def mouse(self, kind, point, button, count=1):
+        self.call("Input.dispatchMouseEvent", type=kind, x=point[0], y=point[1], button=button, clickCount=count)
+
+    def click(self, point, button="left", count=1, to=None):
+        """With `to`, the mouse is dragged there before it's let go."""
+        self.mouse("mousePressed", point, button, count)
+        if to:
+            self.mouse("mouseMoved", to, button)
+        self.mouse("mouseReleased", to or point, button, count)
+
     def expect_chapter(self, text, why):
         self.expect('JSON.parse(localStorage.chapter ?? "{}").text', text, why)
 

@@ -1,0 +1,57 @@
+#!/usr/bin/env python3
+"""On Linux, the middle button pastes what was last selected. A page test can't press it."""
+import sys
+
+from devtools import open_page
+
+LATE = "It was late. Nobody came. We left."
+OPEN_DIALOG = ".app > header .primary"
+
+
+def paste_chapter(tab, text):
+    tab.copy(text, has_picture=False)
+    tab.paste()
+    tab.expect_chapter(text, "pasting a chapter")
+
+
+def select_nobody(tab):
+    tab.click(tab.point_in("[role=tab]:nth-of-type(3)"))
+    tab.click(tab.point_in("#sentence-1"))
+    tab.expect("document.activeElement.value", "Nobody came.", "opening the editor")
+    tab.click(tab.point_in("#draft", 0.1, 0.25), count=2)
+    tab.expect("getSelection().toString().trim()", "Nobody", "selecting a word")
+
+
+def the_chapter_and_the_earlier_ones_stay(tab):
+    for number in range(1, 6):
+        paste_chapter(tab, f"Chapter {number}.")
+    paste_chapter(tab, LATE)
+    select_nobody(tab)
+    cave = tab.point_in("#cave", 0.8)
+    tab.click(cave, "middle")
+    tab.click(cave, "middle", to=tab.point_in("#cave", 0.9))
+    tab.click(tab.point_in(".figures"), "middle")
+    tab.click(tab.point_in(OPEN_DIALOG))
+    tab.expect_chapter(LATE, "the middle button")
+    rows = [f"Chapter {number}." for number in [5, 4, 3, 2, 1]]
+    tab.expect('[...document.querySelectorAll(".opening")].map(it => it.textContent)', rows, "the list")
+
+
+def it_still_pastes_in_a_field(tab):
+    tab.click(tab.point_in("#chapter"), "middle")
+    tab.expect("chapter.value", "Nobody" if sys.platform == "linux" else "", "pasting in the dialog")
+    tab.press("Escape", 27)
+    tab.expect('document.querySelector("dialog") == null', True, "closing the dialog")
+
+
+def a_paste_straight_afterward_is_taken(tab):
+    tab.copy("We came back.", has_picture=False)
+    tab.click(tab.point_in("#cave", 0.8), "middle")
+    tab.press("v", ord("V"), ctrl=True)
+    tab.expect_chapter("We came back.", "Ctrl+V")
+
+
+with open_page() as tab:
+    the_chapter_and_the_earlier_ones_stay(tab)
+    it_still_pastes_in_a_field(tab)
+    a_paste_straight_afterward_is_taken(tab)
