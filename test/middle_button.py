@@ -51,7 +51,39 @@ def a_paste_straight_afterward_is_taken(tab):
     tab.expect_chapter("We came back.", "Ctrl+V")
 
 
+# The middle of every element in view, and its right edge, where a scroll bar would be.
+POINTS_OUTSIDE_FIELDS = """[...document.querySelectorAll("body *")]
+    .map(it => it.getBoundingClientRect())
+    .flatMap(box => [box.x + box.width / 2, box.right - 3].map(x => [x, box.y + box.height / 2]))
+    .filter(point => document.elementFromPoint(...point)?.matches(":not(textarea, [type=text])"))"""
+
+ALL_TEXT = 'JSON.stringify([localStorage.chapter, localStorage.draft, document.querySelector("[type=text]")?.value])'
+
+
+def nowhere_outside_a_field_brings_text_in(tab):
+    """Some places leave the focus in a field, and a disabled button sends no mouse events."""
+    paste_chapter(tab, LATE)
+    select_nobody(tab)
+    tab.click(tab.point_in("[role=tab]:nth-of-type(4)"))
+    tab.run("document.querySelector('[type=text]').scrollIntoView()")
+    before = tab.run(ALL_TEXT)
+    for focus in ["#cave", "#draft", "[type=text]", "#chapter"]:
+        prepare = f"document.querySelector('{focus}').focus()"
+        if focus == "#chapter":
+            prepare = f"document.querySelector('dialog') ?? document.querySelector('{OPEN_DIALOG}').click()"
+        tab.run(prepare)
+        for point in sorted({(int(x), int(y)) for x, y in tab.run(POINTS_OUTSIDE_FIELDS)}):
+            tab.run(prepare + "; document.activeElement.matches('dialog *') && chapter.focus()")
+            tab.click(point, "middle")
+            tab.expect(ALL_TEXT, before, f"a click at {point} with the focus on {focus}")
+
+    it_still_pastes_in_a_field(tab)
+
+
 with open_page() as tab:
     the_chapter_and_the_earlier_ones_stay(tab)
     it_still_pastes_in_a_field(tab)
     a_paste_straight_afterward_is_taken(tab)
+
+with open_page() as tab:
+    nowhere_outside_a_field_brings_text_in(tab)
