@@ -51,6 +51,16 @@ def a_paste_straight_afterward_is_taken(tab):
     tab.expect_chapter("We came back.", "Ctrl+V")
 
 
+def so_is_one_from_the_menu_later(tab):
+    tab.click(tab.point_in("#cave", 0.8), "middle")
+    tab.run("""new Promise(done => setTimeout(done, 200)).then(() => {
+        const clipboardData = new DataTransfer();
+        clipboardData.setData("text/plain", "From the menu.");
+        cave.dispatchEvent(new ClipboardEvent("paste", { clipboardData, bubbles: true, cancelable: true }));
+    })""")
+    tab.expect_chapter("From the menu.", "a paste with no key")
+
+
 # The middle of every element in view, and its right edge, where a scroll bar would be.
 POINTS_OUTSIDE_FIELDS = """[...document.querySelectorAll("body *")]
     .map(it => it.getBoundingClientRect())
@@ -80,10 +90,28 @@ def nowhere_outside_a_field_brings_text_in(tab):
     it_still_pastes_in_a_field(tab)
 
 
+def nor_does_a_drag_or_a_second_button(tab):
+    paste_chapter(tab, LATE)
+    select_nobody(tab)
+    cave, field, disabled = tab.point_in("#cave", 0.8), tab.point_in("#draft"), tab.point_in("[aria-label=Redo]")
+    for start, end in [(cave, field), (field, disabled), (cave, (-50, -50))]:
+        tab.click(start, "middle", to=end)
+        tab.expect_chapter(LATE, f"a drag from {start} to {end}")
+
+    for point in [cave, disabled]:
+        for kind, button, held in [("mousePressed", "left", 1), ("mousePressed", "middle", 5), ("mouseReleased", "middle", 1), ("mouseReleased", "left", 0)]:
+            tab.call("Input.dispatchMouseEvent", type=kind, x=point[0], y=point[1], button=button, buttons=held, clickCount=1)
+        tab.expect_chapter(LATE, f"two buttons at {point}")
+
+
 with open_page() as tab:
     the_chapter_and_the_earlier_ones_stay(tab)
     it_still_pastes_in_a_field(tab)
     a_paste_straight_afterward_is_taken(tab)
+    so_is_one_from_the_menu_later(tab)
 
 with open_page() as tab:
     nowhere_outside_a_field_brings_text_in(tab)
+
+with open_page() as tab:
+    nor_does_a_drag_or_a_second_button(tab)

@@ -42,6 +42,7 @@ view Page() {
   <div
     class="dark"
     on.keydown={if @listener.press(event, commands) is some(command) { run(command) }}
+    on.mount={fields.confine_middle_button()}
     on.beforeinput={fields.confine_undo(event)}
     on.paste={intake.paste(event)}
   >

@@ -1,8 +1,8 @@
-// Keeping undo and redo to what was typed in a field's present text. The browser has one list of
-// steps for all the fields, and goes on applying them after the page has put other text in.
+// Stops the browser from putting text where the writer didn't type or paste it.
 import browser
 
-// A text area that's replaced whenever the page puts other text in it. Its steps go with it.
+// The browser goes on applying a field's steps of undo after the page has put other text in. So
+// this text area is then replaced, and its steps go with it.
 pub view TextArea(text: Str, on.input: Text, ...textarea) {
   var typed = Text(text)
   var fillings = 0
@@ -67,4 +67,31 @@ pub fn confine_undo(event: TextEvent) {
   if event.input_type is not ("historyUndo" | "historyRedo") { return }
   field = browser.event_of(event.handle)?.target?.as<Element>() else return
   if not field.is_same_node(document.active_element) { event.prevent_default() }
+}
+
+// True just after the middle button has been let go, anywhere but in the field that has the focus.
+var is_stray_click = false
+
+// On Linux, that button pastes the last selection wherever the focus is. The paste is refused, and
+// not the click, because a disabled button sends no mouse event that could be.
+pub fn confine_middle_button() {
+  window.on_pointerup(event => note_button(event), capture: true)
+
+  // While another button is held, this one's release comes as a move.
+  window.on_pointermove(event => note_button(event), capture: true)
+  window.on_keydown(_ => @is_stray_click = false, capture: true)
+  window.on_paste(
+    event => if @is_stray_click {
+      event.prevent_default()
+      event.stop_propagation()
+    },
+    capture: true,
+  )
+}
+
+fn note_button(event: browser.PointerEvent) {
+  if event.button != 1 { return }
+  is_in_field = event.target?.as<Element>()?.matches(":is(textarea, [type=text]):focus") else false
+  @is_stray_click = not is_in_field
+  _ = window.set_timeout(() => @is_stray_click = false)
 }
