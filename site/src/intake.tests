@@ -395,6 +395,43 @@ test "a copy has the original of the chapter that it came from, whatever happens
   }
 }
 
+fn copy_with_a_rewrite() -> BrowserTab {
+  tab = open_with(late)
+  rewrite(tab, "Nobody came.", "Nobody ever came.")
+  change_a_copy(tab, "")
+  tab
+}
+
+const cut_and_paste = "ctrl+a ctrl+x ctrl+v"
+
+test "a copy that's cut or deleted, and comes straight back, keeps its changes" {
+  set_time_limit(120s)
+  tab = copy_with_a_rewrite()
+  press_keys(tab, "{each(cut_and_paste, "ctrl+a backspace ctrl+z")} ctrl+end")
+  tab.paste("Your chapter", " Rain fell.")
+  tab.click("Grow it")
+  expect listed_changes(tab) == ["Nobody came.>Nobody ever came.", "(nothing)>Rain fell."]
+}
+
+test "it keeps its warning too" {
+  tab = copy_with_a_rewrite()
+  tab.paste("Your chapter", " Rain fell.")
+  tab.click("Close")
+  rewrite(tab, "We left.", "We stayed.")
+  tab.click("Paste a chapter")
+  expect tab.is_visible(stale_warning)
+  press_keys(tab, cut_and_paste)
+  expect tab.is_visible(stale_warning)
+}
+
+test "another text that takes an emptied copy's place has no changes" {
+  tab = copy_with_a_rewrite()
+  press_keys(tab, "ctrl+a backspace")
+  tab.paste("Your chapter", "We came back.")
+  tab.click("Grow it")
+  expect chapter(tab) == "We came back." and listed_changes(tab) == []
+}
+
 test "a copy keeps its original when its line breaks are kept" {
   tab = open_with(packed)
   tab.click("Keep my line breaks")
