@@ -432,6 +432,45 @@ test "another text that takes an emptied copy's place has no changes" {
   expect chapter(tab) == "We came back." and listed_changes(tab) == []
 }
 
+type Detour = empty | give_back | near_miss | reopen | other_tab
+
+// The field holds a copy of an older chapter, so the warning shows just while it's still that copy.
+test "an emptied copy is itself again just when its very text comes next, in the same dialog" {
+  set_time_limit(240s)
+  tab = open_with("Mine.")
+  tab.click("Paste a chapter")
+  for round in 0..Detour.all.size * Detour.all.size {
+    (first, second) = (Detour.all[round / Detour.all.size], Detour.all[round % Detour.all.size])
+    var text = "Copy {round}.", is_empty = false, is_copy = true
+    tab.store(:local, "draft", `{"copied":"Old.","changed_from":"Older.","text":"` + text + `"}`)
+    for detour in [Detour.empty, first, :empty, second, :give_back] {
+      match detour {
+        :empty => press_keys(tab, "ctrl+a backspace")
+        :give_back => if is_empty { tab.paste("Your chapter", text) }
+        :near_miss => {
+          text += " "
+          tab.paste("Your chapter", text)
+        }
+        :reopen => {
+          tab.press("escape")
+          tab.click("Paste a chapter")
+        }
+        :other_tab => {
+          tab.store(:local, "draft", `{"text":"Theirs."}`)
+          tab.store(:local, "draft", `{"text":""}`)
+        }
+      }
+
+      is_empty = detour is :empty | :reopen | :other_tab
+      is_copy = is_copy and detour is :empty | :give_back
+      expect tab.value("Your chapter") == (if is_empty { "" } else { text })
+      expect tab.is_visible(stale_warning) == (is_copy and not is_empty)
+    }
+
+    expect (tab.stored(:local, "draft") else "").contains("Older.") == is_copy
+  }
+}
+
 test "a copy keeps its original when its line breaks are kept" {
   tab = open_with(packed)
   tab.click("Keep my line breaks")
