@@ -24,9 +24,10 @@ pub fn Draft.following(self, original: Str, next: Str) -> Draft {
   Draft { ..self, changed_from: Chapter(source.text, next).changed_from }
 }
 
-// Clearing the field starts afresh.
-pub fn Draft.retyped(self, text: Str) -> Draft {
-  if text.is_empty() { Draft {} } else { Draft { ..self, text } }
+// Clearing the field starts afresh, unless it next gets back the very text of `last_held`.
+pub fn Draft.retyped(self, text: Str, last_held: Draft) -> Draft {
+  if text.is_empty() { return Draft {} }
+  if @text.is_empty() and text == last_held.text { last_held } else { Draft { ..self, text } }
 }
 
 pub fn Draft.is_untouched_copy(self) -> Bool { @copied == @text }

@@ -20,6 +20,16 @@ var untouched = Draft {}
 
 live draft = if keeping.draft.text.is_empty() { @untouched } else { keeping.draft }
 
+// The last draft that the field has held since the dialog opened, not counting an empty one.
+var last_held = Draft {}
+
+task follow_draft {
+  run while @is_open
+  restart on @draft
+
+  if not @draft.text.is_empty() { @last_held = @draft }
+}
+
 pub fn open() {
   keeping.catch_up()
   @is_open = true
@@ -27,6 +37,7 @@ pub fn open() {
 
 fn close() {
   @untouched = Draft {}
+  @last_held = Draft {}
   @is_open = false
 }
 
@@ -100,7 +111,7 @@ pub view ChapterDialog() {
           aria-label="Your chapter"
           placeholder="Paste a chapter here. It stays in this browser, and isn’t sent anywhere."
           text={@draft.text}
-          on.input={set_draft(@draft.retyped(value))}
+          on.input={set_draft(@draft.retyped(value, @last_held))}
         />
         <div class="row">
           <uploads.FileButton

@@ -341,7 +341,7 @@ test "it warns just while the chapter differs from what was copied, however that
     tab.paste("Your chapter", " Still more.")
     expect tab.is_visible(stale_warning) == is_changed
 
-    // What's typed into a cleared field is no copy.
+    // Other text that's typed into a cleared field is no copy.
     tab.type("Your chapter", "")
     tab.paste("Your chapter", "New.")
     expect not tab.is_visible(stale_warning)
@@ -383,6 +383,8 @@ test "a copy has the original of the chapter that it came from, whatever happens
     typed = field_after_reload(tab)
     if meanwhile == :cleared {
       tab.type("Your chapter", "")
+      tab.press("escape")
+      tab.click("Paste a chapter")
       tab.paste("Your chapter", typed)
     }
 
