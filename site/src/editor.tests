@@ -275,3 +275,11 @@ test "Ctrl+Z doesn't put a deleted sentence into the one that's opened next" {
   tab.click("Undo")
   expect chapter(tab) == late
 }
+
+test "a word with a period and an apostrophe opens whole, and makes no run of its halves" {
+  tab = open_with("We saw D.C.’s parks. We saw L.A.’s beaches.")
+  expect tab.is_visible("Nothing glows.")
+  open_sentence(tab, "We saw L.A.’s beaches.")
+  expect tab.value("Sentence") == "We saw L.A.’s beaches."
+  expect said(tab) == ["Sentence 2 of 2", "4 words"]
+}

@@ -129,6 +129,26 @@ test "initials may be written together, or with no-break spaces" {
   expect lengths_in("So did I. Then we left.") == [3, 3]
 }
 
+test "a period before an apostrophe or a hyphen doesn't cut its word" {
+  expect lengths_in(each("He took J.R.’s hat.", "He took J.R.'s hat.")) == [4]
+  expect lengths_in(each("She joined an L.A.-based firm.", "It was Sammy Jr.’s hat.")) == [5]
+  expect lengths_in("The U.S.-U.K. talks failed.") == [4]
+  expect lengths_in("It was J.R.’s. We left.") == [3, 2]
+}
+
+test "a period before a dash, a closing quotation mark or a raised digit still ends its sentence" {
+  for text in ["He left.—Then she came.", "He left.--Then she came.", "‘He left.’ So it goes."] {
+    expect lengths_in(text) == [2, 3]
+  }
+
+  expect lengths_in("It was done.² Then we left.") == [3, 3]
+}
+
+test "a fraction is counted, in its own sentence" {
+  expect cut("Ok. ½ cup.") == "Ok.|½ cup." and lengths_in("Ok. ½ cup.") == [1, 2]
+  expect lengths_in("Add 1½ cups.") == [3]
+}
+
 table Part | text: Str | is_capital: Bool {
   plain    | "J"       | true
   accented | "É"       | true
