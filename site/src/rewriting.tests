@@ -73,6 +73,8 @@ table Scrap  | text: Str {
   bang       | "!"
   ellipsis   | "…"
   hyphen     | "-"
+  apostrophe | "’"
+  fraction   | "½"
   quote      | "”"
   emoji      | "🦇"
   space      | " "

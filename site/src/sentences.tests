@@ -149,6 +149,18 @@ test "a fraction is counted, in its own sentence" {
   expect lengths_in("Add 1½ cups.") == [3]
 }
 
+test "beside any sign, and before any abbreviation, each fraction is read as a digit is" {
+  for fraction in "¼½¾⅐⅑⅒⅓⅔⅕⅖⅗⅘⅙⅚⅛⅜⅝⅞".chars {
+    for before in ["", "a", "1", ".", "1.", "1,", "1:", "…", "a.-", "a. ", "“"] {
+      for after in ["", "b", ".", ".2", ",2", ":2", ".’s", "p.m.", "st.", "?"] {
+        (text, plain) = ("Add {before}{fraction}{after} Go.", "Add {before}5{after} Go.")
+        expect cut(text).replace("{fraction}", "5") == cut(plain)
+        expect lengths_in(text) == lengths_in(plain)
+      }
+    }
+  }
+}
+
 table Part | text: Str | is_capital: Bool {
   plain    | "J"       | true
   accented | "É"       | true

@@ -112,3 +112,16 @@ pub proof fn bare_decimals_are_whole(chars: [Char], at: Size) {
   require chars[at] == '.' and chars[at + 1].is_digit() and (at == 0 or chars[at - 1] != '.')
   claim find(chars).any(word => word.has(at) and word.has(at + 1))
 }
+
+// So is a word such as "J.R.’s" or "L.A.-based", whichever apostrophe or hyphen it has.
+pub proof fn joined_periods_are_whole(chars: [Char], at: Size) {
+  require 0 < at < chars.size - 2 and chars[at] == '.'
+  require chars[at + 1] is '\'' | '’' | '-' | '\u{2010}' | '\u{2011}'
+  require is_letter_or_digit(chars[at - 1]) and is_letter_or_digit(chars[at + 2])
+  claim find(chars).any(word => word.has(at - 1) and word.has(at + 2))
+}
+
+pub proof fn fractions_are_counted(chars: [Char], at: Size) {
+  require at < chars.size and chars[at] is '¼' | '½' | '¾' | '⅐'..='⅞'
+  claim find(chars).count(word => word.has(at)) == 1
+}

@@ -56,14 +56,26 @@ test "an emoji is a word only if it's a letter or a digit, in whatever style it'
   }
 }
 
+const marks = ("!\"#$%&'()*+,-./:;<=>?@[\\]^_`\{|}~" + "\u{ad}\u{2010}\u{2011}–—‘’“”…").char_list()
+
 test "just these hold letters or digits together" {
-  marks = ("!\"#$%&'()*+,-./:;<=>?@[\\]^_`\{|}~" + "\u{ad}\u{2010}\u{2011}–—‘’“”…").char_list()
   links = "&'-./@_\u{ad}\u{2010}\u{2011}’"
   expect marks.filter(c => words_in("a{c}b").size == 1) == links.char_list()
   expect marks.filter(c => words_in("a{c}2").size == 1) == links.char_list()
   expect marks.filter(c => words_in("1{c}b").size == 1) == links.char_list()
   expect marks.filter(c => words_in("1{c}2").size == 1) == (links + ",:").char_list().sorted()
   for c in marks { expect words_in("a{c} {c}b {c}") == ["a", "b"] }
+}
+
+test "of any two marks, only a period and then an apostrophe or a hyphen hold a word together" {
+  (left, right) = (each("a", "É", "1"), each("b", "2"))
+  for first in marks {
+    for second in marks {
+      holds = first == '.' and second is '\'' | '’' | '-' | '\u{2010}' | '\u{2011}'
+      expect (words_in("{left}{first}{second}{right}").size == 1) == holds
+      expect words_in("{left}{first}{second} {first}{second}b") == [left, "b"]
+    }
+  }
 }
 
 test "the spaces of word processors and web pages are spaces" {
