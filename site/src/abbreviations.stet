@@ -41,9 +41,9 @@ pub fn Abbreviations.covers(self, word: Str) -> Bool {
     before = chars[at - 1]
     is_in_spelling =
       words.is_letter_or_digit(before) or words.is_invisible(before) or before is '\'' | '’'
-    if is_in_spelling and not before.is_digit() { continue }
+    if is_in_spelling and not words.is_digit(before) { continue }
     last_part = Text.from_chars(chars[at..])
-    is_ordinal = before.is_digit() and ordinal_endings.has(unicode.lower(last_part))
+    is_ordinal = words.is_digit(before) and ordinal_endings.has(unicode.lower(last_part))
     if @has(last_part) and not is_ordinal { return true }
   }
 
@@ -55,9 +55,9 @@ spec fn is_spelled_on(chars: [Char], at: Size) -> Bool {
   require 0 < at < chars.size
 
   before = chars[at - 1]
-  (before.is_digit() and ordinal_endings.has(unicode.lower(Text.from_chars(chars[at..]))))
-    or (not before.is_digit() and words.is_letter_or_digit(before))
-    or (not before.is_digit() and words.is_invisible(before))
+  (words.is_digit(before) and ordinal_endings.has(unicode.lower(Text.from_chars(chars[at..]))))
+    or (not words.is_digit(before) and words.is_letter_or_digit(before))
+    or (not words.is_digit(before) and words.is_invisible(before))
     or before is '\'' | '’'
 }
 

@@ -21,6 +21,7 @@ test "a draft never fuses with a neighbor that no space parts it from" {
   expect rewritten("And then…Nothing.", 0, "And then.").copied() == "And then. Nothing."
   expect rewritten("Stop!Go.", 0, "Sto").copied() == "Sto Go."
   expect rewritten("“Go”.Then we left.", 1, "5 left.").copied() == "“Go”. 5 left."
+  expect rewritten("Stop!Go.", 0, "‘Stop.’").copied() == "‘Stop.’ Go."
 }
 
 test "no space is added where none is needed" {

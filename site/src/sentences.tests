@@ -309,6 +309,7 @@ test "the guesses that README.md gives as limits go as it says" {
     "“But—” Mara began.",
     "“I think—” Mara paused “—that we should go.”",
     "(J.K.) Rowling",
+    "J.-P. Sartre",
     "Well… I’d’ve gone.",
   ] {
     expect sentences_in(text).size == 2

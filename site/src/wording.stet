@@ -23,9 +23,11 @@ pub spec fn masked(chars: [Char]) -> List<Char> {
 pub spec fn is_kept(chars: [Char], at: Int) -> Bool {
   0 <= at < chars.size
     and words.is_word_part(
+      if at > 1 { chars[at - 2] } else { ' ' },
       if at > 0 { chars[at - 1] } else { ' ' },
       chars[at],
       if at + 1 < chars.size { chars[at + 1] } else { ' ' },
+      if at + 2 < chars.size { chars[at + 2] } else { ' ' },
     )
 }
 

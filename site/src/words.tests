@@ -24,11 +24,13 @@ test "punctuation alone has no words" {
   expect words_in(each("", " ", "* * *", "…?!", "- . -")) == []
 }
 
-test "the letters and digits are Unicode's" {
+test "the letters and digits are Unicode's, and the fractions" {
   for code in 0..0x250 {
     c = Char.of(code) else panic("there are no surrogates this low")
-    expect is_letter_or_digit(c) == unicode.is_word_char(c)
+    expect is_letter_or_digit(c) == (unicode.is_word_char(c) or c is '¼' | '½' | '¾')
   }
+
+  expect words_in("⅐ ⅞ ⅟ ² ⁴") == ["⅐", "⅞"]
 }
 
 // The characters that have a Unicode property.

@@ -6,6 +6,7 @@ import ./abbreviations { Abbreviations }
 import ./cave
 import ./spans
 import ./wording
+import ./words
 
 part proofs/wrapping
 
@@ -143,7 +144,9 @@ fn looks_finished(line: Str) -> Bool {
 
 fn ends_in_abbreviation(line: Str, listed: Abbreviations) -> Bool {
   last = unicode.words(line).last() else return false
-  listed.covers(unicode.split_prefix_where(last, c => not unicode.is_word_char(c)).1)
+  (_, word) =
+    unicode.split_prefix_where(last, c => not (unicode.is_word_char(c) or words.is_digit(c)))
+  listed.covers(word)
 }
 
 // The cave that grows from pasted text has that text's words, however its lines were joined.
