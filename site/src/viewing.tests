@@ -1,5 +1,6 @@
 import test_tabs { BrowserTab, TestColor, css, open_tab, wait }
 
+import ./cave { cave_of }
 import ./helpers { description, dialogue, is_amber, label_at, open_with, paste_chapter }
 import ./shelf
 
@@ -216,4 +217,44 @@ test "in the whole of a long chapter, one change can be seen and opened, among p
   expect [20, 100, 160, 220, 280].all(
     number => has_number(tab, 46.0 + (2.0 * F64(number) - 3.1) * bar)
   )
+}
+
+// Scrolls and slides toward a point of the cave, at the closest zoom. Returns where it is then.
+fn go_to(tab: BrowserTab, space: camera.Room, point: Point) -> Point {
+  wanted = space.confine(Placement {
+    x: 100.0 - point.x * space.most,
+    y: (150.0 - point.y * space.most).round(),
+    scale: space.most,
+  })
+
+  step = (1000.0 * (space.progress(wanted) else panic("it strays out of the frame"))).round()
+  tab.scroll_by(css("#cave"), 0.0, -200_000.0)
+  tab.scroll_by(css("#cave"), 0.0, camera.ceiling_height - wanted.y)
+  tab.type("Walk through the chapter", step.to_fixed(0))
+  Point { x: space.at_progress(wanted, step / 1000.0).x, y: wanted.y } + point * space.most
+}
+
+test "close up, a sentence of 5,000 words can be seen, read and clicked all the way down" {
+  set_time_limit(240s)
+  text = "and the rain came down ".repeat(1000).trim()
+  tab = open_with(text)
+  tab.resize(each(1280, 390), 800)
+  while not tab.is_disabled("Zoom in") { tab.click("Zoom in") }
+  (hung, box) = (layout.hang(cave_of(text)), tab.bounding_box(css("#cave")))
+  space = camera.room_of(hung, Frame { width: box.width.round(), height: box.height.round() })
+  for word in [1000, 2000, 3000, 4000, 5000] {
+    band = hung.rings[0][word - 1].toward(hung.rings[0][word], 0.5)
+    at = go_to(tab, space, band.center)
+    expect tab.color_at(css("#cave"), at.x, at.y).r > 100
+
+    // The word is "down", which is some 35 pixels wide.
+    start = at.x + (band.radius + 0.6) * space.most
+    expect start + 40.0 < box.width
+    expect colors_along(tab, at.y, start, 40).count(color => color.g > 130) >= 4
+    tab.point_at(css("#cave"), at.x, at.y)
+    tab.pointer_down()
+    tab.pointer_up()
+    expect tab.value("Sentence") == text
+    tab.click("Done")
+  }
 }
