@@ -13,6 +13,8 @@ pub table Passage | text: Str {
   one_paragraph   | "It fell. It lay. It shone. It broke. Then, for a long while, nothing fell. "
   one_sentence    | "and on "
   leaning         | "We went—on. "
+  straying_right  | "and the rain came down "
+  straying_left   | "drip, drip on "
 }
 
 pub table Screen | width: F64 | height: F64 {
@@ -119,6 +121,44 @@ test "at any zoom, every word is as long as every other, and leads down" (
     for i in 1..piece.rings.size {
       (above, below) = (piece.rings[i - 1].center, piece.rings[i].center)
       expect above.distance_to(below).is_near(length, 0.000001) and below.y > above.y
+    }
+  }
+}
+
+// Looks toward one of a cave's rings, and compares the pieces with all that's really in the frame.
+fn expect_nothing_left_out(cave: Cave, screen: Screen, zoom: u8, along: F64, straightness: F64) {
+  all = layout.hang(cave).rings.flatten()
+  goal = all.get((along * F64(all.size - 1)).to_int_clamped()) else return
+  (viewpoint, shown) = view_of(cave, screen.frame(), straightness, room => {
+    room.showing(zoomed(room, zoom), goal.center)
+  })
+
+  middles = chart.of(cave).middles
+  for segment, rings in layout.hang(cave, stretch: viewpoint.stretch).rings {
+    placed = List.filled_by(rings.size, i => viewpoint.place(rings[i], middles[segment], i))
+    seen = placed.first_where(ring => viewpoint.shows(ring)) else continue
+    expect shown.any(piece => piece.segment == segment)
+    expect segment_at(shown, seen.center) is not none
+  }
+}
+
+test "at any zoom, each part of a strand that's in the frame is in a piece, and can be picked" (
+  passages: Passages,
+  screen: Screen,
+  zoom: u8,
+  along: u8,
+) {
+  cave = cave_from(passages.map(((passage, size)) => (passage, 16 * Int(size))))
+  expect_nothing_left_out(cave, screen, zoom, F64(along) / 255.0, 0.0)
+}
+
+test "so is the far end of 10,000 words of any kind, even as they begin to straighten" {
+  cave = cave_from([(Passage.all[each(0..Passage.all.size)], 10_000)])
+  for screen in Screen.all {
+    for zoom in [u8(170), 220, 255] {
+      for straightness in [0.0, 0.01] {
+        expect_nothing_left_out(cave, screen, zoom, 1.0, straightness)
+      }
     }
   }
 }
