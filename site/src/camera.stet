@@ -77,8 +77,16 @@ pub fn Room.confine(self, wanted: Placement) -> Placement {
   Placement { x, y: wanted.y.clamp(highest, ceiling_height), scale }
 }
 
-// How many pixels further the view goes at each end, to reach a strand that strays.
-fn Room.leeway(self, scale: F64) -> F64 { max(@overhang * scale - side_margin / 2.0, 0.0) }
+// The room that a strand's words take beside it close up, in the cave's units.
+const lettering_width = 7.6
+
+// How many pixels further the view goes at each end, to reach a strand that strays and, as it zooms
+// in, the words beside it.
+fn Room.leeway(self, scale: F64) -> F64 {
+  closeness = if scale > @first { (scale - @first) / (@most - @first) } else { 0.0 }
+  beyond = @overhang + closeness * min(@overhang, lettering_width)
+  max(beyond * scale - side_margin / 2.0, 0.0)
+}
 
 // Where the room's left side is on the screen when the view is at that end.
 fn Room.start(self, scale: F64) -> F64 { @left + @leeway(scale) }

@@ -26,11 +26,13 @@ pub fn Ring.toward(self, other: Ring, share: F64) -> Ring {
 pub data Stretch { length: F64 = 1.0, sway: F64 = 1.0, girth: F64 = 1.0 }
 
 // `rings` has a list for each segment, with a ring at its root and one after each of its words.
+// `swings` has the furthest that each segment gets to either side of its root.
 // `width` is that of the lanes, and a long strand can stray past either end of them by `overhang`.
 // `stray` is the furthest that any gets from the middle of its lane, and `most_words` is the
 // longest.
 pub data Layout {
   rings: List<List<Ring>>,
+  swings: List<F64> = [],
   width: F64,
   depth: F64,
   overhang: F64 = 0.0,
@@ -41,6 +43,7 @@ pub data Layout {
 pub fn hang(cave: Cave, stretch: Stretch = Stretch {}) -> Layout {
   width = F64(cave.strands.size) * lane_width
   var rings = List<List<Ring>>(), depth = 0.0, overhang = 0.0, stray = 0.0, most_words = 0
+  var swings = List<F64>()
   for number, strand in cave.strands {
     var tip = Point { x: lane_middle(number) }, words_above = 0
     segments = cave.segments_of(strand)
@@ -49,19 +52,22 @@ pub fn hang(cave: Cave, stretch: Stretch = Stretch {}) -> Layout {
       hung = hang_segment(segment, tip, words_above, total, stretch)
       tip = hung[segment.length()].center
       words_above += segment.length()
+      var swing = 0.0
       for ring in hung {
+        swing = max(swing, (ring.center.x - hung[0].center.x).abs())
         overhang = max(overhang, max(-ring.center.x, ring.center.x - width) + ring.radius)
         stray = max(stray, (ring.center.x - lane_middle(number)).abs())
       }
 
       rings.push(hung)
+      swings.push(swing)
     }
 
     depth = max(depth, tip.y)
     most_words = max(most_words, total)
   }
 
-  Layout { rings, width, depth, overhang, stray, most_words }
+  Layout { rings, swings, width, depth, overhang, stray, most_words }
 }
 
 pub fn lane_middle(strand: Int) -> F64 { (F64(strand) + 0.5) * lane_width }

@@ -5,8 +5,10 @@ import ./camera { Frame }
 import ./chart { Chart, Plot, axis_width }
 import ./layout { Layout, Point, Ring, Stretch }
 
-// How far a crystal or a glow may reach from its segment's root, in words.
+// How far a crystal, a glow or a word may reach from its segment's root, in words, and how much
+// further than the segment itself swings.
 const reach = 24.0
+const trimmings_reach = 12.0
 
 // In pixels.
 const aiming_slack = 12.0
@@ -56,7 +58,9 @@ pub fn pieces(layout: Layout, chart: Chart, grown: [F64], viewpoint: Viewpoint) 
     root = viewpoint.place(rings[0], middle, 0).center
     tip = viewpoint.place(rings[rings.size - 1], middle, rings.size - 1).center
     if tip.y < -margin or root.y > viewpoint.frame.height + margin { continue }
-    if not (-margin < root.x < viewpoint.frame.width + margin) { continue }
+    swing = layout.swings[segment] * viewpoint.cave.scale
+    side = max(margin, swing + trimmings_reach * viewpoint.breadth())
+    if not (-side < root.x < viewpoint.frame.width + side) { continue }
     placed = List.filled_by(rings.size, words => viewpoint.place(rings[words], middle, words))
     found.push(piece_of(segment, placed, grown[segment]))
   }
