@@ -1,5 +1,8 @@
 # Reviews
 
+The four bugs below have since been fixed, and a copy that's cut and pasted back keeps its changes.
+The other points stand.
+
 ## 2027-01-09, at 838b785
 
 I drove the built page in Chromium with real keys, clicks and a clipboard. I tried odd endings,

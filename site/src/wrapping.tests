@@ -208,3 +208,10 @@ test "nothing is joined across a blank line" (above: List<Line>, below: List<Lin
         and lines[i + 2].starts_with("and so")
     )
 }
+
+test "the wrapped paragraphs that README.md gives as limits go as it says" {
+  indented = "    We went down into the hill at dawn, and\nthe rope held all the way to the bottom.\n    Nobody had been there before us, or so\nwe thought."
+  expect strands(indented).size == 1
+  two_lines = "We went down into the hill at dawn.\nThe rope held."
+  expect strands("{indented}\n\n{two_lines}")[1..] == [[8], [3]]
+}
