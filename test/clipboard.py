@@ -45,6 +45,20 @@ def a_copied_file_is_opened(tab):
     tab.expect_chapter("From a file.", "pasting a file")
 
 
+def a_long_copy_opens_at_its_caret(tab):
+    """A page test can't see how far a field is scrolled."""
+    text = "It fell.\n" * 200 + "The end."
+    tab.copy(text, has_picture=False)
+    tab.paste()
+    tab.expect_chapter(text, "pasting a long chapter")
+    tab.click(tab.point_in(".app > header .primary"))
+    tab.click(tab.point_in("dialog .row > button:nth-last-child(2)"))
+    tab.expect("document.activeElement.selectionStart", len(text), "the caret")
+    tab.expect("chapter.scrollHeight - chapter.scrollTop - chapter.clientHeight < 30", True, "showing the end")
+    tab.press("Escape", 27)
+    tab.expect('document.querySelector("dialog") == null', True, "closing the dialog")
+
+
 def novels_fill_the_storage(tab):
     """Each has 180,000 words, so there's room for the current one and four more."""
     for number in range(1, 8):
@@ -85,3 +99,6 @@ with open_page() as tab:
     text_with_a_picture_grows(tab)
     novels_fill_the_storage(tab)
     a_novels_original_costs_no_novel(tab)
+
+with open_page() as tab:
+    a_long_copy_opens_at_its_caret(tab)

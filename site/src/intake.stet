@@ -49,6 +49,9 @@ fn set_draft(next: Draft) {
 fn start_from_current() {
   set_draft(Draft.copy_of(keeping.chapter))
   Window.focus("chapter")
+
+  // The caret is at the end, but a field that has just been replaced shows its top.
+  Window.scroll("chapter", 0, Int(i32.max_value()))
 }
 
 pub fn paste(event: TextEvent) {
