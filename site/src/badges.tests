@@ -1,66 +1,7 @@
 import test_tabs { css, open_blank_tab }
-import extra/gestures { Placement }
 
-import ./camera { Room }
-import ./layout { Ring }
-import ./runs { Similarity }
-import ./scene { Passage, Screen, cave_from }
-
-// `zoom` goes from Show all at 0 to the closest view at 255, and the others from edge to edge.
-pub data Look { screen: Screen, zoom: u8 = 0, across: u8 = 0, down: u8 = 0, straightness: Stage }
-
-pub table Stage | share: F64 {
-  cave          | 0.0
-  early         | 0.2
-  late          | 0.7
-  chart         | 1.0
-}
-
-pub data Sight {
-  viewpoint: Viewpoint,
-  found: List<Span>,
-  pieces: List<Piece>,
-  numbered: List<Sign>,
-  badges: List<Badge>,
-}
-
-fn Look.placement(self, room: Room) -> Placement {
-  scale = room.least * (room.most / room.least).pow(F64(@zoom) / 255.0)
-  y = camera.ceiling_height - room.depth * scale * F64(@down) / 255.0
-  room.at_progress(Placement { y, scale }, F64(@across) / 255.0)
-}
-
-pub fn see(cave: Cave, look: Look) -> Sight {
-  (viewpoint, pieces) =
-    scene.view_of(cave, look.screen.frame(), look.straightness.share, room => look.placement(room))
-  found = runs.find(cave.rhythms(), Similarity {})
-  numbered = signs.place(cave, pieces, viewpoint)
-  Sight {
-    viewpoint,
-    found,
-    pieces,
-    numbered,
-    badges: place(cave, found, pieces, viewpoint, numbered),
-  }
-}
-
-fn Sight.numbers(self) -> List<Int> { @badges.map(badge => badge.number).sorted() }
-
-fn Sight.rings_of(self, number: Int) -> List<Ring> {
-  @pieces.filter(piece => @found[number - 1].has(piece.segment)).flat_map(piece => piece.rings)
-}
-
-// Whether a point is well inside the part of the canvas that nothing lies over.
-fn Sight.is_in_the_open(self, point: Point) -> Bool {
-  frame = @viewpoint.frame
-  70.0 < point.x < frame.width - 70.0 and 30.0 < point.y < frame.height - 80.0
-}
-
-pub type Passages = List<(Passage, u8)> where it.size <= 4
-
-pub fn chapter_of(passages: Passages) -> Cave {
-  cave_from(passages.map(((passage, size)) => (passage, 4 * Int(size))))
-}
+import ./helpers/sights { Look, Passages, Screen, Sight, Stage, cave_from, chapter_of, see }
+import ./runs
 
 test "no number covers another, or is cut off" (passages: Passages, look: Look) {
   sight = see(chapter_of(passages), look)

@@ -1,57 +1,12 @@
 import extra/gestures { Motion }
 
 import ./camera { Room }
-import ./cave { Cave, cave_of }
-import ./growth
-import ./helpers { dialogue }
-
-// Chapters are drawn as a few passages, each of which is repeated to a number of words.
-pub table Passage | text: Str {
-  drips           | "Drip.\n"
-  talk            | dialogue
-  prose           | "We went down. We got wet. We saw it. We came up. Then, at last, it was over.\n"
-  one_paragraph   | "It fell. It lay. It shone. It broke. Then, for a long while, nothing fell. "
-  one_sentence    | "and on "
-  leaning         | "We went—on. "
-  straying_right  | "and the rain came down "
-  straying_left   | "drip, drip on "
-}
-
-pub table Screen | width: F64 | height: F64 {
-  desktop        | 879.0      | 748.0
-  phone          | 390.0      | 373.0
-  low_pane       | 320.0      | 200.0
-  wall           | 2400.0     | 1300.0
-}
-
-pub fn Screen.frame(self) -> Frame { Frame { width: @width, height: @height } }
-
-pub fn cave_from(passages: [(Passage, Int)]) -> Cave {
-  texts = passages.map(((passage, words)) => {
-    passage.text.repeat(words / cave_of(passage.text).word_count())
-  })
-
-  cave_of(texts.join(""))
-}
+import ./cave { Cave }
+import ./helpers/sights { Passage, Passages, Screen, cave_from, chapter_of, scale_at, view_of }
 
 // The Show all button zooms by 0.
 fn show_all(room: Room) -> Placement {
   room.after(room.at_progress(room.home(), 0.5), Motion { x: 100.0, y: 72.0, scale: 0.0 })
-}
-
-// What the page shows from a place in each room.
-pub fn view_of(
-  cave: Cave,
-  frame: Frame,
-  straightness: F64,
-  place_in: fn(Room) -> Placement,
-) -> (Viewpoint, List<Piece>) {
-  (hung, bars) = (layout.hang(cave), chart.of(cave))
-  placement = place_in(camera.room_of(hung, frame))
-  stretch = camera.stretch_at(hung, frame, placement.scale)
-  plot = bars.plot(frame, place_in(bars.room(frame)))
-  viewpoint = Viewpoint { frame, cave: placement, plot, straightness, stretch }
-  (viewpoint, pieces(layout.hang(cave, stretch: stretch), bars, growth.complete(cave), viewpoint))
 }
 
 fn expect_all_in_frame(cave: Cave) {
@@ -73,10 +28,8 @@ fn expect_all_in_frame(cave: Cave) {
   }
 }
 
-type Passages = List<(Passage, u8)> where it.size <= 4
-
 test "Show all has every strand from root to tip in the frame, and every bar" (passages: Passages) {
-  expect_all_in_frame(cave_from(passages.map(((passage, size)) => (passage, 4 * Int(size)))))
+  expect_all_in_frame(chapter_of(passages))
 }
 
 test "Show all has room for 20,000 words of any kind" {
@@ -94,7 +47,7 @@ test "at any zoom, each part of each strand can be brought into the frame" (
   screen: Screen,
   zoom: u8,
 ) {
-  hung = layout.hang(cave_from(passages.map(((passage, size)) => (passage, 16 * Int(size)))))
+  hung = layout.hang(chapter_of(passages, unit: 16))
   (frame, room) = (screen.frame(), camera.room_of(hung, screen.frame()))
   start = room.after(room.home(), Motion { x: 100.0, y: 72.0, scale: F64(zoom) / 16.0 })
   for rings in hung.rings {
@@ -106,7 +59,7 @@ test "at any zoom, each part of each strand can be brought into the frame" (
 }
 
 fn zoomed(room: Room, zoom: u8) -> Placement {
-  room.confine(Placement { scale: room.least * (room.most / room.least).pow(F64(zoom) / 255.0) })
+  room.confine(Placement { scale: scale_at(room, zoom) })
 }
 
 test "at any zoom, every word is as long as every other, and leads down" (
@@ -114,7 +67,7 @@ test "at any zoom, every word is as long as every other, and leads down" (
   screen: Screen,
   zoom: u8,
 ) {
-  cave = cave_from(passages.map(((passage, size)) => (passage, 4 * Int(size))))
+  cave = chapter_of(passages)
   (viewpoint, shown) = view_of(cave, screen.frame(), 0.0, room => zoomed(room, zoom))
   length = viewpoint.cave.scale * viewpoint.stretch.length
   for piece in shown {
@@ -148,7 +101,7 @@ test "at any zoom, each part of a strand that's in the frame is in a piece, and 
   zoom: u8,
   along: u8,
 ) {
-  cave = cave_from(passages.map(((passage, size)) => (passage, 16 * Int(size))))
+  cave = chapter_of(passages, unit: 16)
   expect_nothing_left_out(cave, screen, zoom, F64(along) / 255.0, 0.0)
 }
 
@@ -167,7 +120,7 @@ test "the first view isn't drawn out, and zooming out from it changes a word's l
   passages: Passages,
   screen: Screen,
 ) {
-  hung = layout.hang(cave_from(passages.map(((passage, size)) => (passage, 4 * Int(size)))))
+  hung = layout.hang(chapter_of(passages))
   first = camera.room_of(hung, screen.frame()).first
   expect camera.stretch_at(hung, screen.frame(), first) == Stretch {}
   lengths = List.filled_by(300, i => {

@@ -1,5 +1,4 @@
-import ./badges { Look, Passages, Stage, chapter_of, see }
-import ./scene { cave_from }
+import ./helpers/sights { Look, Passages, Stage, cave_from, chapter_of, see }
 
 fn numbers(signs: [Sign]) -> List<Int> { signs.map(sign => sign.number).sorted() }
 
