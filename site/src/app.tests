@@ -1,6 +1,7 @@
 import test_tabs { css, open_blank_tab, open_tab, role, wait }
 
-import ./helpers { open_still, open_with }
+import ./helpers/actions { open_still, open_with, rewrite_first }
+import ./helpers/reading { figures }
 
 with test_tabs
 
@@ -41,8 +42,7 @@ test "a very long chapter is counted, and can be rewritten" {
   tab = open_with(
     "It fell. Then, for a long while, nothing at all fell there. Drip!\n".repeat(2000)
   )
-  expect tab.texts(css(".figures dd")) == ["26,000", "6,000", "4.3", "0%"]
-  tab.press_in(css("#cave"), "enter")
-  tab.type("Sentence", "Oh.")
-  expect tab.texts(css(".figures dd"))[0] == "25,999"
+  expect figures(tab) == ["26,000", "6,000", "4.3", "0%"]
+  rewrite_first(tab, "Oh.")
+  expect figures(tab)[0] == "25,999"
 }

@@ -1,8 +1,11 @@
 import test_tabs { BrowserTab, css, role }
 
-import ./helpers {
-  chapter, description, door, earlier_rows, listed_changes, open_still, open_with, rewrite,
+import ./helpers/actions {
+  flip_switch, open_changes, open_sentence_at, open_still, open_with, paste_chapter, rewrite,
+  rewrite_first,
 }
+import ./helpers/reading { chapter, description, earlier_rows, listed_changes }
+import ./helpers/texts { dialogue, door, lamp }
 
 with test_tabs
 
@@ -35,7 +38,7 @@ test "the changes are listed after a reload, with their places and the words tha
 test "the list follows the typing" {
   tab = open_with("He left. Then it rained. We slept.")
   expect listed_changes(tab) == []
-  helpers.rewrite_first(tab, "He left and")
+  rewrite_first(tab, "He left and")
   expect tab.texts(css(".now")) == ["He left and"]
   tab.type("Sentence", "He left.")
   expect tab.is_visible("No changes.")
@@ -45,7 +48,7 @@ test "the list follows the typing" {
 }
 
 fn copied_changes(tab: BrowserTab) -> Text {
-  helpers.open_changes(tab)
+  open_changes(tab)
   tab.click("Copy the changes")
   tab.copied() else panic("nothing was copied")
 }
@@ -67,7 +70,7 @@ test "the changes are copied as plain text" {
 }
 
 fn glows(tab: BrowserTab) -> List<Text> {
-  helpers.open_changes(tab)
+  open_changes(tab)
   tab.texts(css(".glow b"))
 }
 
@@ -90,20 +93,20 @@ test "the glow then and now are both by the present similarity and abbreviations
 
 test "the glow then and now both follow the switch, and the changes don't" {
   tab = open_still()
-  helpers.flip_switch(tab)
-  helpers.paste_chapter(tab, helpers.dialogue + helpers.lamp)
+  flip_switch(tab)
+  paste_chapter(tab, dialogue + lamp)
   (was, now) = ("She found the stairs.", "After a long search in the dark she found the stairs.")
-  helpers.rewrite(tab, was, now)
+  rewrite(tab, was, now)
   expect listed_changes(tab) == ["{was}>{now}"] and glows(tab) == ["44%", "0%"]
-  helpers.flip_switch(tab)
+  flip_switch(tab)
   expect listed_changes(tab) == ["{was}>{now}"] and glows(tab) == ["89%", "44%"]
-  expect chapter(tab) == helpers.dialogue + helpers.lamp.replace(was, now)
+  expect chapter(tab) == dialogue + lamp.replace(was, now)
 }
 
 test "putting back a change leaves the rest, and is one step to undo" {
   tab = open_with(door)
   edit_the_door(tab)
-  helpers.open_changes(tab)
+  open_changes(tab)
   tab.click("Put back change 1")
   expect chapter(tab) == door.replace("Nobody", "Nobody ever") and earlier_rows(tab) == []
   expect listed_changes(tab) == door_changes[1..]
@@ -144,8 +147,8 @@ test "a deleted sentence and an added one can be put back in either order" {
 test "a change can be put back while another is half typed, and each is a step to undo" {
   tab = open_with("One. Two. Three. Four.")
   rewrite(tab, "Four.", "Quatre.")
-  helpers.open_changes(tab)
-  helpers.rewrite_first(tab, "Un, et")
+  open_changes(tab)
+  rewrite_first(tab, "Un, et")
   tab.click("Put back change 2")
   expect chapter(tab) == "Un, et Two. Three. Four." and tab.count(css(".editor")) == 0
   tab.click("Undo")
@@ -159,7 +162,7 @@ test "carrying the changes over empties the list in every tab, until it's undone
   rewrite(tab, "He left.", "He left and")
   one = listed_changes(other)
   expect one == ["He left. Then it rained.>He left and Then it rained."]
-  helpers.open_changes(tab)
+  open_changes(tab)
   tab.click("I've carried these over")
   expect listed_changes(tab) == [] and listed_changes(other) == [] and earlier_rows(tab) == []
   expect chapter(tab) == "He left and Then it rained. We slept."
@@ -170,7 +173,7 @@ test "carrying the changes over empties the list in every tab, until it's undone
 test "a tab that slept through another's work neither puts it back nor takes it as carried over" {
   tab = open_with("One. Two.")
   rewrite(tab, "One.", "Un.")
-  helpers.open_changes(tab)
+  open_changes(tab)
   tab.store(:local, "chapter", `{"text":"Deux.","changed_from":"One. Two."}`, is_heard: false)
   tab.click(each("Put back change 1", "I've carried these over"))
   expect listed_changes(tab) == ["One. Two.>Deux."]
@@ -179,7 +182,7 @@ test "a tab that slept through another's work neither puts it back nor takes it 
 test "clicking the new text opens all of it in the editor" {
   tab = open_with("One. Two. Three.")
   rewrite(tab, "Two.", "Deux. Et demi.")
-  helpers.open_changes(tab)
+  open_changes(tab)
   tab.click(css(".now button"))
   expect tab.value("Sentence") == "Deux. Et demi." and tab.is_focused("Sentence")
   tab.type("Sentence", "Dos.")
@@ -189,11 +192,10 @@ test "clicking the new text opens all of it in the editor" {
 test "changes among repeated lines are in their own paragraphs, and can be reached on a phone" {
   tab = open_with("“No.”\n“Why not?”\n“No.”\n“Why not?”\n“No.”")
   for (index, draft, paragraphs) in [(2, "“Never.”", 1), (3, "“But why?”", 2)] {
-    tab.click(role(:tab, "Text"))
-    tab.click(css("#sentence-{index}"))
+    open_sentence_at(tab, index)
     tab.type("Sentence", draft)
     tab.click("Done")
-    helpers.open_changes(tab)
+    open_changes(tab)
     expect tab.texts(css(".change h3"))
       == ["Paragraph 3", "Paragraph 4"][..paragraphs].map(it => Text(it))
     expect tab.texts(css(".after"))[0] == "“Why not?”"

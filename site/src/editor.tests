@@ -1,20 +1,13 @@
 import random
 import test_tabs { BrowserTab, css, role }
 
-import ./helpers { chapter, late, open_still, open_with, paste_chapter, press_keys }
+import ./helpers/actions { open_sentence, open_still, open_with, paste_chapter, press_keys }
+import ./helpers/reading { chapter, editor_says, figures }
+import ./helpers/texts { late }
 
 with test_tabs
 
 const drone = "We went down. We got wet. We saw déjà. We came up.\n\n* * *\n\nIt was over at last, and we slept."
-
-fn open_sentence(tab: BrowserTab, text: Str) {
-  tab.click(role(:tab, "Text"))
-  tab.click(css(".sentence", text: text))
-}
-
-fn said(tab: BrowserTab) -> List<Text> {
-  tab.texts(css(".editor h2")) + tab.texts(css(".editor p"))
-}
 
 test "the text shows every sentence, and lights those in a run" {
   tab = open_with(drone)
@@ -29,11 +22,11 @@ test "rewriting a sentence of a run puts the run out, and changes nothing else" 
   tab = open_with(drone)
   tab.click(css(".run .words", text: "We came up."))
   expect tab.is_focused("Sentence") and tab.value("Sentence") == "We came up."
-  expect said(tab) == ["Sentence 4 of 5", "3 words, glowing in run 1"]
+  expect editor_says(tab) == ["Sentence 4 of 5", "3 words, glowing in run 1"]
   tab.type("Sentence", "Then, cold and blind, we came up.")
-  expect said(tab) == ["Sentence 4 of 5", "7 words"] and tab.is_visible("Nothing glows.")
+  expect editor_says(tab) == ["Sentence 4 of 5", "7 words"] and tab.is_visible("Nothing glows.")
   tab.press("enter")
-  expect said(tab) == []
+  expect editor_says(tab) == []
   expect chapter(tab) == drone.replace("We came", "Then, cold and blind, we came")
 }
 
@@ -41,12 +34,13 @@ test "a sentence can be split, left unfinished, removed and put back" {
   tab = open_with(drone)
   open_sentence(tab, "We got wet.")
   tab.type("Sentence", "Rain. It came through the roof all night.")
-  expect said(tab) == ["Sentences 2–3 of 6", "1 + 7 words"]
+  expect editor_says(tab) == ["Sentences 2–3 of 6", "1 + 7 words"]
   expect tab.texts(css(".chosen")) == ["Rain.", "It came through the roof all night."]
   tab.type("Sentence", "Rain")
-  expect said(tab) == ["Sentence 2 of 5", "As it stands, this will run on into the next sentence."]
+  expect editor_says(tab)
+    == ["Sentence 2 of 5", "As it stands, this will run on into the next sentence."]
   tab.type("Sentence", "")
-  expect said(tab) == ["Sentence removed", "No words"]
+  expect editor_says(tab) == ["Sentence removed", "No words"]
   expect chapter(tab) == drone.replace("We got wet. ", "")
   tab.click("Revert")
   expect chapter(tab) == drone and tab.value("Sentence") == "We got wet."
@@ -67,7 +61,7 @@ test "the editor warns of a draft that only looks finished" {
   open_sentence(tab, "One.")
   for draft in ["Try plan B.", "Well…"] {
     tab.type("Sentence", draft)
-    expect said(tab)[1].ends_with("this will run on into the next sentence.")
+    expect editor_says(tab)[1].ends_with("this will run on into the next sentence.")
   }
 
   tab.click("Done")
@@ -84,7 +78,7 @@ test "moving to another sentence keeps the edit, and each sentence is one step t
   expect tab.value("Sentence") == "Two." and tab.is_disabled("Next sentence")
   tab.type("Sentence", "Deux.")
   tab.click("Undo")
-  expect chapter(tab) == "Half. Whole. Two." and said(tab) == []
+  expect chapter(tab) == "Half. Whole. Two." and editor_says(tab) == []
   tab.click("Undo")
   expect chapter(tab) == "One. Two."
   tab.click("Redo")
@@ -110,13 +104,13 @@ test "a new chapter closes the editor, and so does an edit in another tab" {
   open_sentence(tab, "Two.")
   tab.type("Sentence", "Dos.")
   paste_chapter(tab, "Three.")
-  expect said(tab) == []
+  expect editor_says(tab) == []
   tab.click("Undo")
   open_sentence(tab, "Dos.")
   other = open_still()
   open_sentence(other, "One.")
   other.type("Sentence", "Uno.")
-  expect said(tab) == [] and chapter(tab) == "Uno. Dos."
+  expect editor_says(tab) == [] and chapter(tab) == "Uno. Dos."
 }
 
 test "removing the only sentence leaves an empty cave" {
@@ -124,7 +118,7 @@ test "removing the only sentence leaves an empty cave" {
   open_sentence(tab, "Alone.")
   tab.type("Sentence", "")
   tab.click("Done")
-  expect tab.texts(css(".figures dd")) == ["0", "0", "0.0", "0%"]
+  expect figures(tab) == ["0", "0", "0.0", "0%"]
 }
 
 table Draft | text: Str {
@@ -281,5 +275,5 @@ test "a word with a period and an apostrophe opens whole, and makes no run of it
   expect tab.is_visible("Nothing glows.")
   open_sentence(tab, "We saw L.A.’s beaches.")
   expect tab.value("Sentence") == "We saw L.A.’s beaches."
-  expect said(tab) == ["Sentence 2 of 2", "4 words"]
+  expect editor_says(tab) == ["Sentence 2 of 2", "4 words"]
 }

@@ -1,6 +1,6 @@
 import test_tabs { BrowserTab, css, role }
 
-import ./helpers { open_with }
+import ./helpers/actions { open_with }
 
 with test_tabs
 

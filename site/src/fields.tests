@@ -1,7 +1,8 @@
 import random
-import test_tabs { BrowserTab, css, role }
+import test_tabs { BrowserTab, role }
 
-import ./helpers { open_with, press_keys }
+import ./helpers/actions { open_sentence, open_sentence_at, open_with, press_keys }
+import ./helpers/reading { chapter }
 
 with test_tabs
 
@@ -36,8 +37,7 @@ fn some_edits(edit rng: random.Rng) -> Text {
 // Opens the editor on the second of four sentences, and the field guide above it.
 fn open_fields() -> BrowserTab {
   tab = open_with("One. Two. x! Four.")
-  tab.click(role(:tab, "Text"))
-  tab.click(css("#sentence-1"))
+  open_sentence_at(tab, 1)
   tab.click(role(:tab, "Field guide"))
   tab
 }
@@ -52,10 +52,7 @@ fn fill(tab: BrowserTab, filling: Filling) {
       press_keys(tab, "x !")
       tab.click("Next sentence")
     }
-    :click => {
-      tab.click(role(:tab, "Text"))
-      tab.click(css(".sentence", text: "Four."))
-    }
+    :click => open_sentence(tab, "Four.")
     :revert => tab.click("Revert")
     :copy_of_all => tab.click("Edit the current text")
     :other_tab => tab.store(:local, "draft", `{"text":"Theirs."}`)
@@ -117,17 +114,16 @@ test "undo and redo leave a field alone from elsewhere, and still work on coming
   expect_only_typing_undone(tab, other, "a b")
   press_keys(tab, leaving)
   tab.click(editor)
-  expect tab.value(editor) == "" and helpers.chapter(tab) == "One. x! Four."
+  expect tab.value(editor) == "" and chapter(tab) == "One. x! Four."
   tab.press_in(editor, "ctrl+z")
-  expect tab.value(editor) == "Two." and helpers.chapter(tab) == "One. Two. x! Four."
+  expect tab.value(editor) == "Two." and chapter(tab) == "One. Two. x! Four."
 }
 
 test "opening the same sentence again leaves its typing to be undone" {
   tab = open_fields()
   tab.click(editor)
   press_keys(tab, "home x")
-  tab.click(role(:tab, "Text"))
-  tab.click(css(".sentence", text: "xTwo."))
+  open_sentence(tab, "xTwo.")
   tab.press("ctrl+z")
   expect tab.value(editor) == "Two."
 }

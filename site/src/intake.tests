@@ -1,10 +1,11 @@
 import test_tabs { BrowserTab, css, open_tab, role, wait }
 
-import ./helpers {
-  chapter, description, earlier_rows, late, listed_changes, open_still, open_with, paste_chapter,
-  press_keys, rewrite, rewrite_first,
+import ./helpers/actions {
+  bring, change_a_copy, choose_earlier, open_a_copy, open_changes, open_first, open_still,
+  open_with, paste_chapter, press_keys, rewrite, rewrite_first,
 }
-import ./wrapping { long_line }
+import ./helpers/reading { chapter, description, earlier_rows, listed_changes }
+import ./helpers/texts { late, long_line, packed }
 
 with test_tabs
 
@@ -18,25 +19,21 @@ test "a pasted chapter grows a strand for each paragraph, and is there after a r
 test "paragraphs stay apart in the dialog, in a paste onto the page, and in a file" {
   tab = open_with("It was 3 a.m.\n{long_line}")
   expect description(tab) == "A cave of 2 strands" and chapter(tab) == "It was 3 a.m.\n{long_line}"
-  tab.paste(css("#cave"), "{long_line}\nPart Two\niPhones were no use.")
+  bring(tab, :paste, "{long_line}\nPart Two\niPhones were no use.")
   expect description(tab) == "A cave of 3 strands"
-  tab.add_file("rope.txt", "text/plain", "Bring rope, lamps, etc.\r\nWe left at dawn.".bytes)
-  tab.drop_files(css("#cave"), ["rope.txt"])
+  bring(tab, :dropped_file, "Bring rope, lamps, etc.\r\nWe left at dawn.")
   expect description(tab) == "A cave of 2 strands"
   expect chapter(tab) == "Bring rope, lamps, etc.\nWe left at dawn."
 }
 
 test "paragraphs stay apart when the current text is grown again" {
   tab = open_with("It was late.\nNobody came.")
-  tab.press_in(css("#cave"), "enter")
-  tab.type("Sentence", "It was 3 a.m.")
-  tab.click("Paste a chapter")
-  tab.click("Edit the current text")
+  rewrite_first(tab, "It was 3 a.m.")
+  open_a_copy(tab)
   tab.click("Grow it")
   expect description(tab) == "A cave of 2 strands" and chapter(tab) == "It was 3 a.m.\nNobody came."
 }
 
-const packed = "We packed:\nrope\ntwo lamps\nthe old map"
 const packed_joined = "We packed:\nrope two lamps the old map"
 
 // The page says that it joined lines just while it offers to keep them.
@@ -61,18 +58,17 @@ test "the page says when it has joined lines, and can keep them instead" {
   paste_chapter(tab, "It was late.\nNobody came.")
   expect not is_offered(tab)
   expect earlier_rows(tab) == ["We packed: rope two lamps the old map 8 words"]
-  helpers.choose_earlier(tab, "We packed: rope two lamps the old map")
+  choose_earlier(tab, "We packed: rope two lamps the old map")
   expect strand_lengths(tab) == [2, 1, 2, 3] and chapter(tab) == packed and not is_offered(tab)
 }
 
 test "a paste and a file get the offer too, and Undo takes back the keeping and then the text" {
   set_time_limit(120s)
   tab = open_with("Mine.")
-  tab.add_file("list.txt", "text/plain", packed.replace("\n", "\r\n").bytes)
   if each(true, false) {
-    tab.paste(css("#cave"), packed)
+    bring(tab, :paste, packed)
   } else {
-    tab.drop_files(css("#cave"), ["list.txt"])
+    bring(tab, :dropped_file, packed.replace("\n", "\r\n"))
   }
 
   tab.click("Keep my line breaks")
@@ -103,16 +99,14 @@ test "keeping the line breaks doesn't lose a chapter that the joined text was th
 test "the offer is for the latest text, and stays while the chapter does" {
   set_time_limit(120s)
   tab = open_with("up\nand down")
-  tab.paste(css("#cave"), packed)
+  bring(tab, :paste, packed)
   wait(10m)
-  tab.press_in(css("#cave"), "enter")
+  open_first(tab)
   tab.press("escape")
   expect earlier_rows(tab).size == 1
-  for text in ["* * *", packed_joined, packed_joined, packed_joined] {
-    tab.paste(css("#cave"), text)
-  }
+  for text in ["* * *", packed_joined, packed_joined, packed_joined] { bring(tab, :paste, text) }
 
-  tab.press_in(css("#cave"), "enter")
+  open_first(tab)
   tab.click("Keep my line breaks")
   expect chapter(tab) == packed and not is_offered(tab)
 }
@@ -120,7 +114,7 @@ test "the offer is for the latest text, and stays while the chapter does" {
 test "on a phone, the offer doesn't cover the editor" {
   tab = open_with(packed)
   tab.resize(390, 800)
-  tab.press_in(css("#cave"), "enter")
+  open_first(tab)
   expect not tab.bounding_box(css(".toast")).overlaps(tab.bounding_box(css(".editor")))
 }
 
@@ -135,9 +129,9 @@ test "the offer goes when it's dismissed, the chapter changes or the page reload
     expect is_offered(tab)
     match lapse {
       :rewrite => rewrite_first(tab, "We took:")
-      :paste => tab.paste(css("#cave"), "Other.")
+      :paste => bring(tab, :paste, "Other.")
       :undo => tab.click("Undo")
-      :earlier => helpers.choose_earlier(tab, "Mine.")
+      :earlier => choose_earlier(tab, "Mine.")
       :other_tab => tab.store(:local, "chapter", `{"text":"Theirs."}`)
       :dismissal => {
         tab.click("Dismiss")
@@ -162,7 +156,7 @@ test "the same chapter grows afresh when it's brought in again" {
 
 test "pasting onto the page replaces the chapter, and Undo and Redo go back and forth" {
   tab = open_with("First.")
-  tab.paste(css("#cave"), "Second.")
+  bring(tab, :paste, "Second.")
   expect chapter(tab) == "Second."
   tab.click("Undo")
   expect chapter(tab) == "First."
@@ -206,8 +200,7 @@ test "Ctrl+Z doesn't put what was deleted earlier into a copy of the text" {
 
 test "a copy of the text that was only looked at doesn't linger in the dialog" {
   tab = open_with("Mine.")
-  tab.click("Paste a chapter")
-  tab.click("Edit the current text")
+  open_a_copy(tab)
   expect tab.is_focused("Your chapter")
   tab.press("escape")
   tab.click("Paste a chapter")
@@ -217,8 +210,7 @@ test "a copy of the text that was only looked at doesn't linger in the dialog" {
 test "nor does it linger when a file is opened in its place" {
   tab = open_with("Mine.")
   tab.add_file("one.txt", "text/plain", "From a file.".bytes)
-  tab.click("Paste a chapter")
-  tab.click("Edit the current text")
+  open_a_copy(tab)
   tab.type(css("input[type=file]"), "one.txt")
   paste_chapter(tab, "Next.")
   expect chapter(tab) == "Next."
@@ -239,8 +231,7 @@ test "however the dialog closes, it keeps a copy of the text only if that was ch
   for exit in Exit.all {
     for typed in ["", "Typed."] {
       paste_chapter(tab, "Mine.")
-      tab.click("Paste a chapter")
-      tab.click("Edit the current text")
+      open_a_copy(tab)
       if not typed.is_empty() { tab.type("Your chapter", typed) }
       match exit {
         :escape => tab.press("escape")
@@ -277,14 +268,13 @@ test "it's kept even if the chapter comes to say the same" {
   tab.click("Paste a chapter")
   tab.type("Your chapter", "Mine.")
   tab.press("escape")
-  tab.paste(css("#cave"), "Mine.")
+  bring(tab, :paste, "Mine.")
   expect field_after_reload(tab) == "Mine."
 }
 
 test "two tabs share the dialog's text, and a copy that one drops isn't the other's typing" {
   (first, second) = (open_with("Mine."), open_still())
-  first.click("Paste a chapter")
-  first.click("Edit the current text")
+  open_a_copy(first)
   second.click("Paste a chapter")
   second.type("Your chapter", "Typed.")
   expect first.value("Your chapter") == "Typed."
@@ -294,12 +284,6 @@ test "two tabs share the dialog's text, and a copy that one drops isn't the othe
 
 const stale_warning =
   "The chapter has changed since you copied it. Growing this takes out your later changes."
-
-fn change_a_copy(tab: BrowserTab, added: Str) {
-  tab.click("Paste a chapter")
-  tab.click("Edit the current text")
-  tab.paste("Your chapter", added)
-}
 
 test "the dialog warns that growing an old copy takes out a later rewrite" {
   tab = open_with("It was late. Nobody came.")
@@ -327,10 +311,10 @@ test "it warns just while the chapter differs from what was copied, however that
     match change {
       :nothing => {}
       :rewrite | :reverted => rewrite_first(tab, "Mine!")
-      :paste => tab.paste(css("#cave"), "Other.")
-      :same_paste => tab.paste(css("#cave"), "Mine.")
+      :paste => bring(tab, :paste, "Other.")
+      :same_paste => bring(tab, :paste, "Mine.")
       :undo => tab.click("Undo")
-      :earlier => helpers.choose_earlier(tab, "New.")
+      :earlier => choose_earlier(tab, "New.")
       :other_tab => tab.store(:local, "chapter", `{"text":"Theirs."}`)
     }
 
@@ -373,9 +357,9 @@ test "a copy has the original of the chapter that it came from, whatever happens
     change_a_copy(tab, " More.")
     tab.press("escape")
     if meanwhile != :reload { rewrite(tab, "Two.", "Deux.") }
-    if meanwhile == :paste { tab.paste(css("#cave"), "Other.") }
+    if meanwhile == :paste { bring(tab, :paste, "Other.") }
     if meanwhile is :carry_over | :undone {
-      helpers.open_changes(tab)
+      open_changes(tab)
       tab.click("I've carried these over")
     }
 
@@ -484,9 +468,8 @@ test "a copy keeps its original when its line breaks are kept" {
 
 test "a dropped text file comes in, and any other file is refused" {
   tab = open_still()
-  tab.add_file("one.txt", "text/plain", "From a file.".bytes)
+  bring(tab, :dropped_file, "From a file.")
   tab.add_file("two.docx", "application/zip", [0x50, 0x4b, 0, 0xff])
-  tab.drop_files(css("#cave"), ["one.txt"])
   tab.drop_files(css("#cave"), ["two.docx"])
   expect tab.is_visible("two.docx isn’t plain text. Copy its words and paste them instead.")
   expect chapter(tab) == "From a file."
@@ -502,8 +485,8 @@ test "a file can be dropped on the dialog" {
 
 test "a file can be dropped on any other part of the page" {
   tab = open_with("Mine.")
-  tab.paste(css("#cave"), "Ours.")
-  tab.press_in(css("#cave"), "enter")
+  bring(tab, :paste, "Ours.")
+  open_first(tab)
   for i, part in ["#draft", ".toast:first-child", "h1", ".app > header .primary", ".figures"] {
     tab.add_file("{i}.txt", "text/plain", "File {i}.".bytes)
     tab.drop_files(css(part), ["{i}.txt"])

@@ -1,7 +1,10 @@
 import random
 import test_tabs { BrowserTab, css, role }
 
-import ./helpers { earlier_rows, listed_changes, open_still, rewrite_first }
+import ./helpers/actions {
+  bring, choose_earlier, flip_switch, open_a_copy, open_changes, open_still, rewrite_first,
+}
+import ./helpers/reading { chapter, earlier_rows, figures, listed_changes }
 
 with test_tabs
 
@@ -20,12 +23,12 @@ fn open_cramped(room: Int) -> BrowserTab {
 fn prose(name: Str, size: Int) -> Text { "{name} {"x".repeat(size - 3)}." }
 
 fn paste_all(tab: BrowserTab, chapters: [(Str, Int)]) {
-  for (name, size) in chapters { tab.paste(css("#cave"), prose(name, size)) }
+  for (name, size) in chapters { bring(tab, :paste, prose(name, size)) }
 }
 
 // The first letter of the chapter, and then those of the ones that the dialog lists.
 fn names(tab: BrowserTab) -> Text {
-  ([helpers.chapter(tab)] + earlier_rows(tab)).map(text => Text(text.first_bytes(1))).join("")
+  ([chapter(tab)] + earlier_rows(tab)).map(text => Text(text.first_bytes(1))).join("")
 }
 
 test "when room runs short, the chapter is saved and the oldest go" {
@@ -47,7 +50,7 @@ test "a rewrite comes before the earlier chapters too" {
   rewrite_first(tab, "")
   tab.paste("Sentence", prose("D", 500))
   tab.reload()
-  expect names(tab) == "DB" and helpers.chapter(tab) == prose("D", 500)
+  expect names(tab) == "DB" and chapter(tab) == prose("D", 500)
 }
 
 test "a paste that's too big to save costs none of the others" {
@@ -101,7 +104,7 @@ test "a chapter and settings that were saved with no list of earlier ones still 
   tab.store(:local, "abbreviations", `{"entries":["Fig."]}`)
   tab.store(:local, "similarity", `{"slack":4,"pattern":"same"}`)
   tab.reload()
-  expect names(tab) == "S" and tab.texts(css(".figures dd"))[..2] == ["6", "3"]
+  expect names(tab) == "S" and figures(tab)[..2] == ["6", "3"]
   expect tab.value("Difference in length") == "4"
   paste_all(tab, [("A", 10)])
   expect names(tab) == "AS"
@@ -116,7 +119,7 @@ test "chapters that were saved with no originals open with no changes" {
   expect listed_changes(tab) == []
   rewrite_first(tab, "Un.")
   expect listed_changes(tab) == ["One.>Un."]
-  helpers.choose_earlier(tab, "Two.")
+  choose_earlier(tab, "Two.")
   expect listed_changes(tab) == []
 }
 
@@ -141,7 +144,7 @@ fn saved_names(tab: BrowserTab) -> Text {
 }
 
 fn warning(tab: BrowserTab) -> Text {
-  helpers.open_changes(tab)
+  open_changes(tab)
   tab.texts(css(".leaf .alert")).join("")
 }
 
@@ -211,7 +214,7 @@ test "no original gives way to the switch for dialogue" {
 test "a switch that couldn't be saved is saved with the chapter, once there's room" {
   tab = open_still()
   tab.set_storage_full(true)
-  helpers.flip_switch(tab)
+  flip_switch(tab)
   rewrite_first(tab, "One.")
   tab.set_storage_full(false)
   tab.type("Sentence", "Two.")
@@ -239,8 +242,7 @@ test "with no originals, the same texts are saved in the same room as ever" {
 test "a copy's original gives way to what's typed, and before the current chapter's" {
   tab = open_cramped(4700)
   paste_and_change(tab, "A", 1000)
-  tab.click("Paste a chapter")
-  tab.click("Edit the current text")
+  open_a_copy(tab)
   for added in [" More.", " Still more."] { tab.paste("Your chapter", added) }
   expect saved_names(tab) == "aA" and not tab.screen().contains(unsaved_notice)
   expect tab.has_text(css(".toasts"), "every original")
@@ -271,7 +273,7 @@ test "whatever is done, no text is left out for an original, and no original is 
     listed = tab.texts(css(".earlier .opening"))
     tab.press("escape")
     saved = stored_chapters(tab)
-    expect saved[0].text == helpers.chapter(tab)
+    expect saved[0].text == chapter(tab)
     expect json.decode<Draft>(tab.stored(:local, "draft") else "\{}").text == typed
     expect saved.all(it => it.changed_from is none or it.original().lower_ascii() == it.text)
 

@@ -1,10 +1,11 @@
 import random
-import test_tabs { BrowserTab, css }
+import test_tabs { css }
 
-import ./helpers {
-  chapter, choose_earlier, door, earlier_rows, listed_changes, open_still, open_with, paste_chapter,
-  rewrite, rewrite_first,
+import ./helpers/actions {
+  Way, bring, choose_earlier, open_still, open_with, rewrite, rewrite_first,
 }
+import ./helpers/reading { chapter, earlier_rows, listed_changes }
+import ./helpers/texts { door, packed }
 import ./shelf { sample }
 
 with test_tabs
@@ -12,8 +13,8 @@ with test_tabs
 test "a chapter that stray pastes replaced comes back after a reload, with its rewrites" {
   tab = open_with("It was late. Nobody came.")
   rewrite_first(tab, "It was very late.")
-  tab.paste(css("#cave"), "stalactite")
-  tab.paste(css("#cave"), "rope")
+  bring(tab, :paste, "stalactite")
+  bring(tab, :paste, "rope")
   tab.reload()
   expect earlier_rows(tab) == ["stalactite 1 word", "It was very late. Nobody came. 6 words"]
   choose_earlier(tab, "It was very late. Nobody came.")
@@ -22,21 +23,6 @@ test "a chapter that stray pastes replaced comes back after a reload, with its r
   tab.click("Undo")
   expect chapter(tab) == "rope"
   expect earlier_rows(tab) == ["stalactite 1 word", "It was very late. Nobody came. 6 words"]
-}
-
-type Way = dialog | paste | dropped_file | opened_file
-
-fn bring(tab: BrowserTab, way: Way, text: Str) {
-  if way is :dropped_file | :opened_file { tab.add_file("{text}txt", "text/plain", text.bytes) }
-  match way {
-    :dialog => paste_chapter(tab, text)
-    :paste => tab.paste(css("#cave"), text)
-    :dropped_file => tab.drop_files(css("#cave"), ["{text}txt"])
-    :opened_file => {
-      tab.click("Paste a chapter")
-      tab.type(css("input[type=file]"), "{text}txt")
-    }
-  }
 }
 
 const numbers: List<Text> = ["One.", "Two.", "Three.", "Four.", "Five.", "Six.", "Seven."]
@@ -108,7 +94,7 @@ test "a tab that slept through another's work keeps that work when it's pasted i
   expect earlier_rows(tab) == rows_of(["Three.", "Two.", "One."])
 }
 
-// The chapter and those that it replaced, as the ticket words them.
+// The chapter and those that it replaced, by README.md's rules.
 type Model {
   now: Text,
   original: Text,
@@ -182,7 +168,7 @@ test "a chapter keeps its original when it's brought back, or its very text is p
   expect listed_changes(tab) == one
   bring(tab, :paste, edited)
   expect listed_changes(tab) == one
-  bring(tab, :paste, "We packed:\nrope\ntwo lamps\nthe old map")
+  bring(tab, :paste, packed)
   expect listed_changes(tab) == []
   tab.click("Keep my line breaks")
   expect listed_changes(tab) == []

@@ -1,6 +1,8 @@
 import test_tabs { BrowserTab, css, role }
 
-import ./helpers { dialogue, flip_switch, lamp, open_still, open_with, paste_chapter }
+import ./helpers/actions { flip_switch, open_sentence, open_still, open_with, paste_chapter }
+import ./helpers/reading { chapter, description, figures }
+import ./helpers/texts { dialogue, lamp }
 
 with test_tabs
 
@@ -10,7 +12,7 @@ const drone = "We went down. We went on down.\nWe got wet. Still, we went on dow
 test "the figures are those of the chapter" {
   tab = open_with(drone)
   expect tab.texts(css(".figures dt")) == ["Words", "Sentences", "Average", "Glowing"]
-  expect tab.texts(css(".figures dd")) == ["28", "6", "4.7", "67%"]
+  expect figures(tab) == ["28", "6", "4.7", "67%"]
 }
 
 test "a run is listed with its sentences, its place and its habit" {
@@ -63,7 +65,7 @@ fn listed_runs(tab: BrowserTab) -> List<Text> {
   List.filled_by(numbers.size, i => "{numbers[i]}: {places[i]}")
 }
 
-fn glow(tab: BrowserTab) -> Text { tab.texts(css(".figures dd"))[3] }
+fn glow(tab: BrowserTab) -> Text { figures(tab)[3] }
 
 test "skipping dialogue leaves the narration's run, and all the counts, and is kept" {
   tab = open_with(dialogue + lamp)
@@ -72,8 +74,8 @@ test "skipping dialogue leaves the narration's run, and all the counts, and is k
   flip_switch(tab)
   for _ in 0..2 {
     expect tab.is_checked("Skip dialogue") and listed_runs(tab) == ["1: Paragraph 6"]
-    expect tab.texts(css(".figures dd")) == ["38", "9", "4.2", "44%"]
-    expect helpers.description(tab) == "A cave of 6 strands"
+    expect figures(tab) == ["38", "9", "4.2", "44%"]
+    expect description(tab) == "A cave of 6 strands"
     tab.reload()
   }
 
@@ -149,8 +151,7 @@ test "the switch is shared between tabs, and can be reached on a phone" {
 test "dialogue can be rewritten while it's skipped, and the glow follows the marks as they're typed" {
   tab = open_with(dialogue + lamp)
   flip_switch(tab)
-  tab.click(role(:tab, "Text"))
-  tab.click(css(".sentence", text: "“I did.”"))
+  open_sentence(tab, "“I did.”")
   tab.type("Sentence", "“I do.”")
   expect tab.texts(css(".editor [role=status]")) == ["2 words"]
   tab.click(css(".sentence", text: "She took the lamp."))
@@ -163,6 +164,5 @@ test "dialogue can be rewritten while it's skipped, and the glow follows the mar
   // Another tab's switch doesn't end the rewrite here.
   flip_switch(open_still())
   expect glow(tab) == "89%" and tab.value("Sentence") == "She took “the lamp.”"
-  expect helpers.chapter(tab)
-    == dialogue.replace("did", "do") + lamp.replace("the lamp.", "“the lamp.”")
+  expect chapter(tab) == dialogue.replace("did", "do") + lamp.replace("the lamp.", "“the lamp.”")
 }

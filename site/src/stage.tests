@@ -1,6 +1,10 @@
 import test_tabs { BrowserTab, becomes_true, css, open_tab, role, wait }
 
-import ./helpers { is_amber, label_at, open_with, paste_chapter }
+import ./helpers/actions {
+  flip_switch, open_first, open_sentence_at, open_with, paste_chapter, rewrite,
+}
+import ./helpers/canvas { click_at, drag_through, is_amber, is_chalk, label_at }
+import ./helpers/texts { lamp }
 
 with test_tabs
 
@@ -29,9 +33,7 @@ test "just the run is painted amber, until a click and a rewrite put it out" {
   tab = open_with(drone)
   expect [1.5, 4.5, 7.5, 10.5, 14.0].map(words => glows_at(tab, words))
     == [true, true, true, true, false]
-  tab.point_at(css("#cave"), middle(tab), depth_of(7.5))
-  tab.pointer_down()
-  tab.pointer_up()
+  click_at(tab, middle(tab), depth_of(7.5))
   expect tab.value("Sentence") == "We saw it." and tab.is_focused("Sentence")
   tab.type("Sentence", "We saw what we had come for.")
   expect not glows_at(tab, 1.5)
@@ -41,7 +43,7 @@ test "just the run is painted amber, until a click and a rewrite put it out" {
 test "skipped dialogue isn't painted amber, and no piece moves or regrows" {
   tab = open_tab("/")
   tab.set_frame_rate(10)
-  paste_chapter(tab, "“Go down. Get wet. See it. Come up.” {helpers.lamp}")
+  paste_chapter(tab, "“Go down. Get wet. See it. Come up.” {lamp}")
   tab.type("Difference in length", "0")
   wait(3s)
   depths = [1.0, 7.0, 10.0, 22.0]
@@ -49,7 +51,7 @@ test "skipped dialogue isn't painted amber, and no piece moves or regrows" {
   expect labels.all(label => label.size == 2)
   tab.hover("Skip dialogue")
   expect depths.map(words => glows_at(tab, words)) == [true, true, true, true]
-  helpers.flip_switch(tab)
+  flip_switch(tab)
   expect tab.attribute(css("#cave"), "aria-busy") == "false"
   expect depths.map(words => glows_at(tab, words)) == [false, false, true, true]
   expect depths.map(words => label_at(tab, middle(tab), depth_of(words))) == labels
@@ -70,11 +72,9 @@ test "a rewritten piece regrows, while those round it stand" {
 test "a drag moves the cave and chooses nothing, and a click on bare rock closes the editor" {
   tab = open_with("One two three four five six.\n".repeat(60))
   expect label_at(tab, 50.0, 80.0).size == 2
-  tab.pointer_down()
-  tab.point_at(css("#cave"), 10.0, 80.0)
-  tab.pointer_up()
+  drag_through(tab, [(50.0, 80.0), (10.0, 80.0)])
   expect tab.count(css(".editor")) == 0 and tab.value("Walk through the chapter") != "0"
-  tab.press_in(css("#cave"), "enter")
+  open_first(tab)
   expect tab.count(css(".editor")) == 1
   tab.click(css("#cave"))
   expect tab.count(css(".editor")) == 0
@@ -106,8 +106,7 @@ test "close up, the view follows a long strand that has strayed from its lane" {
   tab = open_with("{"We went—on. ".repeat(300)}Last of all.")
   tab.resize(390, 800)
   while not tab.is_disabled("Zoom in") { tab.click("Zoom in") }
-  tab.click(role(:tab, "Text"))
-  tab.click(css("#sentence-300"))
+  open_sentence_at(tab, 300)
   y = tab.bounding_box(css("#cave")).height - 110.0
   expect List
     .filled_by(13, i => label_at(tab, 15.0 + 30.0 * F64(i), y))
@@ -152,13 +151,13 @@ fn has_pointer(tab: BrowserTab, words: F64) -> Bool {
         20,
         i => tab.color_at(css("#cave"), middle(tab) - 20.0 - 2.0 * F64(i), depth_of(words)),
       )
-      .count(color => helpers.is_chalk(color))
+      .count(color => is_chalk(color))
     >= 3
 }
 
 test "just a changed sentence is chalked, and it can still glow" {
   tab = open_with(drone)
-  helpers.rewrite(tab, "We got wet.", "We got cold.")
+  rewrite(tab, "We got wet.", "We got cold.")
   expect [1.5, 4.4, 7.4].map(words => has_pointer(tab, words)) == [false, true, false]
   expect glows_at(tab, 4.5) and tab.texts(css(".changed.glowing")) == ["We got cold."]
   tab.click("Undo")
@@ -168,7 +167,7 @@ test "just a changed sentence is chalked, and it can still glow" {
 test "the walkway shows where each change is, even a deletion" {
   tab = open_with("Hush. Then, for a long while, nothing at all fell.\n".repeat(40))
   tab.type("Walk through the chapter", "1000")
-  tab.press_in(css("#cave"), "enter")
+  open_first(tab)
   number = tab.texts(css(".editor h2"))[0].words().list()[1].to_int() else panic("no number")
   tab.type("Sentence", each("", "Oh."))
   (walkway, mark) = (tab.bounding_box(css(".walkway")), tab.bounding_box(css(".walkway .chalk")))

@@ -1,7 +1,10 @@
 import test_tabs { BrowserTab, TestColor, css, open_tab, wait }
 
 import ./cave { cave_of }
-import ./helpers { description, dialogue, is_amber, label_at, open_with, paste_chapter }
+import ./helpers/actions { flip_switch, open_with, paste_chapter }
+import ./helpers/canvas { click_at, is_amber, is_chalk, label_at }
+import ./helpers/reading { description, figures, listed_changes }
+import ./helpers/texts { dialogue }
 import ./shelf
 
 with test_tabs
@@ -42,7 +45,7 @@ test "a bar of skipped dialogue is as long as ever, but isn't amber" {
   tab = open_with("“{uneven}")
   tab.click("Straighten")
   expect is_amber(tab.color_at(css("#cave"), bar_x(tab, 1.5), level(tab, 0.5)))
-  helpers.flip_switch(tab)
+  flip_switch(tab)
   expect not is_amber(tab.color_at(css("#cave"), bar_x(tab, 1.5), level(tab, 0.5)))
   expect is_painted(tab, 1.5, 3.9) and not is_painted(tab, 1.5, 4.1)
 }
@@ -50,9 +53,7 @@ test "a bar of skipped dialogue is as long as ever, but isn't amber" {
 test "a bar can be rewritten, and the cave has the change" {
   tab = open_with(uneven)
   tab.click("Straighten")
-  tab.point_at(css("#cave"), bar_x(tab, 6.1), level(tab, 0.5))
-  tab.pointer_down()
-  tab.pointer_up()
+  click_at(tab, bar_x(tab, 6.1), level(tab, 0.5))
   tab.type("Sentence", "Oh, but the stone was fine!")
   tab.click("Done")
   expect is_painted(tab, 6.1, 5.9) and not is_painted(tab, 6.1, 6.1)
@@ -116,7 +117,7 @@ test "Show all brings the first and last strands into the frame, and the first a
   tab = open_with(dialogue.repeat(60))
   tab.resize(each(1280, 390), 800)
   expect description(tab) == "A cave of 300 strands"
-  expect tab.texts(css(".figures dd"))[0] == "1,320" and tab.count(css(".run")) == 60
+  expect figures(tab)[0] == "1,320" and tab.count(css(".run")) == 60
   tab.click("Show all")
   expect at_the_margins(tab, 24.0, 72.1) == [none, "2 words", "14 words", none]
   tab.click("Straighten")
@@ -193,27 +194,25 @@ test "in the whole of a long chapter, one change can be seen and opened, among p
   tab.click("Show all")
   lane = (tab.bounding_box(css("#cave")).width - 48.0) / 300.0
   own = 24.0 + 152.5 * lane
-  tab.point_at(css("#cave"), own, 73.0)
-  tab.pointer_down()
-  tab.pointer_up()
+  click_at(tab, own, 73.0)
   expect tab.value("Sentence") == "“I did.”"
   tab.type("Sentence", rewritten)
   tab.click("Done")
-  expect helpers.listed_changes(tab) == ["“I did.”>{rewritten}"]
+  expect listed_changes(tab) == ["“I did.”>{rewritten}"]
   expect tab.texts(css(".change h3")) == ["Paragraph 153"] and tab.is_disabled("Zoom out")
 
   // The fifth paragraph's 63 words reach the floor, so the middle of these 10 is 47 pixels down.
   expect label_at(tab, 24.0 + 299.5 * lane, 650.0).first() == "27 words"
-  expect colors_along(tab, 119.0, own - 20.0, 16).count(color => helpers.is_chalk(color)) >= 5
-  expect not colors_along(tab, 119.0, own + 10.0, 16).any(color => helpers.is_chalk(color))
+  expect colors_along(tab, 119.0, own - 20.0, 16).count(color => is_chalk(color)) >= 5
+  expect not colors_along(tab, 119.0, own + 10.0, 16).any(color => is_chalk(color))
   expect [20, 100, 160, 220, 280].all(number => has_number(tab, 24.0 + (F64(number) - 0.5) * lane))
 
   // Each five paragraphs take the room of ten bars, and the last has no gap after it.
   tab.click("Straighten")
   tab.click("Show all")
   bar = (tab.bounding_box(css("#cave")).width - 70.0) / 599.4
-  expect helpers.is_chalk(tab.color_at(css("#cave"), 46.0 + 303.7 * bar, 64.0))
-  expect not helpers.is_chalk(tab.color_at(css("#cave"), 46.0 + 313.7 * bar, 64.0))
+  expect is_chalk(tab.color_at(css("#cave"), 46.0 + 303.7 * bar, 64.0))
+  expect not is_chalk(tab.color_at(css("#cave"), 46.0 + 313.7 * bar, 64.0))
   expect [20, 100, 160, 220, 280].all(
     number => has_number(tab, 46.0 + (2.0 * F64(number) - 3.1) * bar)
   )
@@ -251,9 +250,7 @@ test "close up, a sentence of 5,000 words can be seen, read and clicked all the 
     start = at.x + (band.radius + 0.6) * space.most
     expect start + 40.0 < box.width
     expect colors_along(tab, at.y, start, 40).count(color => color.g > 130) >= 4
-    tab.point_at(css("#cave"), at.x, at.y)
-    tab.pointer_down()
-    tab.pointer_up()
+    click_at(tab, at.x, at.y)
     expect tab.value("Sentence") == text
     tab.click("Done")
   }

@@ -1,6 +1,5 @@
 import ./cave { cave_of, lengths }
-
-pub const long_line = "The diner on Route 9 was the only lit thing for eleven miles, and Nora had been sitting in its car park long enough for the windscreen to fog."
+import ./helpers/texts { long_line }
 
 fn unwrapped(text: Str) -> Text { unwrap(text, Abbreviations(abbreviations.usual)) }
 

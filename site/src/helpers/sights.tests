@@ -6,12 +6,12 @@ import ../camera { Frame, Room }
 import ../cave { Cave, cave_of }
 import ../chart
 import ../growth
-import ../helpers { dialogue }
 import ../layout { Point, Ring }
 import ../runs { Similarity }
 import ../scene { Piece, Viewpoint }
 import ../signs { Sign }
 import ../spans { Span }
+import ./texts { dialogue }
 
 // Chapters are drawn as a few passages, each of which is repeated to a number of words.
 pub table Passage | text: Str {
@@ -66,7 +66,10 @@ pub fn view_of(
   stretch = camera.stretch_at(hung, frame, placement.scale)
   plot = bars.plot(frame, place_in(bars.room(frame)))
   viewpoint = Viewpoint { frame, cave: placement, plot, straightness, stretch }
-  (viewpoint, scene.pieces(layout.hang(cave, stretch: stretch), bars, growth.complete(cave), viewpoint))
+  (
+    viewpoint,
+    scene.pieces(layout.hang(cave, stretch: stretch), bars, growth.complete(cave), viewpoint),
+  )
 }
 
 // `across` and `down` go from one edge at 0 to the other at 255.
