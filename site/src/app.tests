@@ -1,7 +1,8 @@
 import test_tabs { css, open_blank_tab, open_tab, role, wait }
 
 import ./helpers/actions { open_still, open_with, rewrite_first }
-import ./helpers/reading { figures }
+import ./helpers/reading { figures, listed_changes }
+import ./helpers/texts { lamp }
 
 with test_tabs
 
@@ -45,4 +46,17 @@ test "a very long chapter is counted, and can be rewritten" {
   expect figures(tab) == ["26,000", "6,000", "4.3", "0%"]
   rewrite_first(tab, "Oh.")
   expect figures(tab)[0] == "25,999"
+}
+
+test "README.md's example runs as shown" {
+  tab = open_with(lamp)
+  expect figures(tab) == ["16", "4", "4.0", "100%"]
+  expect tab.texts(css(".run h3")) == ["4 sentences of 4 words"]
+  expect tab.texts(css(".remark")) == ["All of them open with “She”."]
+  (was, now) = ("She climbed them slowly.", "Slowly, with one hand on the wall, she climbed them.")
+  tab.click(css(".run .words", text: was))
+  tab.type("Sentence", now)
+  tab.click("Done")
+  expect figures(tab) == ["22", "4", "5.5", "0%"] and listed_changes(tab) == ["{was}>{now}"]
+  expect tab.texts(css(".glow")) == ["The glow was 100% in the original, and is 0% now."]
 }

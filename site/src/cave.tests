@@ -67,3 +67,8 @@ test "punctuation bends a segment, and a dash bends it more than a comma" {
   dash = sharpest_turn("We went down the rope—into the dark.")
   expect plain < 25 and 40 < comma < dash
 }
+
+test "narration that looks like a speaker is taken in, and so is a full stop before an ellipsis" {
+  expect lengths(cave_of("“Hello?” Nobody answered.")) == [[3]]
+  expect lengths(cave_of("She waited. “…I don’t know.”")) == [[5]]
+}

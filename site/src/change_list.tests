@@ -215,3 +215,13 @@ test "changes among repeated lines are in their own paragraphs, and can be reach
 
   expect chapter(tab) == "“No.”\n“Why not?”\n“Never.”\n“Why not?”\n“No.”"
 }
+
+test "the only sentence can be deleted, which empties the chart, and put back" {
+  tab = open_with("Alone.")
+  rewrite(tab, "Alone.", "")
+  tab.click("Straighten")
+  expect tab.is_visible("The ceiling is bare. Paste a chapter, and watch it grow.")
+  expect description(tab) == "An empty bar chart" and listed_changes(tab) == ["Alone.>(nothing)"]
+  tab.click("Put back change 1")
+  expect description(tab) == "A bar chart of 1 sentence of 1 word"
+}

@@ -277,3 +277,12 @@ test "a word with a period and an apostrophe opens whole, and makes no run of it
   expect tab.value("Sentence") == "We saw L.A.’s beaches."
   expect editor_says(tab) == ["Sentence 2 of 2", "4 words"]
 }
+
+test "the editor gives the lengths of up to five sentences, and then only their sum" {
+  tab = open_with(late)
+  open_sentence(tab, "Nobody came.")
+  tab.type("Sentence", "Go. Go. Go. Go. Go.")
+  expect editor_says(tab) == ["Sentences 2–6 of 7", "1 + 1 + 1 + 1 + 1 words, glowing in run 1"]
+  tab.paste("Sentence", " Go.")
+  expect editor_says(tab) == ["Sentences 2–7 of 8", "6 words, glowing in run 1"]
+}

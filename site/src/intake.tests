@@ -418,6 +418,19 @@ test "another text that takes an emptied copy's place has no changes" {
   expect chapter(tab) == "We came back." and listed_changes(tab) == []
 }
 
+test "a copy that's cut, and pasted back after a reload, leaves its changes with the earlier chapter" {
+  tab = copy_with_a_rewrite()
+  (copied, one) = (tab.value("Your chapter"), [Text("Nobody came.>Nobody ever came.")])
+  press_keys(tab, "ctrl+a ctrl+x")
+  expect field_after_reload(tab) == ""
+  for text in [copied, " Rain fell."] { tab.paste("Your chapter", text) }
+  tab.click("Grow it")
+  expect chapter(tab) == "{copied} Rain fell." and listed_changes(tab) == []
+  expect earlier_rows(tab) == ["It was late. Nobody ever came. We left. 8 words"]
+  choose_earlier(tab, copied)
+  expect listed_changes(tab) == one
+}
+
 type Detour = empty | give_back | near_miss | reopen | other_tab
 
 // The field holds a copy of an older chapter, so the warning shows just while it's still that copy.

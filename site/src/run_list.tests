@@ -1,6 +1,8 @@
 import test_tabs { BrowserTab, css, role }
 
-import ./helpers/actions { flip_switch, open_sentence, open_still, open_with, paste_chapter }
+import ./helpers/actions {
+  flip_switch, open_sentence, open_still, open_with, paste_chapter, rewrite_first,
+}
 import ./helpers/reading { chapter, description, figures }
 import ./helpers/texts { dialogue, lamp }
 
@@ -165,4 +167,25 @@ test "dialogue can be rewritten while it's skipped, and the glow follows the mar
   flip_switch(open_still())
   expect glow(tab) == "89%" and tab.value("Sentence") == "She took “the lamp.”"
   expect chapter(tab) == dialogue.replace("did", "do") + lamp.replace("the lamp.", "“the lamp.”")
+}
+
+test "speech that trails off is cut from its speaker, so two lines can be a run" {
+  tab = open_with("“Wait…” Mara said.\n“No…” Tom said.")
+  expect tab.count(css(".run")) == 1 and tab.texts(css(".run .length")) == ["1", "2", "1", "2"]
+}
+
+test "only the strongest mark after a word is compared" {
+  tab = open_with(
+    "He went (alone), then slept. She ran (home) and wept. They sat (still) and ate. We hid (there) all day."
+  )
+  tab.click("Same")
+  expect tab.texts(css(".run h3")) == ["4 sentences of 5 words"]
+  rewrite_first(tab, "He went alone, then slept.")
+  for choice in ["Same", "Close"] {
+    tab.click(choice)
+    expect tab.is_visible("Nothing glows.")
+  }
+
+  tab.click("Any")
+  expect tab.texts(css(".run h3")) == ["4 sentences of 5 words"]
 }
