@@ -15,4 +15,9 @@ pub fn Chapter.original(self) -> Str {
   if @changed_from is some(text) { text } else { @text }
 }
 
-pub fn Chapter.bare(self) -> Chapter { Chapter { text: @text } }
+// `bare` is the same thing without its original, which takes less room.
+pub trait HasOriginal { bare(self) -> Self uses nothing }
+
+pub Chapter is HasOriginal {
+  fn bare(self) -> Chapter { Chapter { text: @text } }
+}

@@ -1,7 +1,7 @@
 // What's in the dialog's field.
 import json { Json }
 
-import ./chapters { Chapter }
+import ./chapters { Chapter, HasOriginal }
 
 // `copied` is the chapter as it was, if the text began as a copy of it, and `changed_from` is that
 // chapter's original, if it's another text.
@@ -15,7 +15,9 @@ pub fn Draft.copy_of(chapter: Chapter) -> Draft {
 // The chapter that was copied.
 pub fn Draft.source(self) -> Chapter? { Chapter { text: try @copied, changed_from: @changed_from } }
 
-pub fn Draft.bare(self) -> Draft { Draft { ..self, changed_from: none } }
+pub Draft is HasOriginal {
+  fn bare(self) -> Draft { Draft { ..self, changed_from: none } }
+}
 
 // The draft once the chapter that had one original has been given another.
 pub fn Draft.following(self, original: Str, next: Str) -> Draft {

@@ -1,3 +1,4 @@
+import json
 import random
 import test_tabs { BrowserTab, css, role }
 
@@ -5,6 +6,7 @@ import ./helpers/actions {
   bring, choose_earlier, flip_switch, open_a_copy, open_changes, open_still, rewrite_first,
 }
 import ./helpers/reading { chapter, earlier_rows, figures, listed_changes }
+import ./slots { Shelf }
 
 with test_tabs
 
