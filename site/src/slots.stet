@@ -55,6 +55,11 @@ helper text_slot<T: HasOriginal + Json + Equal + Copy + Owned>(slot: storage.slo
     slot.set(whole.bare())
   }
 
+  pub fn save_what_fits(whole: T) {
+    save_whole(whole)
+    if slot.has_failed { save_bare(whole) }
+  }
+
   // If the original had no room at the last keystroke, there's none to be found for it now.
   pub fn save_edit(whole: T) {
     was_dropped = @is_original_dropped
