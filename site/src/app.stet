@@ -6,6 +6,7 @@ import widgets/shortcuts
 import widgets/toasts
 import widgets/tooltips
 
+import ./dialog_field
 import ./fields
 import ./intake
 import ./manuscript
@@ -115,7 +116,7 @@ view Header() {
     >
       <Icon name={icons.files}/>
     </button>
-    <button class="primary" aria-label="Paste a chapter" on.click={intake.open()}>
+    <button class="primary" aria-label="Paste a chapter" on.click={dialog_field.open()}>
       <Icon name={icons.clipboard_paste}/><span class="wide-only">"Paste a chapter"</span>
     </button>
   </header>

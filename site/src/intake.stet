@@ -6,48 +6,15 @@ import widgets/dialog
 import widgets/toasts
 
 import ./chapters { Chapter }
-import ./drafting { Draft }
+import ./dialog_field
 import ./fields { TextArea }
 import ./keeping
 import ./manuscript
 import ./report
 import ./shelf
 
-var is_open = false
-
-// An untouched copy of the chapter isn't kept, since it would be out of date by the next time.
-var untouched = Draft {}
-
-live draft = if keeping.draft.text.is_empty() { @untouched } else { keeping.draft }
-
-// The last draft that the field has held since the dialog opened, not counting an empty one.
-var last_held = Draft {}
-
-task follow_draft {
-  run while @is_open
-  restart on @draft
-
-  if not @draft.text.is_empty() { @last_held = @draft }
-}
-
-pub fn open() {
-  keeping.catch_up()
-  @is_open = true
-}
-
-fn close() {
-  @untouched = Draft {}
-  @last_held = Draft {}
-  @is_open = false
-}
-
-fn set_draft(next: Draft) {
-  @untouched = if next.is_untouched_copy() { next } else { Draft {} }
-  keeping.set_draft(if next.is_untouched_copy() { Draft {} } else { next })
-}
-
 fn start_from_current() {
-  set_draft(Draft.copy_of(keeping.chapter))
+  dialog_field.copy_chapter()
   Window.focus("chapter")
 
   // The caret is at the end, but a field that has just been replaced shows its top.
@@ -81,13 +48,23 @@ pub action open_files(files: List<File>) {
 
 fn bring_in(text: Str, source: Chapter? = none) -> Bool {
   is_in = manuscript.bring_in(text, source)
-  if is_in { close() } else { toasts.show("There are no words in that.", kind: :warning) }
+  if is_in {
+    dialog_field.close()
+  } else {
+    toasts.show("There are no words in that.", kind: :warning)
+  }
+
   is_in
+}
+
+fn grow_contents() {
+  typed = copy dialog_field.contents
+  if bring_in(typed.text, source: typed.source()) { dialog_field.clear() }
 }
 
 fn bring_back(text: Text) {
   manuscript.bring_back(text)
-  close()
+  dialog_field.close()
 }
 
 task offer_line_breaks {
@@ -103,9 +80,9 @@ task offer_line_breaks {
 }
 
 pub view ChapterDialog() {
-  if @is_open {
-    <dialog.Dialog class="intake" aria-labelledby="intake-title" on.close={close()}>
-      <form on.submit={if bring_in(@draft.text, source: @draft.source()) { set_draft(Draft {}) }}>
+  if dialog_field.is_open {
+    <dialog.Dialog class="intake" aria-labelledby="intake-title" on.close={dialog_field.close()}>
+      <form on.submit={grow_contents()}>
         <h2 id="intake-title">"Grow a cave from your writing"</h2>
         <TextArea
           id="chapter"
@@ -113,8 +90,8 @@ pub view ChapterDialog() {
           autofocus
           aria-label="Your chapter"
           placeholder="Paste a chapter here. It stays in this browser, and isn’t sent anywhere."
-          text={@draft.text}
-          on.input={set_draft(@draft.retyped(value, @last_held))}
+          text={dialog_field.contents.text}
+          on.input={dialog_field.retype(value)}
         />
         <div class="row">
           <uploads.FileButton
@@ -125,7 +102,7 @@ pub view ChapterDialog() {
           >
             <Icon name={icons.file_text}/>"Open a text file"
           </uploads.FileButton>
-          if @draft.text.is_empty() {
+          if dialog_field.contents.text.is_empty() {
             <button type="button" class="ghost small" on.click={start_from_current()}>
               <Icon name={icons.pencil}/>"Edit the current text"
             </button>
@@ -135,14 +112,16 @@ pub view ChapterDialog() {
           }
         </div>
         if not manuscript.earlier.is_empty() { <EarlierChapters/> }
-        if @draft.is_behind(manuscript.text) {
+        if dialog_field.contents.is_behind(manuscript.text) {
           <p class="alert warning" role="alert">
             "The chapter has changed since you copied it. Growing this takes out your later changes."
           </p>
         }
         <footer>
-          <button type="button" on.click={close()}>"Close"</button>
-          <button class="primary" disabled={@draft.text.is_blank()}>"Grow it"</button>
+          <button type="button" on.click={dialog_field.close()}>"Close"</button>
+          <button class="primary" disabled={dialog_field.contents.text.is_blank()}>
+            "Grow it"
+          </button>
         </footer>
       </form>
     </dialog.Dialog>

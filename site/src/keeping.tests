@@ -276,7 +276,7 @@ test "whatever is done, no text is left out for an original, and no original is 
     tab.press("escape")
     saved = stored_chapters(tab)
     expect saved[0].text == chapter(tab)
-    expect json.decode<Draft>(tab.stored(:local, "draft") else "\{}").text == typed
+    expect json.decode<DialogText>(tab.stored(:local, "draft") else "\{}").text == typed
     expect saved.all(it => it.changed_from is none or it.original().lower_ascii() == it.text)
 
     // A text that was left out wouldn't have fitted even if there were no originals.

@@ -5,6 +5,7 @@ import ./abbreviations { Abbreviations }
 import ./cave as caves
 import ./changes as change_finder { Change }
 import ./chapters { Chapter }
+import ./dialog_field
 import ./dialogue
 import ./differences
 import ./grouping { Reading }
@@ -222,10 +223,9 @@ fn reworded(chars: [Char]) -> Version {
 fn turn_to(version: Version, shelve_at: Size = 0) {
   if version.chapter != keeping.chapter { @offer = none }
   if version.origin == @origin {
-    // A copy that's waiting in the dialog mustn't list what has been carried over since.
-    draft = keeping.draft.following(@original, version.chapter.original())
+    was = copy @original
     keeping.edit_chapter(version.chapter)
-    if draft != keeping.draft { keeping.set_draft(draft) }
+    dialog_field.follow_original(was, version.chapter.original())
   } else {
     shelved = shelf.after_swap(keeping.shelved, keeping.chapter, version.chapter.text, shelve_at)
     keeping.replace_chapter(version.chapter, shelved)

@@ -4,19 +4,19 @@ import json { Json }
 import storage
 
 import ./chapters { Chapter }
-import ./drafting { Draft }
+import ./dialog_text { DialogText }
 import ./slots
 
 // Each thing gets the room that those before it have left.
 pub fn share_room() {
-  (chapter, typed) = (copy slots.chapter.value, copy slots.draft.value)
+  (chapter, typed) = (copy slots.chapter.value, copy slots.dialog_text.value)
   earlier = copy slots.earlier.value
   make_way()
 
   // The texts come first.
   has_fitted = fit_chapter_text(chapter)
   reopened = if has_fitted { some(chapter) } else { keep_last_chapter() }
-  slots.draft.save_bare(typed)
+  slots.dialog_text.save_bare(typed)
   shelved = fit_earlier_texts(earlier, reopened)
 
   fit_setting(slots.similarity)
@@ -25,7 +25,7 @@ pub fn share_room() {
   // Their originals follow, in the same order.
   if reopened is some(kept) { slots.chapter.save_what_fits(kept) }
   if not has_fitted { hold_chapter(chapter) }
-  slots.draft.save_what_fits(typed)
+  slots.dialog_text.save_what_fits(typed)
   saved = fit_earlier_originals(shelved)
   hold_earlier(earlier, saved, reopened)
 
@@ -37,14 +37,14 @@ pub fn share_room() {
 // from the dialog stays, in case what has been typed since doesn't fit.
 fn make_way() {
   slots.earlier.save([])
-  if slots.draft.stored() is some(last) { slots.draft.save_bare(last) }
+  if slots.dialog_text.stored() is some(last) { slots.dialog_text.save_bare(last) }
 }
 
 // Returns false if it doesn't fit even in the room of the dialog's text.
 fn fit_chapter_text(chapter: Chapter) -> Bool {
   slots.chapter.save_bare(chapter)
   if slots.chapter.has_failed {
-    slots.draft.save_whole(Draft {})
+    slots.dialog_text.save_whole(DialogText {})
     slots.chapter.save_bare(chapter)
   }
 

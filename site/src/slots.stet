@@ -5,23 +5,25 @@ import storage
 
 import ./abbreviations
 import ./chapters { Chapter, HasOriginal }
-import ./drafting { Draft }
+import ./dialog_text { DialogText }
 import ./manuscript
 import ./runs { Similarity }
 import ./shelf { sample }
 
 const chapter_key = "chapter"
-const draft_key = "draft"
+
+// Saved work has this key. Everywhere else, a draft is the sentence in the editor.
+const dialog_key = "draft"
 
 // Each has a slot of its own, so that a keystroke only writes the text that it changes.
 live chapter_slot =
   storage.slot(chapter_key, Chapter { text: sample }, on.outside_change: manuscript.forget_edits())
 
-live draft_slot = storage.slot(draft_key, Draft {})
+live dialog_slot = storage.slot(dialog_key, DialogText {})
 live shelf_slot = storage.slot("shelf", Shelf {}, shows_notice: false)
 
 pub live chapter = text_slot(@chapter_slot, chapter_key)
-pub live draft = text_slot(@draft_slot, draft_key)
+pub live dialog_text = text_slot(@dialog_slot, dialog_key)
 pub live earlier = chapters_slot(@shelf_slot)
 
 pub live similarity = storage.slot("similarity", Similarity {})
