@@ -10,6 +10,7 @@ import ./dialogue
 import ./differences
 import ./grouping { Reading }
 import ./keeping
+import ./originals
 import ./report
 import ./rewriting { Rewrite }
 import ./settings
@@ -94,24 +95,20 @@ tested claim if @rewrite is some(current) { @text == Text.from_chars(current.cha
 pub fn bring_in(text: Str, source: Chapter?) -> Bool {
   if not has_words(text) { return false }
   keeping.catch_up()
-  arrival = wrapping.take_in(text, @listed)
-  whole = arrival.unjoined else arrival.text
-  inherited = source.map(it => kept_original(it.text) else Text(it.original()))
-  (if_joined, if_whole) = (kept_original(arrival.text), kept_original(whole))
-  replace_with(Chapter(arrival.text, inherited else if_joined else if_whole else arrival.text))
+  (arrival, kept) = (wrapping.take_in(text, @listed), kept_chapters())
+  pasted = arrival.unjoined else arrival.text
+  replace_with(Chapter(arrival.text, originals.choose(arrival.text, pasted, source, kept)))
   if arrival.unjoined is not none {
-    unjoined = Chapter(whole, inherited else if_whole else whole)
-    @offer = Offer { unjoined, was_kept: if_joined is not none }
+    @offer = Offer {
+      unjoined: Chapter(pasted, originals.choose(pasted, pasted, source, kept)),
+      was_kept: kept.any(other => other.text == arrival.text),
+    }
   }
 
   true
 }
 
-// The original of the current or the listed chapter that has this very text.
-fn kept_original(text: Str) -> Text? {
-  if text == @text { return @original }
-  Text((try keeping.shelved.first_where(other => other.text == text)).original())
-}
+fn kept_chapters() -> List<Chapter> { [keeping.chapter] + keeping.shelved }
 
 // A text that only the joining made isn't shelved, since it could push out one of the writer's.
 pub fn keep_line_breaks() {
@@ -128,7 +125,7 @@ pub fn leave_lines_joined() { @offer = none }
 pub fn bring_back(text: Text) {
   keeping.catch_up()
   place = keeping.shelved.find_where(other => other.text == text) else 0
-  replace_with(Chapter(text, kept_original(text) else text), place: place)
+  replace_with(Chapter(text, originals.original_of(text, kept_chapters()) else text), place: place)
 }
 
 fn replace_with(chapter: Chapter, place: Size = 0) {
