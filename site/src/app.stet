@@ -11,6 +11,7 @@ import ./fields
 import ./intake
 import ./manuscript
 import ./notebook { Notebook }
+import ./revising
 import ./stage { Stage }
 
 type Command = undo | redo
@@ -22,8 +23,8 @@ const commands = [
 
 fn run(command: Command) {
   match command {
-    :undo => manuscript.step_back()
-    :redo => manuscript.step_forward()
+    :undo => revising.undo()
+    :redo => revising.redo()
   }
 }
 
@@ -94,7 +95,7 @@ view Header() {
       class="ghost icon end"
       aria-label="Undo"
       data-tip="Undo"
-      disabled={not manuscript.can_undo}
+      disabled={not revising.can_undo}
       on.click={run(:undo)}
     >
       <Icon name={icons.undo_2}/>
@@ -103,7 +104,7 @@ view Header() {
       class="ghost icon"
       aria-label="Redo"
       data-tip="Redo"
-      disabled={not manuscript.can_redo}
+      disabled={not revising.can_redo}
       on.click={run(:redo)}
     >
       <Icon name={icons.redo_2}/>

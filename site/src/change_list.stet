@@ -8,6 +8,7 @@ import ./keeping
 import ./manuscript
 import ./marking { Part }
 import ./report
+import ./revising
 
 live lack_of_room = if keeping.is_original_dropped {
   "There’s no room to save this chapter’s original, so its list of changes will go when you reload."
@@ -46,7 +47,7 @@ pub view ChangeList() {
   } else {
     <div class="actions">
       <button class="small" on.click={copy_changes()}>"Copy the changes"</button>
-      <button class="small" on.click={manuscript.carry_over()}>"I've carried these over"</button>
+      <button class="small" on.click={revising.carry_over()}>"I've carried these over"</button>
     </div>
   }
   for i, change in manuscript.changes key i row_height 150 {
@@ -68,7 +69,7 @@ view ChangeCard(number: Int, change: Change) {
         <button
           class="ghost small"
           aria-label="Put back change {number}"
-          on.click={manuscript.put_back(change)}
+          on.click={revising.put_back(change)}
         >
           <Icon name={icons.undo_2}/>"Put back"
         </button>

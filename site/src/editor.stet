@@ -1,19 +1,28 @@
 // Where a sentence is rewritten. The cave follows every keystroke.
 import icons { Icon }
 
+import ./editing
 import ./fields { TextArea }
 import ./manuscript
 import ./report
 import ./rewriting { Rewrite }
+import ./spans { Span }
+
+// Starts on this segment, and as many after it as make up `count`. The focus stays where it is.
+pub fn choose(segment: Int, count: Int = 1) {
+  first = manuscript.cave.segments.get(segment) else return
+  last = manuscript.cave.segments.get(segment + count - 1) else return
+  editing.begin(Span { from: first.place.from, to: last.place.to })
+}
 
 pub fn open(segment: Int, count: Int = 1) {
-  manuscript.begin_rewrite(segment, count: count)
+  choose(segment, count: count)
   Window.focus("draft")
 }
 
 // The focus would be lost with the editor, so it goes to the cave.
 fn close() {
-  manuscript.finish_rewrite()
+  editing.finish()
   Window.focus("cave")
 }
 
@@ -48,7 +57,7 @@ pub view Editor(rewrite: Rewrite) {
       class="draft"
       aria-label="Sentence"
       text={rewrite.draft}
-      on.input={manuscript.set_draft(value)}
+      on.input={editing.set_draft(value)}
       on.keydown.enter.prevent={close()}
     />
     <footer>
@@ -63,7 +72,7 @@ pub view Editor(rewrite: Rewrite) {
         <button
           class="ghost small"
           on.click={
-            manuscript.revert_draft()
+            editing.revert()
             Window.focus("draft")
           }
         >

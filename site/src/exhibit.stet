@@ -1,4 +1,5 @@
 // The cave as it's on show: where its segments hang, and how far they've grown.
+import ./arrivals
 import ./cave { Cave }
 import ./chart as charts
 import ./growth
@@ -16,9 +17,9 @@ pub live chart = charts.of(@cave)
 pub live is_growing = not growth.is_complete(@grown, @cave)
 
 task follow_manuscript {
-  restart on manuscript.cave, manuscript.arrivals
+  restart on manuscript.cave, arrivals.count
 
-  if @arrivals_seen != manuscript.arrivals { clear() }
+  if @arrivals_seen != arrivals.count { clear() }
   @grown = if motion.is_reduced() {
     growth.complete(manuscript.cave)
   } else {
@@ -29,7 +30,7 @@ task follow_manuscript {
 }
 
 fn clear() {
-  @arrivals_seen = manuscript.arrivals
+  @arrivals_seen = arrivals.count
   @cave = Frozen.of(Cave {})
   @grown = []
 }

@@ -5,11 +5,13 @@ import uploads
 import widgets/dialog
 import widgets/toasts
 
+import ./arrivals
 import ./chapters { Chapter }
 import ./dialog_field
 import ./fields { TextArea }
 import ./keeping
 import ./manuscript
+import ./offer
 import ./report
 import ./shelf
 
@@ -47,7 +49,7 @@ pub action open_files(files: List<File>) {
 }
 
 fn bring_in(text: Str, source: Chapter? = none) -> Bool {
-  is_in = manuscript.bring_in(text, source)
+  is_in = arrivals.bring_in(text, source)
   if is_in {
     dialog_field.close()
   } else {
@@ -63,19 +65,19 @@ fn grow_contents() {
 }
 
 fn bring_back(text: Text) {
-  manuscript.bring_back(text)
+  arrivals.bring_back(text)
   dialog_field.close()
 }
 
 task offer_line_breaks {
-  run while manuscript.can_keep_line_breaks
-  restart on manuscript.arrivals
+  run while offer.is_standing
+  restart on arrivals.count
 
   notice = "Some of your lines were joined."
   if await toasts.show_with_button(notice, "Keep my line breaks", duration: 0s) {
-    manuscript.keep_line_breaks()
+    arrivals.keep_line_breaks()
   } else {
-    manuscript.leave_lines_joined()
+    offer.withdraw()
   }
 }
 
@@ -111,7 +113,7 @@ pub view ChapterDialog() {
             </button>
           }
         </div>
-        if not manuscript.earlier.is_empty() { <EarlierChapters/> }
+        if not arrivals.earlier.is_empty() { <EarlierChapters/> }
         if dialog_field.contents.is_behind(manuscript.text) {
           <p class="alert warning" role="alert">
             "The chapter has changed since you copied it. Growing this takes out your later changes."
@@ -132,7 +134,7 @@ view EarlierChapters() {
   <section class="earlier" aria-labelledby="earlier-title">
     <h3 id="earlier-title">"Bring back an earlier chapter"</h3>
     <ul>
-      for text in manuscript.earlier {
+      for text in arrivals.earlier {
         <li>
           <button type="button" class="plain" on.click={bring_back(text)}>
             <span class="opening">{report.opening(text)}</span>

@@ -2,6 +2,7 @@
 import widgets/tabs
 
 import ./change_list { ChangeList }
+import ./editing
 import ./editor { Editor }
 import ./field_guide { FieldGuide }
 import ./manuscript
@@ -19,7 +20,7 @@ table Leaf | title: Str {
 pub view Notebook() {
   var leaf = Leaf.runs
 
-  <aside class="notebook" class.editing={manuscript.rewrite is not none} aria-label="Notebook">
+  <aside class="notebook" class.editing={editing.rewrite is not none} aria-label="Notebook">
     <dl class="figures">
       for figure in report.figures(manuscript.cave, manuscript.runs) {
         <div><dt>{figure.label}</dt><dd>{figure.value}</dd></div>
@@ -50,6 +51,6 @@ pub view Notebook() {
         }
       </tabs.Panel>
     </div>
-    if manuscript.rewrite is some(rewrite) { <Editor rewrite={rewrite}/> }
+    if editing.rewrite is some(rewrite) { <Editor rewrite={rewrite}/> }
   </aside>
 }

@@ -6,7 +6,7 @@ import storage
 import ./abbreviations
 import ./chapters { Chapter, HasOriginal }
 import ./dialog_text { DialogText }
-import ./manuscript
+import ./revising
 import ./runs { Similarity }
 import ./shelf { sample }
 
@@ -15,9 +15,10 @@ const chapter_key = "chapter"
 // Saved work has this key. Everywhere else, a draft is the sentence in the editor.
 const dialog_key = "draft"
 
-// Each has a slot of its own, so that a keystroke only writes the text that it changes.
+// Each has a slot of its own, so that a keystroke only writes the text that it changes. The handler
+// is the one call from here to the files above, since the edits must go before anything else runs.
 live chapter_slot =
-  storage.slot(chapter_key, Chapter { text: sample }, on.outside_change: manuscript.forget_edits())
+  storage.slot(chapter_key, Chapter { text: sample }, on.outside_change: revising.forget_edits())
 
 live dialog_slot = storage.slot(dialog_key, DialogText {})
 live shelf_slot = storage.slot("shelf", Shelf {}, shows_notice: false)

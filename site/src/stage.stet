@@ -6,6 +6,7 @@ import extra/zoomable/buttons { Buttons }
 
 import ./camera { Frame }
 import ./cave { Segment }
+import ./editing
 import ./editor
 import ./exhibit
 import ./layout { Point }
@@ -59,9 +60,9 @@ fn lift(event: PointerEvent) {
   @pointer = none
   match scene.segment_at(viewing.pieces, Point { x: event.x, y: event.y }) {
     // On a phone, taking the focus would put the keyboard over the cave.
-    some(segment) if event.touch => manuscript.begin_rewrite(segment)
+    some(segment) if event.touch => editor.choose(segment)
     some(segment) => editor.open(segment)
-    none => manuscript.finish_rewrite()
+    none => editing.finish()
   }
 }
 

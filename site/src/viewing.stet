@@ -2,7 +2,9 @@
 import math
 import extra/gestures { Motion, Placement }
 
+import ./arrivals
 import ./camera { Frame, Lens }
+import ./editing
 import ./exhibit
 import ./layout { Point }
 import ./manuscript
@@ -128,7 +130,7 @@ task keep_moving {
 }
 
 task go_home {
-  restart on manuscript.arrivals
+  restart on arrivals.count
 
   @cave_lens = Lens()
   @chart_lens = Lens()
@@ -136,7 +138,7 @@ task go_home {
 
 // This also pins the view, which would otherwise be refitted as the sentence grew.
 task follow_choice {
-  restart on manuscript.chosen.from, manuscript.rewrite is none
+  restart on manuscript.chosen.from, editing.rewrite is none
 
-  if manuscript.rewrite is not none { glide(with_choice_in_view(@goal)) }
+  if editing.rewrite is not none { glide(with_choice_in_view(@goal)) }
 }
