@@ -1,7 +1,8 @@
 // Where the runs' numbers go, in pixels. Each is painted on an amber disc.
 import ./cave { Cave }
 import ./layout { Point, Ring, lane_width }
-import ./scene { Piece, Viewpoint, corner_size, footer_height }
+import ./measures { corner_size, footer_height }
+import ./scene { Piece, Viewpoint }
 import ./signs { Sign }
 import ./spans { Span }
 
@@ -105,7 +106,7 @@ fn spots_for(number: Int, pieces: [Piece], cave: Cave, viewpoint: Viewpoint) -> 
   for piece in pieces {
     for i in 0..piece.whole_words {
       ring = piece.rings[i]
-      if not is_in_view(ring, piece.rings[i + 1], viewpoint) { continue }
+      if not viewpoint.shows_word(ring, piece.rings[i + 1]) { continue }
       spots.push(Spot {
         badge: badge_by(ring, number, viewpoint),
         word: ring.center,
@@ -115,12 +116,6 @@ fn spots_for(number: Int, pieces: [Piece], cave: Cave, viewpoint: Viewpoint) -> 
   }
 
   spots
-}
-
-fn is_in_view(top: Ring, bottom: Ring, viewpoint: Viewpoint) -> Bool {
-  viewpoint.left_edge() - top.radius < top.center.x < viewpoint.frame.width + top.radius
-    and bottom.center.y > 0.0
-    and top.center.y < viewpoint.frame.height - footer_height
 }
 
 // In the cave a number is beside its word, and in the chart it's below its bar.

@@ -2,15 +2,7 @@
 import extra/gestures { Motion, Placement }
 
 import ./layout { Layout, Point, Stretch }
-
-// These are in screen pixels.
-pub const ceiling_height = 72.0
-pub const floor_height = 84.0
-pub const side_margin = 24.0
-
-pub data Frame { width: F64, height: F64 }
-
-fn Frame.headroom(self) -> F64 { max(@height - ceiling_height - floor_height, 40.0) }
+import ./measures { Frame, ceiling_height, floor_height, side_margin }
 
 // Something to look round: its size in its own units, and the scales that it can be seen at.
 // `left` is the margin on that side, in pixels. What's in it may stray past either side by
@@ -105,11 +97,10 @@ pub fn Room.after(self, start: Placement, motion: Motion) -> Placement {
   var moved = start
   moved.follow(motion, min_scale: @least, max_scale: @most)
 
-  // Most mice have one wheel, so it goes sideways when there's nothing above or below.
+  // Most mice have one wheel, so it goes sideways when there's nothing above or below. That
+  // goes by the real floor, and not the headroom, since the view can scroll down to it.
   is_wheel = motion.pointer_count == 0 and motion.scale == 1.0
-  if is_wheel and @depth * start.scale <= @frame.height - ceiling_height - floor_height + 1.0 {
-    moved.x += motion.dy
-  }
+  if is_wheel and @depth * start.scale <= @frame.ceiling_to_floor() + 1.0 { moved.x += motion.dy }
 
   @confine(moved)
 }

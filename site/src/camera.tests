@@ -16,6 +16,12 @@ test "the wheel goes sideways only when the whole depth is in view" {
   expect deep.after(deep.home(), wheel) == Placement { x: 24.0, y: 22.0, scale: 2.0 }
 }
 
+test "in a frame that's too low for its headroom, the wheel scrolls down to the floor" {
+  low = room_of(Layout { rings: [], width: 1000.0, depth: 10.0 }, Frame { ..frame, height: 170.0 })
+  expect low.after(low.home(), Motion { x: 0.0, y: 0.0, dy: -50.0 })
+    == Placement { x: 24.0, y: 46.0, scale: 4.0 }
+}
+
 test "a point is brought to the middle only if it's out of view" {
   wide = room(1000.0, 100.0)
   expect wide.showing(wide.home(), Point { x: 150.0, y: 50.0 }) == wide.home()

@@ -2,12 +2,10 @@
 // across is the room that one bar takes.
 import extra/gestures { Placement }
 
-import ./camera { Frame, Room, ceiling_height, floor_height, side_margin }
+import ./camera { Room }
 import ./cave { Cave }
 import ./layout { Point, Ring }
-
-// In screen pixels.
-pub const axis_width = 46.0
+import ./measures { Frame, axis_width, ceiling_height, round_step, side_margin }
 
 pub const paragraph_gap = 0.6
 const bar_width = 0.8
@@ -31,19 +29,12 @@ pub fn of(cave: Cave) -> Chart {
   }
 }
 
-// Steps go 1, 2, 5, 10, 20, 50 and so on. The axis ends past the longest bar, to leave room for its
-// figure.
+// The axis ends past the longest bar, to leave room for its figure.
 fn axis_for(longest: Size) -> Axis {
   claim result.step > 0 and longest < result.end <= longest + result.step
 
-  var power = 1
-  loop {
-    for step in [power, 2 * power, 5 * power] {
-      if longest / step < most_gridlines { return Axis { step, end: (longest / step + 1) * step } }
-    }
-
-    power *= 10
-  }
+  step = round_step(it => longest / it < most_gridlines)
+  Axis { step, end: (longest / step + 1) * step }
 }
 
 // The first view is never too tight for each bar to have its figure.
@@ -65,8 +56,7 @@ pub fn Chart.room(self, frame: Frame) -> Room {
 pub data Plot { placement: Placement, axis: Axis, average: F64, word_height: F64 }
 
 pub fn Chart.plot(self, frame: Frame, placement: Placement) -> Plot {
-  height = max(frame.height - ceiling_height - floor_height, 40.0)
-  Plot { placement, axis: @axis, average: @average, word_height: height / F64(@axis.end) }
+  Plot { placement, axis: @axis, average: @average, word_height: frame.headroom() / F64(@axis.end) }
 }
 
 pub fn Plot.level(self, words: F64) -> F64 { ceiling_height + words * @word_height }

@@ -1,21 +1,12 @@
 // What's on the screen, in pixels. The painter draws just this.
 import extra/gestures { Placement }
 
-import ./camera { Frame }
-import ./chart { Chart, Plot, axis_width }
+import ./chart { Chart, Plot }
 import ./layout { Layout, Point, Ring, Stretch }
-
-// How far a crystal, a glow or a word may reach from its segment's root, in words, and how much
-// further than the segment itself swings.
-const reach = 24.0
-const trimmings_reach = 12.0
+import ./measures { Frame, axis_edge, footer_height }
 
 // In pixels.
 const aiming_slack = 12.0
-
-// The page's controls lie over the foot of the canvas, and over its top right corner.
-pub const footer_height = 56.0
-pub const corner_size = 44.0
 
 // `rings` is the part of the segment that has grown, and `to_come` is the rest.
 pub data Piece { segment: Size, rings: List<Ring>, to_come: List<Ring>, whole_words: Size }
@@ -43,24 +34,48 @@ pub fn Viewpoint.scale(self) -> F64 {
 }
 
 // Bars slide under the chart's axis.
-pub fn Viewpoint.left_edge(self) -> F64 { @straightness * (axis_width - 4.0) }
+pub fn Viewpoint.left_edge(self) -> F64 { @straightness * axis_edge }
 
+// A ring is a level line, so it's in view only if that very level is.
 pub fn Viewpoint.shows(self, ring: Ring) -> Bool {
-  @left_edge() - ring.radius < ring.center.x < @frame.width + ring.radius
-    and 0.0 <= ring.center.y < @frame.height - footer_height
+  @is_between_sides(ring) and 0.0 <= ring.center.y < @frame.height - footer_height
 }
 
+// A word is the band between two rings, so it's still in view when the top one has left the frame.
+pub fn Viewpoint.shows_word(self, top: Ring, bottom: Ring) -> Bool {
+  @is_between_sides(top) and bottom.center.y > 0.0 and top.center.y < @frame.height - footer_height
+}
+
+fn Viewpoint.is_between_sides(self, ring: Ring) -> Bool {
+  @left_edge() - ring.radius < ring.center.x < @frame.width + ring.radius
+}
+
+// How far a crystal, a glow or a word reaches beyond its segment, in words.
+const trimmings_reach = 12.0
+
+// Even a segment that hardly swings is given this margin, in words.
+const least_margin = 24.0
+
+// How many pixels outside the frame a segment's end may be, and the segment still be painted.
+// `swing` is how far the rest of it gets from that end, in words.
+fn Viewpoint.margin(self, swing: F64) -> F64 {
+  (reach, bar) = (swing * @cave.scale + trimmings_reach * @breadth(), @plot.placement.scale)
+  max(reach, max(least_margin * @breadth(), bar))
+}
+
+// The segments that are in the frame or near it, in reading order.
 pub fn pieces(layout: Layout, chart: Chart, grown: [F64], viewpoint: Viewpoint) -> List<Piece> {
   var found = List<Piece>()
-  margin = max(reach * viewpoint.breadth(), viewpoint.plot.placement.scale)
+
+  // A segment only leads down, so it swings neither above its root nor below its tip.
+  vertical = viewpoint.margin(0.0)
   for segment, rings in layout.rings {
     middle = chart.middles[segment]
     root = viewpoint.place(rings[0], middle, 0).center
     tip = viewpoint.place(rings[rings.size - 1], middle, rings.size - 1).center
-    if tip.y < -margin or root.y > viewpoint.frame.height + margin { continue }
-    swing = layout.swings[segment] * viewpoint.cave.scale
-    side = max(margin, swing + trimmings_reach * viewpoint.breadth())
-    if not (-side < root.x < viewpoint.frame.width + side) { continue }
+    if tip.y < -vertical or root.y > viewpoint.frame.height + vertical { continue }
+    sideways = viewpoint.margin(layout.swings[segment])
+    if not (-sideways < root.x < viewpoint.frame.width + sideways) { continue }
     placed = List.filled_by(rings.size, words => viewpoint.place(rings[words], middle, words))
     found.push(piece_of(segment, placed, grown[segment]))
   }

@@ -16,7 +16,7 @@ fn expect_all_in_frame(cave: Cave) {
       (_, shown) = view_of(cave, frame, straightness, show_all)
 
       // The chart's axis hides what's behind it, and so does the footer.
-      (left, bottom) = (straightness * (chart.axis_width - 4.0), frame.height - 72.0)
+      (left, bottom) = (straightness * (measures.axis_width - 4.0), frame.height - 72.0)
       expect shown.size == cave.segments.size
       outside = shown.flat_map(piece => piece.rings).first_where(ring => {
         not (left + ring.radius <= ring.center.x <= frame.width - ring.radius)

@@ -2,6 +2,7 @@
 import ./cave { Cave }
 import ./chart { paragraph_gap }
 import ./layout { Point, lane_middle, lane_width }
+import ./measures { corner_size, round_step }
 import ./scene { Piece, Viewpoint }
 
 pub const height = 14.0
@@ -36,7 +37,12 @@ pub fn place(cave: Cave, pieces: [Piece], viewpoint: Viewpoint) -> List<Sign> {
   }
 
   spacing = spacing_of(cave, viewpoint)
-  step = if spacing >= width_of(cave.strands.size) + gap { 1 } else { step_for(spacing) }
+  step = if spacing >= width_of(cave.strands.size) + gap {
+    1
+  } else {
+    round_step(it => F64(it) * spacing >= least_spacing)
+  }
+
   wanted = candidates(cave, pieces, viewpoint)
 
   // Round numbers come first, and others only fill a long stretch that has none.
@@ -67,17 +73,6 @@ fn spacing_of(cave: Cave, viewpoint: Viewpoint) -> F64 {
   in_cave = lane_width * viewpoint.cave.scale
   bars = F64(cave.segments.size) / F64(max(cave.strands.size, 1)) + paragraph_gap
   in_cave + (bars * viewpoint.plot.placement.scale - in_cave) * viewpoint.straightness
-}
-
-fn step_for(spacing: F64) -> Int {
-  var power = 1
-  loop {
-    for step in [power, 2 * power, 5 * power] {
-      if F64(step) * spacing >= least_spacing { return step }
-    }
-
-    power *= 10
-  }
 }
 
 fn width_of(number: Int) -> F64 { digit_width * F64("{number}".size) }
@@ -115,7 +110,7 @@ fn sign_by(anchor: F64, number: Int, viewpoint: Viewpoint) -> Sign {
   ceiling =
     viewpoint.cave.y + (viewpoint.plot.level(0.0) - viewpoint.cave.y) * viewpoint.straightness
   (width, y) = (width_of(number), max(ceiling - lift, height))
-  right = viewpoint.frame.width - (if y < scene.corner_size { scene.corner_size } else { 2.0 })
+  right = viewpoint.frame.width - (if y < corner_size { corner_size } else { 2.0 })
   x = min(max(anchor, viewpoint.left_edge() + 2.0 + width / 2.0), right - width / 2.0)
   Sign { number, center: Point { x, y }, width, anchor }
 }

@@ -4,13 +4,13 @@ import icons { Icon }
 import extra/gestures
 import extra/zoomable/buttons { Buttons }
 
-import ./camera { Frame }
 import ./cave { Segment }
 import ./editing
 import ./editor
 import ./exhibit
 import ./layout { Point }
 import ./manuscript
+import ./measures { Frame }
 import ./paint/picture
 import ./report
 import ./scene

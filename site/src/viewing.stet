@@ -3,11 +3,12 @@ import math
 import extra/gestures { Motion, Placement }
 
 import ./arrivals
-import ./camera { Frame, Lens }
+import ./camera { Lens }
 import ./editing
 import ./exhibit
 import ./layout { Point }
 import ./manuscript
+import ./measures { Frame, ceiling_height }
 import ./motion as timing
 import ./scene { Viewpoint }
 
@@ -78,7 +79,7 @@ pub fn walk(progress: F64) { jump(@room.at_progress(@placement, progress)) }
 pub fn step(motion: Motion) { glide(@room.after(@goal, motion)) }
 
 pub fn zoom(scale: F64) {
-  motion = Motion { x: @frame.width / 2.0, y: camera.ceiling_height, scale }
+  motion = Motion { x: @frame.width / 2.0, y: ceiling_height, scale }
   glide(with_choice_in_view(@room.after(@goal, motion)))
 }
 

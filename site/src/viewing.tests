@@ -228,7 +228,7 @@ fn go_to(tab: BrowserTab, space: camera.Room, point: Point) -> Point {
 
   step = (1000.0 * (space.progress(wanted) else panic("it strays out of the frame"))).round()
   tab.scroll_by(css("#cave"), 0.0, -200_000.0)
-  tab.scroll_by(css("#cave"), 0.0, camera.ceiling_height - wanted.y)
+  tab.scroll_by(css("#cave"), 0.0, ceiling_height - wanted.y)
   tab.type("Walk through the chapter", step.to_fixed(0))
   Point { x: space.at_progress(wanted, step / 1000.0).x, y: wanted.y } + point * space.most
 }

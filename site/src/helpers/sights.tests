@@ -2,11 +2,12 @@
 import extra/gestures { Placement }
 
 import ../badges { Badge }
-import ../camera { Frame, Room }
+import ../camera { Room }
 import ../cave { Cave, cave_of }
 import ../chart
 import ../growth
 import ../layout { Point, Ring }
+import ../measures { Frame, ceiling_height }
 import ../runs { Similarity }
 import ../scene { Piece, Viewpoint }
 import ../signs { Sign }
@@ -92,7 +93,7 @@ pub data Sight {
 
 fn Look.placement(self, room: Room) -> Placement {
   scale = scale_at(room, @zoom)
-  y = camera.ceiling_height - room.depth * scale * F64(@down) / 255.0
+  y = ceiling_height - room.depth * scale * F64(@down) / 255.0
   room.at_progress(Placement { y, scale }, F64(@across) / 255.0)
 }
 

@@ -2,8 +2,8 @@
 import browser
 import extra/gestures { Placement }
 
-import ../camera { Frame }
 import ../layout { Ring }
+import ../measures { Frame }
 
 // A row of rock teeth. A distant row is paler, and slides less as the view moves.
 data Ridge { seed: F64, drift: F64, spacing: F64, base: F64, tallest: F64, color: Text }

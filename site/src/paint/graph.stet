@@ -1,10 +1,11 @@
 // What only the bar chart has: its gridlines, its axis and its figures.
 import browser
 
-import ../camera { Frame }
 import ../cave { Segment }
-import ../chart { Plot, axis_width }
+import ../chart { Plot }
+import ../measures { Frame, axis_edge, axis_width }
 import ../scene { Piece }
+import ../signs
 
 const paper = "#0c1324"
 const ink = "#b4c0e0"
@@ -56,12 +57,12 @@ pub fn paint_figure(pen: CanvasRenderingContext2D, segment: Segment, piece: Piec
 // This is painted after the bars, so that they slide under it.
 pub fn paint_axis(pen: CanvasRenderingContext2D, frame: Frame, plot: Plot) {
   pen.fill_style = paper
-  pen.fill_rect(0, 0, axis_width - 4.0, frame.height)
+  pen.fill_rect(0, 0, axis_edge, frame.height)
   pen.font = "12px system-ui, sans-serif"
   pen.text_align = :right
   pen.text_baseline = :middle
   pen.fill_style = ink
-  pen.fill_text("¶", axis_width - 12.0, plot.level(0.0) - 26.0)
+  pen.fill_text("¶", axis_width - 12.0, plot.level(0.0) - signs.lift)
   is_crowded = F64(plot.axis.step) * plot.word_height < 15.0
   for words in 0..=plot.axis.end by plot.axis.step * (if is_crowded { 3 } else { 1 }) {
     pen.fill_text("{words}", axis_width - 12.0, plot.level(F64(words)))
