@@ -7,9 +7,10 @@ import widgets/toasts
 import widgets/tooltips
 
 import ./dialog_field
-import ./fields
+import ./field_undo
 import ./intake
 import ./manuscript
+import ./middle_button
 import ./notebook { Notebook }
 import ./revising
 import ./stage { Stage }
@@ -41,15 +42,18 @@ action copy_text() {
 view Page() {
   var listener = shortcuts.Listener()
 
+  // Pastes are heard in two places. When nothing has the focus, only the outermost element hears
+  // one.
   <div
     class="dark"
     on.keydown={if @listener.press(event, commands) is some(command) { run(command) }}
-    on.mount={fields.confine_middle_button()}
-    on.beforeinput={fields.confine_undo(event)}
+    on.mount={middle_button.refuse_stray_pastes()}
+    on.beforeinput={field_undo.keep_to_focus(event)}
     on.paste={intake.paste(event)}
   >
     <uploads.DropZone class="whole-page" on.files={intake.open_files(value)}>
-      // The zone would take a paste for its picture alone, so the page hears it first.
+      // Any other would meet the zone on its way out, and be taken for its picture alone. So it's
+      // heard here first, and goes no further if its text comes in.
       <div class="app dark" on.paste={intake.paste(event)}>
         <Header/>
         <main><Workspace/></main>

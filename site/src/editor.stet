@@ -2,7 +2,7 @@
 import icons { Icon }
 
 import ./editing
-import ./fields { TextArea }
+import ./field_undo { TextArea }
 import ./manuscript
 import ./report
 import ./rewriting { Rewrite }

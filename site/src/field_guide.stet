@@ -3,7 +3,7 @@ import browser
 import widgets/combobox { MultiSelect, Option }
 
 import ./abbreviations
-import ./fields { FieldWidget }
+import ./field_undo { ConfinedUndo }
 import ./layout { Point, Ring }
 import ./marks { Mark }
 import ./paint/chalk
@@ -79,7 +79,7 @@ view AbbreviationList() {
 
   <h2>"Abbreviations"</h2>
   <p>"The period in one of these never ends a sentence, and nor does a decimal point."</p>
-  <FieldWidget>
+  <ConfinedUndo>
     <MultiSelect
       aria-label="Add an abbreviation"
       placeholder="Add one…"
@@ -88,7 +88,7 @@ view AbbreviationList() {
       allows_custom={true}
       on.change={settings.set_listed(value.map(option => option.value))}
     />
-  </FieldWidget>
+  </ConfinedUndo>
   if settings.lacks_usual {
     <button class="ghost small" on.click={settings.restore_usual()}>
       "Restore the usual list"

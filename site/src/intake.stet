@@ -8,7 +8,7 @@ import widgets/toasts
 import ./arrivals
 import ./chapters { Chapter }
 import ./dialog_field
-import ./fields { TextArea }
+import ./field_undo { TextArea }
 import ./keeping
 import ./manuscript
 import ./offer

@@ -1,4 +1,4 @@
-// Stops the browser from putting text where the writer didn't type or paste it.
+// Keeps the browser's own undo and redo to what the writer did to a field's present text.
 import browser
 
 // The browser goes on applying a field's steps of undo after the page has put other text in. So
@@ -24,9 +24,9 @@ pub view TextArea(text: Str, on.input: Text, ...textarea) {
   ></textarea>
 }
 
-// Goes round a widget that puts text in its own <input>. That can't be replaced, so its steps are
-// dropped where it stands.
-pub view FieldWidget(children: view()) {
+// Does the same for a widget that puts text in an <input> of its own, such as MultiSelect. That
+// can't be replaced, so this goes round the widget, and drops the steps where the field stands.
+pub view ConfinedUndo(children: view()) {
   var typed = ""
 
   action follow_text(input: HTMLInputElement) {
@@ -63,35 +63,8 @@ fn drop_steps(input: HTMLInputElement) {
 
 // For the page's `on.beforeinput`. Once a field's own steps run out, the browser goes on to
 // another's.
-pub fn confine_undo(event: TextEvent) {
+pub fn keep_to_focus(event: TextEvent) {
   if event.input_type is not ("historyUndo" | "historyRedo") { return }
   field = browser.event_of(event.handle)?.target?.as<Element>() else return
   if not field.is_same_node(document.active_element) { event.prevent_default() }
-}
-
-// True just after the middle button has been let go, anywhere but in the field that has the focus.
-var is_stray_click = false
-
-// On Linux, that button pastes the last selection wherever the focus is. The paste is refused, and
-// not the click, because a disabled button sends no mouse event that could be.
-pub fn confine_middle_button() {
-  window.on_pointerup(event => note_button(event), capture: true)
-
-  // While another button is held, this one's release comes as a move.
-  window.on_pointermove(event => note_button(event), capture: true)
-  window.on_keydown(_ => @is_stray_click = false, capture: true)
-  window.on_paste(
-    event => if @is_stray_click {
-      event.prevent_default()
-      event.stop_propagation()
-    },
-    capture: true,
-  )
-}
-
-fn note_button(event: browser.PointerEvent) {
-  if event.button != 1 { return }
-  is_in_field = event.target?.as<Element>()?.matches(":is(textarea, [type=text]):focus") else false
-  @is_stray_click = not is_in_field
-  _ = window.set_timeout(() => @is_stray_click = false)
 }
