@@ -38,16 +38,24 @@ pub fn Abbreviations.covers(self, word: Str) -> Bool {
   if @has(word) { return true }
   chars = word.char_list()
   for at in 1..chars.size {
-    before = chars[at - 1]
-    is_in_spelling =
-      words.is_letter_or_digit(before) or words.is_invisible(before) or before is '\'' | '’'
-    if is_in_spelling and not words.is_digit(before) { continue }
-    last_part = Text.from_chars(chars[at..])
-    is_ordinal = words.is_digit(before) and ordinal_endings.has(unicode.lower(last_part))
-    if @has(last_part) and not is_ordinal { return true }
+    if last_part(chars, at) is some(part) and @has(part) { return true }
   }
 
   false
+}
+
+// The rest of a word from `at` on, if a part of its own begins there. One does after a number,
+// unless it's the "st." of "21st.", but not in the middle of a spelling.
+fn last_part(chars: [Char], at: Size) -> Text? {
+  before = chars[at - 1]
+  if words.is_digit(before) {
+    rest = Text.from_chars(chars[at..])
+    return if ordinal_endings.has(unicode.lower(rest)) { none } else { rest }
+  }
+
+  is_in_spelling =
+    words.is_letter_or_digit(before) or words.is_invisible(before) or before is '\'' | '’'
+  if is_in_spelling { none } else { Text.from_chars(chars[at..]) }
 }
 
 // What's from `at` on is only the end of a longer spelling, as in "first.", "did'st." and "21st.".

@@ -72,3 +72,8 @@ test "narration that looks like a speaker is taken in, and so is a full stop bef
   expect lengths(cave_of("“Hello?” Nobody answered.")) == [[3]]
   expect lengths(cave_of("She waited. “…I don’t know.”")) == [[5]]
 }
+
+test "a speaker is looked for after “»” only if the speech breaks off" {
+  expect lengths(cave_of("«Who’s there?» Mara asked.")) == [[2, 2]]
+  expect lengths(cave_of("«But—» Mara said.")) == [[3]]
+}

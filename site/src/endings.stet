@@ -114,12 +114,17 @@ pub fn ends_sentence(all: [Word], at: Size, listed: Abbreviations) -> Bool {
 
 // The dots after a listed abbreviation are taken as its own, but not the last one in "(etc.).".
 fn keeps_dots(word: Word, listed: Abbreviations) -> Bool {
-  word.is_listed(listed) and word.gap is not [_, ')' | ']' | '"' | '”' | '\'' | '’' | '»', ..]
+  is_closed = word.gap.get(1) is some(c) and (c is ')' | ']' or is_closing_quote(c))
+  word.is_listed(listed) and not is_closed
 }
 
-// Whether a quotation is followed by who spoke it, as in `“Who’s there?” Mara asked.`
+fn is_closing_quote(c: Char) -> Bool { c is '"' | '”' | '\'' | '’' | '»' }
+
+// Whether a quotation is followed by who spoke it, as in `“Who’s there?” Mara asked.` This is the
+// one rule that leaves out "»", so `«Who’s there?» Mara asked.` is two sentences.
 fn is_speech_tag(word: Word, rest: [Word]) -> Bool {
-  word.gap.last_items(3) is ['?' | '!', '"' | '”' | '\'' | '’', _] and starts_with_speaker(rest)
+  ['?' | '!', quote, _] = word.gap.last_items(3) else return false
+  is_closing_quote(quote) and quote != '»' and starts_with_speaker(rest)
 }
 
 // Whether a quotation stops short, as in `“But—” He left.`, and isn't followed by who spoke it.
@@ -135,7 +140,8 @@ fn breaks_off(word: Word, rest: [Word]) -> Bool {
 }
 
 fn ends_in_dash_and_quote(chars: [Char]) -> Bool {
-  chars.last() is some('"' | '”' | '\'' | '’' | '»')
+  chars.last() is some(c)
+    and is_closing_quote(c)
     and (chars.last_items(2) is ['—' | '–' | '―', _] or chars.last_items(3) is ['-', '-', _])
 }
 

@@ -25,11 +25,6 @@ Similarity is Json
 PatternMatch is Json
 
 pub fn are_alike(a: Rhythm, b: Rhythm, similarity: Similarity) -> Bool {
-  claim if result { a.length - b.length <= similarity.slack }
-  claim if result { b.length - a.length <= similarity.slack }
-  claim if result and similarity.pattern == :same { a.pattern == b.pattern }
-  claim if a == b { result }
-
   // Sentences are alike just when they're within the chosen similarity, so none stays dark that
   // should glow.
   claim result == is_within(a, b, similarity)

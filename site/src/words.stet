@@ -66,6 +66,9 @@ pub fn would_fuse(left: [Char], right: [Char]) -> Bool {
   claim result == not wording.are_apart(left, right)
 
   if left.is_empty() or right.is_empty() { return false }
+
+  // Only the character on each side of the join is asked about, and `is_in_word` looks no further
+  // than two beyond that. So three from each side are enough.
   (end, start) = (left.last_items(3), right.first_items(3))
   both = end + start
   is_next_in_word = is_in_word(both, end.size)
